@@ -13,12 +13,13 @@ pub type Gaze { pub readonly looks: List<Look> = [], pub readonly elapsed: Milli
   claim every look in @looks { look.end <= @elapsed }
   // There's a real gap between any two looks, so no moment is counted twice.
   claim every i in 1..@looks.size { @looks[i - 1].end < @looks[i].start }
+  claim @looks.sum(look => look.length()) <= @elapsed
 
 pub Gaze is Json
 
 pub fn Gaze.new() -> Gaze { Gaze {} }
 
-pub fn Gaze.looking_time(self) -> Int { @looks.sum(look => look.length()) }
+pub fn Gaze.looking_time(self) -> Milliseconds { @looks.sum(look => look.length()) }
 
 // How long it has been since the last look, or since the picture appeared if there was none.
 pub fn Gaze.time_away(self) -> Int { @elapsed - (@looks.last()?.end else 0) }

@@ -1,5 +1,5 @@
 // Decides whether looking has fallen enough, by comparing the latest trials with a baseline.
-import ./criteria { Criteria }
+import ./criteria { Criteria, WindowSize }
 import ./trial { Trial }
 
 pub fn counted(trials: [Trial]) -> List<Trial> { trials.filter(trial => trial.counts()) }
@@ -41,7 +41,7 @@ pub fn windows(trials: [Trial], criteria: Criteria) -> Windows {
 }
 
 // Finds the run of trials that has the most looking. The earliest wins a tie.
-fn start_of_longest(trials: [Trial], size: Size) -> Size {
+fn start_of_longest(trials: [Trial], size: WindowSize) -> Size {
   require size <= trials.size
   claim result + size <= trials.size
   claim every other in 0..=trials.size - size {

@@ -1,0 +1,165 @@
+// One baby's session, from the first trial to the last. This is all that the observer's view is
+// given, so it has nothing in it about which picture any trial shows.
+import json { Json }
+import ./criteria { Criteria, milliseconds }
+import ./gaze { Ending, Gaze }
+import ./habituation { is_at_limit, is_time_to_switch, windows }
+import ./trial { Exclusion, Kind, Mishap, Trial, judge }
+
+pub table BreakCause | label: Str {
+  asked              | "Taken by the observer"
+  fussy              | "Called for fussiness"
+  exclusions         | "Called for excluded trials"
+}
+
+pub data Break { after_trial: Size, cause: BreakCause }
+
+pub table Outcome  | label: Str {
+  completed        | "Completed"
+  never_habituated | "Stopped at the trial limit"
+  out_of_breaks    | "Stopped with no breaks left"
+  ended_early      | "Ended early"
+}
+
+pub type Step = trial(Kind) | rest(BreakCause) | finish(Outcome)
+pub type Phase = between | running(Kind, Gaze) | resting | ended(Outcome)
+
+pub type Session {
+  pub readonly criteria: Criteria,
+  pub readonly trials: List<Trial> = [],
+  pub readonly breaks: List<Break> = [],
+  pub readonly phase: Phase = :between,
+}
+  claim every i in 0..@trials.size { @trials[i].number == i + 1 }
+  // A trial is a test exactly when the trials before it call for the switch.
+  claim every i in 0..@trials.size {
+    (@trials[i].kind is :test(_)) == is_time_to_switch(@trials[..i], @criteria)
+  }
+  claim if @phase is :running(kind, _) {
+    (kind is :test(_)) == is_time_to_switch(@trials, @criteria)
+  }
+  // A trial that was cut short, or had too little looking, is never kept.
+  claim every trial in @trials {
+    if trial.exclusion is none {
+      trial.ending != :stopped
+        and trial.gaze.looking_time() >= milliseconds(@criteria.least_looking)
+    }
+  }
+
+pub Session is Json
+
+pub fn Session.new(criteria: Criteria) -> Session { Session { criteria } }
+
+pub fn Session.is_running(self) -> Bool { @phase is :running(_, _) }
+
+pub fn Session.outcome(self) -> Outcome? {
+  if @phase is :ended(outcome) { outcome } else { none }
+}
+
+pub fn Session.tests_kept(self) -> Size {
+  @trials.count(trial => trial.kind is :test(_) and trial.is_kept())
+}
+
+// What the observer should do now. It's worked out afresh each time, so excluding the last trial
+// also takes back whatever that trial had led to.
+pub fn Session.step(self) -> Step {
+  if @phase is :ended(outcome) { return :finish(outcome) }
+  if @phase is :resting { return :rest(:asked) }
+  if @tests_kept() >= 2 * @criteria.test_pairs { return :finish(:completed) }
+
+  is_testing = is_time_to_switch(@trials, @criteria)
+  if not is_testing and is_at_limit(@trials, @criteria) { return :finish(:never_habituated) }
+  if @cause_for_break() is some(cause) {
+    return if @breaks_left() > 0 { :rest(cause) } else { :finish(:out_of_breaks) }
+  }
+
+  :trial(if is_testing { :test(@tests_kept()) } else { :habituation })
+}
+
+// Breaks that the observer chooses to take aren't limited.
+pub fn Session.breaks_left(self) -> Int {
+  @criteria.most_breaks - @breaks.count(taken => taken.cause != :asked)
+}
+
+fn Session.cause_for_break(self) -> BreakCause? {
+  last_break = @breaks.last()?.after_trial else 0
+  last = try @trials.last()
+  if last.number <= last_break { return none }
+  if last.exclusion is some(:mishap(:fussy)) { return :fussy }
+
+  last_kept = @trials.last_where(trial => trial.is_kept())?.number else 0
+  excluded_in_a_row = last.number - max(last_kept, last_break)
+  if excluded_in_a_row >= @criteria.exclusions_for_break { :exclusions } else { none }
+}
+
+// Takes the step that's due, which starts a trial, ends a break or finishes the session.
+pub fn Session.go_on(edit self) {
+  if @is_running() { return }
+  match @step() {
+    :trial(kind) => @phase = :running(kind, Gaze())
+    :rest(cause) => {
+      @breaks.push(Break { after_trial: @trials.size, cause })
+      @phase = :between
+    }
+    :finish(outcome) => @phase = :ended(outcome)
+  }
+}
+
+pub fn Session.pass(edit self, time: Size, is_looking: Bool) {
+  :running(kind, so_far) = @phase else return
+  var gaze = so_far
+  ending = gaze.pass(time, is_looking, @criteria) else {
+    @phase = :running(kind, gaze)
+    return
+  }
+
+  exclusion = judge(gaze, @criteria)
+  @trials.push(Trial { number: @trials.size + 1, kind, gaze, ending, exclusion })
+  @phase = :between
+}
+
+// Cuts the running trial short, and excludes it.
+pub fn Session.stop_trial(edit self, mishap: Mishap) {
+  :running(kind, gaze) = @phase else return
+  exclusion = Exclusion.mishap(mishap)
+  @trials.push(Trial { number: @trials.size + 1, kind, gaze, ending: :stopped, exclusion })
+  @phase = :between
+}
+
+// The last trial, for as long as the observer may still change their mind about it.
+pub fn Session.open_trial(self) -> Trial? {
+  if @phase is not :between { return none }
+  last = try @trials.last()
+  if last.ending is :stopped or @breaks.last()?.after_trial == last.number { none } else { last }
+}
+
+// Excludes the open trial or, given none, takes that back.
+pub fn Session.review(edit self, mishap: Mishap?) {
+  last = @open_trial() else return
+  exclusion: Exclusion? = if mishap is some(given) {
+    :mishap(given)
+  } else {
+    judge(last.gaze, @criteria)
+  }
+
+  @trials[@trials.size - 1] = Trial { ..last, exclusion }
+}
+
+pub fn Session.can_rest(self) -> Bool { @phase is :between and @step() is :trial(_) }
+
+pub fn Session.rest(edit self) {
+  if @can_rest() { @phase = :resting }
+}
+
+// A running trial has to end or be stopped first, so that it has a row in the table.
+pub fn Session.end(edit self) {
+  if @is_running() { return }
+  @phase = :ended(if @step() is :finish(outcome) { outcome } else { :ended_early })
+}
+
+pub proof fn windows_never_overlap(session: Session) {
+  spec found = windows(session.trials, session.criteria)
+  claim every early in found.baseline {
+    every late in found.recent { early.number < late.number }
+  }
+}
