@@ -1,0 +1,51 @@
+// A study is its criteria and its two pictures.
+import json { Json }
+import ./criteria { Criteria }
+
+pub table Drawing | label: Str {
+  bullseye        | "Bullseye"
+  checkers        | "Checkers"
+  face            | "Face"
+  stripes         | "Stripes"
+  dots            | "Dots"
+  star            | "Star"
+}
+
+pub type Picture = drawn(Drawing)
+
+pub fn Picture.label(self) -> Text {
+  match self {
+    :drawn(drawing) => drawing.label
+  }
+}
+
+pub table Role | label: Str {
+  familiar     | "Familiar"
+  novel        | "New"
+}
+
+pub data Pictures { familiar: Picture = :drawn(:bullseye), novel: Picture = :drawn(:checkers) }
+
+pub fn Pictures.with_role(self, role: Role) -> Picture {
+  if role is :familiar { @familiar } else { @novel }
+}
+
+pub data Study {
+  name: Text = "My first study",
+  criteria: Criteria = Criteria {},
+  pictures: Pictures = Pictures {},
+}
+
+pub Study is Json
+
+// Says why the study can't be run as it is.
+pub fn Study.problem(self) -> Text? {
+  if @pictures.familiar == @pictures.novel {
+    return "The new picture has to differ from the familiar one."
+  }
+
+  @criteria.conflict()
+}
+
+expect Study {}.problem() is none
+expect Study { pictures: Pictures { novel: :drawn(:bullseye) } }.problem() is not none

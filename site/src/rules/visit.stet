@@ -1,0 +1,66 @@
+// A visit is a session together with what the observer mustn't know, which is the order of the test
+// pictures. That's private to this file.
+import json { Json }
+import ./session { Session }
+import ./study { Picture, Pictures, Role, Study }
+import ./trial { Kind }
+
+pub type Visit {
+  pub readonly id: Text,
+  pub readonly participant: Text,
+  pub readonly started: Moment,
+  pub readonly study_name: Text,
+  pub readonly pictures: Pictures,
+  pub session: Session,
+  is_novel_first: Bool,
+}
+
+pub Visit is Json
+
+pub fn Visit.new(
+  id: Str,
+  participant: Str,
+  started: Moment,
+  study: Study,
+  is_novel_first: Bool,
+) -> Visit {
+  Visit {
+    id,
+    participant,
+    started,
+    study_name: study.name,
+    pictures: study.pictures,
+    session: Session(study.criteria),
+    is_novel_first,
+  }
+}
+
+// The test trials alternate between the two pictures.
+fn Visit.role_in(self, kind: Kind) -> Role {
+  :test(slot) = kind else return :familiar
+  if (slot % 2 == 0) == @is_novel_first { :novel } else { :familiar }
+}
+
+// What belongs on the baby's screen.
+pub type Cue = blank | attention_getter | picture(Picture)
+
+pub Cue is Json
+
+pub fn Visit.cue(self) -> Cue {
+  if @session.phase is :running(kind, _) { return :picture(@pictures.with_role(@role_in(kind))) }
+  if @session.step() is :trial(_) { :attention_getter } else { :blank }
+}
+
+// Which picture each trial showed. Nobody is told until the session has ended.
+pub fn Visit.unblind(self) -> List<Role>? {
+  claim (result is none) == (@session.phase is not :ended(_))
+
+  _ = try @session.outcome()
+  @session.trials.map(trial => @role_in(trial.kind))
+}
+
+// Any test trial shows the other picture if the order is reversed, so its place gives nothing away.
+pub proof fn either_picture_is_possible(visit: Visit, reversed: Visit, slot: Size) {
+  require visit.is_novel_first != reversed.is_novel_first
+  claim visit.role_in(:test(slot)) != reversed.role_in(:test(slot))
+}
