@@ -1,0 +1,23 @@
+// How times and trials are written, wherever they appear.
+import ./gaze { Ending }
+import ./trial { Kind }
+
+pub fn in_seconds(milliseconds: Int) -> F64 { F64(milliseconds) / 1000.0 }
+
+// This rounds down as a stopwatch does, so a limit never seems to be reached before it is.
+pub fn stopwatch(milliseconds: Int) -> Text {
+  "{milliseconds / 1000}.{milliseconds % 1000 / 100} s"
+}
+
+pub fn kind_label(kind: Kind) -> Text {
+  if kind is :test(slot) { "Test {slot + 1}" } else { "Habituation" }
+}
+
+pub table ending_label(ending: Ending) -> Str {
+  :looked_away  => "Looked away"
+  :never_looked => "No look"
+  :time_up      => "Time limit"
+  :stopped      => "Cut short"
+}
+
+expect stopwatch(999) == "0.9 s" and stopwatch(12_000) == "12.0 s"

@@ -1,0 +1,91 @@
+// The visit that's under way. This feeds it the clock and the observer's key, and shares only the
+// parts of it that the observer may see.
+import page
+import ../rules/session { Session }
+import ../rules/study { Study }
+import ../rules/trial { Mishap }
+import ../rules/visit { Visit }
+
+// This only sets how soon the screens follow. Times come from the clock, at each press and release.
+const tick = 40ms
+
+// The ways of saying that the baby is looking. It is for as long as any of them is held.
+pub type Hold = key | pointer(id: Int)
+
+var visit: Visit? = none
+var holds: List<Hold> = []
+var caught_up_to = Clock.monotonic()
+
+pub live session = @visit?.session
+pub live participant = @visit?.participant else ""
+pub live is_looking = not @holds.is_empty()
+
+pub fn start(name: Str, study: Study) {
+  @visit = Visit(page.uuid(), name, Clock.now(), study, Random.below(2) == 0)
+  @holds = []
+  @caught_up_to = Clock.monotonic()
+}
+
+pub fn set_held(hold: Hold, is_held: Bool) {
+  catch_up()
+  @holds.retain(other => other != hold)
+  if is_held { @holds.push(hold) }
+}
+
+// A key that's let go in another window is never reported, so the trial can't be trusted.
+pub fn lose_keyboard() {
+  change(it => it.session.stop_trial(:lost_focus))
+  @holds = []
+}
+
+// A press that's made during a trial mustn't start the next, even if that trial is just ending.
+pub fn go_on() {
+  if @session?.is_running() == false { change(it => it.session.go_on()) }
+}
+
+// Excludes the running trial, or else the one that has just ended.
+pub fn exclude(mishap: Mishap) {
+  change(it => if it.session.is_running() {
+    it.session.stop_trial(mishap)
+  } else {
+    it.session.review(mishap)
+  })
+}
+
+pub fn restore() { change(it => it.session.review(none)) }
+
+pub fn rest() { change(it => it.session.rest()) }
+
+pub fn end() { change(it => it.session.end()) }
+
+fn change(make_change: fn(edit Visit)) {
+  catch_up()
+  if edit @visit is some(visit) { make_change(edit visit) }
+  if @session?.outcome() is not none { @visit = none }
+}
+
+// Gives the session the time that has passed, with the key as it has been all that while.
+fn catch_up() {
+  time = (Clock.monotonic() - @caught_up_to).ms()
+  was_looking = @is_looking
+  @caught_up_to += Duration.from_ms(time)
+  if edit @visit is some(visit) { visit.session.pass(time, was_looking) }
+}
+
+task keep_time {
+  run while @visit is not none
+
+  loop {
+    await sleep(tick)
+    catch_up()
+  }
+}
+
+task watch_keyboard {
+  run while @visit is not none
+
+  loop {
+    await Window.wait_for(["blur"])
+    lose_keyboard()
+  }
+}

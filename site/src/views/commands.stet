@@ -1,0 +1,80 @@
+// What the observer can do just now. The keys and the buttons both come from here.
+import widgets/dialog
+import widgets/shortcuts { Command, KeyCaps }
+import ../rules/session { Session }
+import ../rules/trial { Mishap }
+import ../state/runner
+import ./prompts { prompt_for }
+
+pub type Action = go_on | exclude(Mishap) | restore | rest | end
+
+pub const exclusions: List<Command<Action>> = [
+  Command { id: :exclude(:fussy), label: "Fussy", keys: "f" },
+  Command { id: :exclude(:caregiver), label: "Caregiver", keys: "c" },
+  Command { id: :exclude(:distraction), label: "Distraction", keys: "d" },
+  Command { id: :exclude(:miscoded), label: "My mistake", keys: "m" },
+]
+
+pub const restore = Command { id: Action.restore, label: "Undo", keys: "u" }
+pub const rest = Command { id: Action.rest, label: "Take a break", keys: "b" }
+pub const end = Command { id: Action.end, label: "End session", keys: "e" }
+
+pub fn go_on(session: Session) -> Command<Action> {
+  Command { id: :go_on, label: prompt_for(session).button, keys: "enter" }
+}
+
+pub fn available(session: Session) -> List<Command<Action>> {
+  (exclusions + [go_on(session), restore, rest, end]).filter(it => is_possible(it.id, session))
+}
+
+pub fn is_possible(chosen: Action, session: Session) -> Bool {
+  match chosen {
+    :go_on | :end => not session.is_running()
+    :exclude(_) => session.is_running() or session.open_trial() is not none
+    :restore => session.open_trial()?.exclusion is some(:mishap(_))
+    :rest => session.can_rest()
+  }
+}
+
+pub fn run(chosen: Action) {
+  // With the focus left on a button, the next Enter would press that button again.
+  Window.focus("console")
+  match chosen {
+    :go_on => runner.go_on()
+    :exclude(mishap) => runner.exclude(mishap)
+    :restore => runner.restore()
+    :rest => runner.rest()
+    :end => ask_to_end()
+  }
+}
+
+action ask_to_end() {
+  skip if running
+
+  runner.lose_keyboard()
+  detail = "The trials so far are kept, but no more can be added."
+  if await dialog.confirm(
+    "End this session?",
+    detail: detail,
+    accept: "End it",
+    decline: "Keep going",
+  ) {
+    runner.end()
+  } else {
+    Window.focus("console")
+  }
+}
+
+// The second half of a double click is ignored, since the button may have a new job by then.
+pub view CommandButton(command: Command<Action>, session: Session, ...button) {
+  <button
+    type="button"
+    aria-label={command.label}
+    disabled={not is_possible(command.id, session)}
+    on.click={if event.click_count <= 1 { run(command.id) } else { Window.focus("console") }}
+    ...
+  >
+    {command.label}
+    <KeyCaps keys={command.keys}/>
+  </button>
+}

@@ -1,0 +1,66 @@
+// The observer's view. It's drawn from a Session, which doesn't know what's on the baby's screen.
+import icons { Icon }
+import widgets/shortcuts
+import ../rules/session { Session }
+import ../state/runner
+import ./commands { CommandButton }
+import ./guide { Guide }
+
+pub view ObserverConsole(session: Session) {
+  var listener = shortcuts.Listener()
+
+  fn press(event: KeyEvent) {
+    if event.key == " " {
+      event.prevent_default()
+      return runner.set_held(:key, true)
+    }
+
+    is_for_a_button = event.key == "Enter" and not event.target_is_self
+    if event.repeat or is_for_a_button { return }
+    if @listener.press(event, commands.available(session)) is some(chosen) { commands.run(chosen) }
+  }
+
+  fn release(event: KeyEvent) {
+    if event.key != " " { return }
+    event.prevent_default()
+    runner.set_held(:key, false)
+  }
+
+  <main
+    id="console"
+    class="console dark"
+    tabindex="-1"
+    autofocus
+    on.keydown={press(event)}
+    on.keyup={release(event)}
+  >
+    <header class="row">
+      <h1>{runner.participant}</h1>
+      <CommandButton class="ghost end" command={commands.end} session={session}/>
+    </header>
+    <div class="watching"><LookPad/></div>
+    <Guide session={session}/>
+  </main>
+}
+
+view LookPad() {
+  <button
+    type="button"
+    class="look-pad plain"
+    aria-label="Baby is looking"
+    aria-pressed={runner.is_looking}
+    tabindex="-1"
+    on.pointerdown={if event.button == 0 { runner.set_held(:pointer(event.id), true) }}
+    on.pointermove={}
+    on.pointerup={runner.set_held(:pointer(event.id), false)}
+    on.pointercancel={runner.set_held(:pointer(event.id), false)}
+    on.mousedown.prevent={}
+    on.contextmenu.prevent={}
+  >
+    <Icon name={if runner.is_looking { icons.eye } else { icons.eye_closed }}/>
+    <strong>
+      if runner.is_looking { "Looking" } else { "Not looking" }
+    </strong>
+    <span>"Hold " <kbd>"Space"</kbd> " or this pad while the baby looks"</span>
+  </button>
+}

@@ -1,0 +1,97 @@
+import test_tabs { css, wait }
+import ../observing { headline, look, run_trial, start_session, text_of, verdict }
+
+with test_tabs
+
+test "a glance away isn't counted, and a longer look away ends the trial" {
+  tab = start_session()
+  tab.press("enter")
+  look(tab, 3s)
+  wait(1500ms)
+  look(tab, 2s)
+  wait(1050ms)
+  expect text_of(tab, ".clocks dd") == "5.0 s | 1.0 s of 2.0 s | 7.5 s of 20.0 s"
+  expect tab.attribute(css(".look-strip .look:last-child"), "x") == "4500"
+  expect tab.attribute(css(".look-strip .look:last-child"), "width") == "2000"
+  wait(1s)
+  expect headline(tab) == "Ready for trial 2"
+  expect verdict(tab) == "Trial 1 had 5.0 s of looking."
+}
+
+test "a key that's already down counts from the start of the trial, and repeats change nothing" {
+  tab = start_session()
+  tab.key_down("space")
+  wait(3s)
+  tab.key_down("enter")
+  wait(2s)
+  tab.key_repeat("space")
+  tab.key_up("space")
+  wait(3s)
+  tab.key_repeat("enter")
+  expect headline(tab) == "Ready for trial 2" and verdict(tab) == "Trial 1 had 2.0 s of looking."
+}
+
+test "the switch comes when looking has halved, and excluding that trial takes it back" {
+  tab = start_session()
+  for looking in [5s, 4s, 3s, 2s, 2s] { run_trial(tab, looking) }
+  expect headline(tab) == "Ready for trial 6"
+  run_trial(tab, 1900ms)
+  expect headline(tab) == "Time for the test pictures"
+  tab.click("Caregiver")
+  expect headline(tab) == "Ready for trial 7"
+  expect verdict(tab) == "Trial 6 is excluded. Caregiver interfered."
+  tab.press("u")
+  tab.press("enter")
+  expect headline(tab) == "Trial 7 · Test 1"
+}
+
+test "two excluded trials call a break, and a double click only ends that break" {
+  tab = start_session()
+  run_trial(tab, 500ms)
+  expect verdict(tab) == "Trial 1 is excluded. Looked for less than 1.0 s."
+  tab.press("enter")
+  wait(8100ms)
+  expect verdict(tab) == "Trial 2 is excluded. Never looked."
+  expect headline(tab) == "Time for a break"
+  tab.double_click(css(".guide .primary"))
+  expect headline(tab) == "Ready for trial 3"
+}
+
+test "the keys keep their jobs after a button has been clicked" {
+  tab = start_session()
+  run_trial(tab, 2s)
+  tab.click("Distraction")
+  run_trial(tab, 3s)
+  expect verdict(tab) == "Trial 2 had 3.0 s of looking."
+}
+
+test "a fussy trial stops at once, and can't be brought back" {
+  tab = start_session()
+  tab.press("enter")
+  look(tab, 2s)
+  tab.press("f")
+  tab.press("u")
+  expect headline(tab) == "Time for a break"
+    and verdict(tab) == "Trial 1 is excluded. Baby was fussy."
+}
+
+test "a finger can hold the pad, and a touch that's interrupted lets go" {
+  tab = start_session()
+  tab.click("Start trial 1")
+  tab.finger_down("Baby is looking", 20.0, 20.0)
+  wait(2s)
+  tab.cancel_touch()
+  wait(3s)
+  expect verdict(tab) == "Trial 1 had 2.0 s of looking."
+}
+
+test "ending asks first, and a key that's let go meanwhile doesn't stick" {
+  tab = start_session()
+  tab.key_down("space")
+  expect text_of(tab, ".look-pad strong") == "Looking"
+  tab.click("End session")
+  tab.click("Keep going")
+  expect text_of(tab, ".look-pad strong") == "Not looking"
+  tab.press("enter")
+  expect headline(tab) == "Trial 1 · Habituation" and tab.is_disabled("End session")
+}

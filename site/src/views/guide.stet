@@ -1,0 +1,84 @@
+// The part of the observer's view that says what's happening, and what to do next.
+import ../rules/criteria { milliseconds }
+import ../rules/gaze { Gaze }
+import ../rules/session { Session }
+import ../rules/trial { Kind, Trial }
+import ../rules/wording { kind_label, stopwatch }
+import ./commands { CommandButton }
+import ./look_strip { LookStrip }
+import ./prompts { prompt_for }
+
+pub view Guide(session: Session) {
+  <section class="guide card" class.resting={session.step() is :rest(_)} aria-label="Guide">
+    if session.phase is :running(kind, gaze) {
+      <RunningTrial session={session} kind={kind} gaze={gaze}/>
+    } else {
+      <NextStep session={session}/>
+    }
+    <Exclusions session={session}/>
+  </section>
+}
+
+view RunningTrial(session: Session, kind: Kind, gaze: Gaze) {
+  live longest = milliseconds(session.criteria.longest_trial)
+  live allowed = gaze.allowed_away(session.criteria)
+
+  <div class="stack">
+    <h2>"Trial {session.trials.size + 1} · {kind_label(kind)}"</h2>
+    <dl class="clocks">
+      <div class="looked"><dt>"Looking"</dt><dd>{stopwatch(gaze.looking_time())}</dd></div>
+      <div class="away">
+        <dt>"Away"</dt>
+        <dd>{stopwatch(gaze.time_away())} <small>" of {stopwatch(@allowed)}"</small></dd>
+      </div>
+      <div>
+        <dt>"Trial"</dt>
+        <dd>{stopwatch(gaze.elapsed)} <small>" of {stopwatch(@longest)}"</small></dd>
+      </div>
+    </dl>
+    <LookStrip looks={gaze.looks} elapsed={gaze.elapsed} span={@longest}/>
+  </div>
+}
+
+view NextStep(session: Session) {
+  live prompt = prompt_for(session)
+
+  <div class="stack">
+    <hgroup role="status"><h2>{@prompt.title}</h2><p class="advice">{@prompt.advice}</p></hgroup>
+    <div class="row">
+      <CommandButton class="primary" command={commands.go_on(session)} session={session}/>
+      if session.can_rest() {
+        <CommandButton class="ghost" command={commands.rest} session={session}/>
+      }
+    </div>
+  </div>
+}
+
+view Exclusions(session: Session) {
+  <div class="exclusions">
+    <div class="row verdict">
+      if not session.is_running() and session.trials.last() is some(trial) {
+        <Verdict trial={trial} session={session}/>
+      } else {
+        <p class="muted">"If something spoils a trial, exclude it."</p>
+      }
+    </div>
+    <div class="row" role="group" aria-label="Exclude the trial">
+      for command in commands.exclusions key command.label {
+        <CommandButton class="small" command={command} session={session}/>
+      }
+    </div>
+  </div>
+}
+
+view Verdict(trial: Trial, session: Session) {
+  if trial.exclusion is some(exclusion) {
+    <p class="warning">"Trial {trial.number} is excluded. {exclusion.reason(session.criteria)}."</p>
+    if commands.is_possible(:restore, session) {
+      <CommandButton class="small ghost" command={commands.restore} session={session}/>
+    }
+  } else {
+    <p>"Trial {trial.number} had {stopwatch(trial.gaze.looking_time())} of looking."</p>
+    if session.open_trial() is not none { <span class="muted">"You can still exclude it."</span> }
+  }
+}
