@@ -10,6 +10,7 @@ view Page() {
     <main class="flow">
       <h1>"Second Look"</h1>
       <button on.click={runner.start("P01", Study {})}>"Start session"</button>
+      <button on.click={runner.start("Ada", Study {}, baby: :ada)}>"Practice with Ada"</button>
     </main>
   }
   <dialog.ConfirmDialog/>

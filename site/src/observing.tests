@@ -7,6 +7,12 @@ pub fn start_session() -> BrowserTab {
   tab
 }
 
+pub fn start_practice() -> BrowserTab {
+  tab = open_tab("/")
+  tab.click("Practice with Ada")
+  tab
+}
+
 pub fn look(tab: BrowserTab, time: Duration) {
   tab.key_down("space")
   wait(time)

@@ -1,6 +1,7 @@
 // A visit is a session together with what the observer mustn't know, which is the order of the test
 // pictures. That's private to this file.
 import json { Json }
+import ./practice { Baby, Pose, Practice }
 import ./session { Session }
 import ./study { Picture, Pictures, Role, Study }
 import ./trial { Kind }
@@ -12,6 +13,7 @@ pub type Visit {
   pub readonly study_name: Text,
   pub readonly pictures: Pictures,
   pub session: Session,
+  practice: Practice? = none,
   is_novel_first: Bool,
 }
 
@@ -23,6 +25,7 @@ pub fn Visit.new(
   started: Moment,
   study: Study,
   is_novel_first: Bool,
+  practice: Practice? = none,
 ) -> Visit {
   Visit {
     id,
@@ -31,6 +34,7 @@ pub fn Visit.new(
     study_name: study.name,
     pictures: study.pictures,
     session: Session(study.criteria),
+    practice,
     is_novel_first,
   }
 }
@@ -39,6 +43,27 @@ pub fn Visit.new(
 fn Visit.role_in(self, kind: Kind) -> Role {
   :test(slot) = kind else return :familiar
   if (slot % 2 == 0) == @is_novel_first { :novel } else { :familiar }
+}
+
+// Takes the session's next step. If that's a trial, a made-up baby decides what to do in it.
+pub fn Visit.go_on(edit self) {
+  if @session.is_running() { return }
+  @session.go_on()
+  :running(kind, _) = @session.phase else return
+  showings = @session.trials.count(trial => @role_in(trial.kind) == @role_in(kind))
+  if edit @practice is some(practice) { practice.plan_trial(showings, @session.criteria) }
+}
+
+pub fn Visit.baby(self) -> Baby? { @practice?.baby }
+
+// What a made-up baby is doing. Between trials, they take a while to calm down and turn back.
+pub fn Visit.pose(self, since_last_trial: Duration) -> Pose {
+  script = @practice?.scripts.last() else return :looking
+  if @session.phase is :running(_, gaze) { return script.pose_at(gaze.elapsed) }
+
+  last_pose = script.pose_at(@session.trials.last()?.gaze.elapsed else 0)
+  settling_time = if last_pose is :crying { 4s } else { 800ms }
+  if since_last_trial < settling_time { last_pose } else { :looking }
 }
 
 // What belongs on the baby's screen.

@@ -1,6 +1,7 @@
 // The visit that's under way. This feeds it the clock and the observer's key, and shares only the
 // parts of it that the observer may see.
 import page
+import ../rules/practice { Baby, Practice }
 import ../rules/session { Session }
 import ../rules/study { Study }
 import ../rules/trial { Mishap }
@@ -14,14 +15,19 @@ pub type Hold = key | pointer(id: Int)
 
 var visit: Visit? = none
 var holds: List<Hold> = []
+var since_last_trial = 0s
 var caught_up_to = Clock.monotonic()
 
 pub live session = @visit?.session
 pub live participant = @visit?.participant else ""
+pub live is_running = @session?.is_running() == true
+pub live baby = @visit?.baby()
+pub live pose = @visit?.pose(@since_last_trial)
 pub live is_looking = not @holds.is_empty()
 
-pub fn start(name: Str, study: Study) {
-  @visit = Visit(page.uuid(), name, Clock.now(), study, Random.below(2) == 0)
+pub fn start(name: Str, study: Study, baby: Baby? = none) {
+  practice = baby.map(chosen => Practice { baby: chosen, seed: Random.below(1 << 30) })
+  @visit = Visit(page.uuid(), name, Clock.now(), study, Random.below(2) == 0, practice: practice)
   @holds = []
   @caught_up_to = Clock.monotonic()
 }
@@ -40,7 +46,7 @@ pub fn lose_keyboard() {
 
 // A press that's made during a trial mustn't start the next, even if that trial is just ending.
 pub fn go_on() {
-  if @session?.is_running() == false { change(it => it.session.go_on()) }
+  if not @is_running { change(it => it.go_on()) }
 }
 
 // Excludes the running trial, or else the one that has just ended.
@@ -66,10 +72,11 @@ fn change(make_change: fn(edit Visit)) {
 
 // Gives the session the time that has passed, with the key as it has been all that while.
 fn catch_up() {
-  time = (Clock.monotonic() - @caught_up_to).ms()
+  time = Duration.from_ms((Clock.monotonic() - @caught_up_to).ms())
   was_looking = @is_looking
-  @caught_up_to += Duration.from_ms(time)
-  if edit @visit is some(visit) { visit.session.pass(time, was_looking) }
+  @caught_up_to += time
+  @since_last_trial = if @is_running { 0s } else { @since_last_trial + time }
+  if edit @visit is some(visit) { visit.session.pass(time.ms(), was_looking) }
 }
 
 task keep_time {

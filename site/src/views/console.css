@@ -14,6 +14,16 @@ h1 { font-size: 1.375rem; overflow-wrap: anywhere; }
 
 .watching { display: flex; flex-direction: column; gap: 0.75rem; }
 
+.camera {
+  position: relative;
+  flex: 1;
+  min-height: 11rem;
+  border-radius: var(--radius);
+  background: radial-gradient(circle at 50% 45%, #55706c, #223331 75%);
+}
+
+.camera :global(svg) { position: absolute; }
+
 .look-pad {
   display: flex;
   flex-wrap: wrap;

@@ -3,6 +3,7 @@ import icons { Icon }
 import widgets/shortcuts
 import ../rules/session { Session }
 import ../state/runner
+import ./baby_face { BabyFace }
 import ./commands { CommandButton }
 import ./guide { Guide }
 
@@ -38,7 +39,12 @@ pub view ObserverConsole(session: Session) {
       <h1>{runner.participant}</h1>
       <CommandButton class="ghost end" command={commands.end} session={session}/>
     </header>
-    <div class="watching"><LookPad/></div>
+    <div class="watching">
+      if runner.baby is some(baby) and runner.pose is some(pose) {
+        <div class="camera"><BabyFace baby={baby} pose={pose}/></div>
+      }
+      <LookPad/>
+    </div>
     <Guide session={session}/>
   </main>
 }

@@ -1,5 +1,5 @@
 import test_tabs { css, wait }
-import ../observing { headline, look, run_trial, start_session, text_of, verdict }
+import ../observing { headline, look, run_trial, start_practice, start_session, text_of, verdict }
 
 with test_tabs
 
@@ -94,4 +94,22 @@ test "ending asks first, and a key that's let go meanwhile doesn't stick" {
   expect text_of(tab, ".look-pad strong") == "Not looking"
   tab.press("enter")
   expect headline(tab) == "Trial 1 · Habituation" and tab.is_disabled("End session")
+}
+
+test "an observer who follows the made-up baby's eyes reaches the test pictures" {
+  tab = start_practice()
+  for _ in 0..6 {
+    wait(1s)
+    tab.press("enter")
+    var is_held = false
+    while headline(tab).starts_with("Trial") {
+      is_looking = tab.name_of(css(".baby")) == "Ada is looking at the screen"
+      if is_looking and not is_held { tab.key_down("space") }
+      if is_held and not is_looking { tab.key_up("space") }
+      is_held = is_looking
+      wait(250ms)
+    }
+  }
+
+  expect headline(tab) == "Time for the test pictures"
 }
