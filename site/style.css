@@ -3,7 +3,8 @@
 @palette { color: #0f766e; gray: warm }
 
 :root {
-  --radius: 0.75rem;
+  --radius: 0.625rem;
+  --font-size: 0.9375rem;
   --font-heading: "Iowan Old Style", "Palatino Linotype", Charter, Georgia, serif;
 
   /* Each of these colors means one thing, in every chart, strip and badge. */
@@ -14,6 +15,13 @@
   --familiar: light-dark(#8b9694, #7d8987);
 }
 
+.part-baseline { --part-color: var(--baseline); }
+.part-counted { --part-color: var(--looking); }
+.part-compared { --part-color: var(--recent); }
+.part-tested, .part-excluded { --part-color: var(--familiar); }
+.novel { --part-color: var(--novel); }
+
+kbd { border-radius: 4px; }
 h1, h2 { font-family: var(--font-heading); }
 
 /* A touch screen has no keys to hint at. */

@@ -4,6 +4,8 @@ import ./trial { Kind }
 
 pub fn in_seconds(milliseconds: Int) -> F64 { F64(milliseconds) / 1000.0 }
 
+pub fn seconds(amount: F64) -> Text { "{amount.to_fixed(2)} s" }
+
 // This rounds down as a stopwatch does, so a limit never seems to be reached before it is.
 pub fn stopwatch(milliseconds: Int) -> Text {
   "{milliseconds / 1000}.{milliseconds % 1000 / 100} s"

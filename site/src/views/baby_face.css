@@ -20,6 +20,9 @@
 .features { transform: translate(calc(var(--x) * 26px), calc(var(--y) * 20px)); }
 .pupil { transform: translate(calc(var(--x) * 8px), calc(var(--y) * 7px)); }
 
+.lid { fill: var(--shade); visibility: hidden; }
+.pose-down .lid { visibility: visible; }
+
 .skin { fill: var(--skin); }
 .clothes { fill: var(--clothes); }
 .bib { fill: #fff8ec; }

@@ -52,9 +52,10 @@ view Content() {
     for x in [163, 237] {
       <ellipse cx={x} cy="146" rx="19" ry="18" fill="#fffdf8"/>
       <g class="pupil">
-        <circle cx={x} cy="146" r="11.5" fill="#2c1a14"/>
+        <circle cx={x} cy="146" r="13" fill="#2c1a14"/>
         <circle cx={x + 4} cy="141" r="3.5" fill="white"/>
       </g>
+      <path class="lid" d="M{x - 21} 149a21 22 0 0 1 42 0q-21 6-42 0z"/>
     }
   </g>
   <path class="mouth" d="M186 199q14 4 28 0-2 14-14 14t-14-14z"/>

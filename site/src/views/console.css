@@ -9,7 +9,8 @@
   outline: none;
 }
 
-header { grid-column: 1 / -1; }
+header, .progress { grid-column: 1 / -1; }
+.progress { --chart-height: clamp(4rem, 15dvh, 9rem); }
 h1 { font-size: 1.375rem; overflow-wrap: anywhere; }
 
 .watching { display: flex; flex-direction: column; gap: 0.75rem; }
@@ -38,6 +39,7 @@ h1 { font-size: 1.375rem; overflow-wrap: anywhere; }
   user-select: none;
 }
 
+.look-pad kbd { color: inherit; }
 .look-pad strong { min-width: 6em; font-size: 1.125rem; }
 .look-pad :global(svg) { width: 1.75rem; height: 1.75rem; }
 .look-pad[aria-pressed="true"] { background: var(--looking); color: #06251f; }

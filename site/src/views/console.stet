@@ -1,9 +1,11 @@
 // The observer's view. It's drawn from a Session, which doesn't know what's on the baby's screen.
 import icons { Icon }
 import widgets/shortcuts
+import ../rules/progress { stage, standing }
 import ../rules/session { Session }
 import ../state/runner
 import ./baby_face { BabyFace }
+import ./chart { Chart }
 import ./commands { CommandButton }
 import ./guide { Guide }
 
@@ -37,6 +39,7 @@ pub view ObserverConsole(session: Session) {
   >
     <header class="row">
       <h1>{runner.participant}</h1>
+      <p class="stage muted">{stage(session)}</p>
       <CommandButton class="ghost end" command={commands.end} session={session}/>
     </header>
     <div class="watching">
@@ -46,6 +49,10 @@ pub view ObserverConsole(session: Session) {
       <LookPad/>
     </div>
     <Guide session={session}/>
+    <section class="progress card" aria-label="Progress">
+      <p class="standing">{standing(session)}</p>
+      <Chart session={session}/>
+    </section>
   </main>
 }
 

@@ -7,4 +7,4 @@
 }
 
 .elapsed { fill: color-mix(in srgb, var(--foreground) 16%, transparent); }
-.look { fill: var(--strip-color, var(--looking)); }
+.look { fill: var(--part-color, var(--looking)); }

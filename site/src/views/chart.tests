@@ -1,0 +1,39 @@
+import test_tabs { BrowserTab, css }
+import ../observing { run_trial, start_session, text_of }
+
+with test_tabs
+
+fn bar_names(tab: BrowserTab) -> List<Text> {
+  List.filled_by(tab.count(css(".bar")), i => tab.name_of(css(".place:nth-child({i + 1})")))
+}
+
+test "the chart and its sentence step over excluded trials" {
+  tab = start_session()
+  for looking in [8s, 10s] { run_trial(tab, looking) }
+  tab.press("d")
+  expect text_of(tab, ".standing") == "The baseline is 2 trials short."
+  expect tab.count(css(".target")) == 0
+
+  for looking in [6s, 4s, 5s, 4s] { run_trial(tab, looking) }
+  goal = "The baseline (trials 1, 3, 4) is 6.00 s, so the target is 3.00 s."
+  expect text_of(tab, ".standing") == "{goal} There's no full window to compare with it."
+
+  run_trial(tab, 3s)
+  expect text_of(tab, ".standing")
+    == "{goal} Recent looking (trials 5, 6, 7) is 4.00 s, which is above it."
+  expect text_of(tab, ".stage") == "Habituation: 6 counted, of 14 at most"
+
+  run_trial(tab, 2s)
+  expect text_of(tab, ".standing")
+    == "{goal} Recent looking (trials 6, 7, 8) is 3.00 s, which meets it."
+
+  run_trial(tab, 7s)
+  expect text_of(tab, ".stage") == "Test: 1 of 4 done"
+  expect bar_names(tab) == [
+    "Trial 1, Baseline, 8.0 s", "Trial 2, Excluded, 10.0 s", "Trial 3, Baseline, 6.0 s",
+    "Trial 4, Baseline, 4.0 s", "Trial 5, Counted, 5.0 s", "Trial 6, Compared, 4.0 s",
+    "Trial 7, Compared, 3.0 s", "Trial 8, Compared, 2.0 s", "Trial 9, Test, 7.0 s",
+  ]
+  expect tab.attribute(css(".bar.part-tested"), "style") == "height: 70%;"
+  expect tab.attribute(css(".target"), "style") == "bottom: 30%;"
+}
