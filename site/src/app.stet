@@ -1,10 +1,14 @@
+import router
 import widgets/dialog
 import ./rules/study { Study }
 import ./state/runner
+import ./views/baby_screen { BabyScreen }
 import ./views/console { ObserverConsole }
 
 view Page() {
-  if runner.session is some(session) {
+  if router.query("screen") is some(line) {
+    <BabyScreen line={line}/>
+  } else if runner.session is some(session) {
     <ObserverConsole session={session}/>
   } else {
     <main class="flow">

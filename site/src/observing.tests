@@ -4,7 +4,15 @@ import test_tabs { BrowserTab, css, open_tab, wait }
 pub fn start_session() -> BrowserTab {
   tab = open_tab("/")
   tab.click("Start session")
+  _ = open_screen(tab)
   tab
+}
+
+pub fn open_screen(observer: BrowserTab) -> BrowserTab {
+  address = observer.attribute("Open it", "href") else panic("a link has an address")
+  screen = open_tab("/{address}")
+  wait(100ms)
+  screen
 }
 
 pub fn start_practice() -> BrowserTab {

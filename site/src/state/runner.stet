@@ -5,7 +5,7 @@ import ../rules/practice { Baby, Practice }
 import ../rules/session { Session }
 import ../rules/study { Study }
 import ../rules/trial { Mishap }
-import ../rules/visit { Visit }
+import ../rules/visit { Cue, Visit }
 
 // This only sets how soon the screens follow. Times come from the clock, at each press and release.
 const tick = 40ms
@@ -25,6 +25,9 @@ pub live baby = @visit?.baby()
 pub live pose = @visit?.pose(@since_last_trial)
 pub live is_looking = not @holds.is_empty()
 
+// This names the picture, so package.stet lets only the line to the baby's screen call it.
+pub fn cue() -> Cue { @visit?.cue() else :blank }
+
 pub fn start(name: Str, study: Study, baby: Baby? = none) {
   practice = baby.map(chosen => Practice { baby: chosen, seed: Random.below(1 << 30) })
   @visit = Visit(page.uuid(), name, Clock.now(), study, Random.below(2) == 0, practice: practice)
@@ -43,6 +46,8 @@ pub fn lose_keyboard() {
   change(it => it.session.stop_trial(:lost_focus))
   @holds = []
 }
+
+pub fn lose_screen() { change(it => it.session.stop_trial(:lost_screen)) }
 
 // A press that's made during a trial mustn't start the next, even if that trial is just ending.
 pub fn go_on() {

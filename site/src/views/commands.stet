@@ -4,6 +4,7 @@ import widgets/shortcuts { Command, KeyCaps }
 import ../rules/session { Session }
 import ../rules/trial { Mishap }
 import ../state/runner
+import ../state/screen_link
 import ./prompts { prompt_for }
 
 pub type Action = go_on | exclude(Mishap) | restore | rest | end
@@ -29,11 +30,16 @@ pub fn available(session: Session) -> List<Command<Action>> {
 
 pub fn is_possible(chosen: Action, session: Session) -> Bool {
   match chosen {
-    :go_on | :end => not session.is_running()
+    :go_on => not session.is_running() and not waits_for_screen(session)
+    :end => not session.is_running()
     :exclude(_) => session.is_running() or session.open_trial() is not none
     :restore => session.open_trial()?.exclusion is some(:mishap(_))
     :rest => session.can_rest()
   }
+}
+
+pub fn waits_for_screen(session: Session) -> Bool {
+  session.step() is :trial(_) and screen_link.is_missing
 }
 
 pub fn run(chosen: Action) {

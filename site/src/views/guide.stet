@@ -4,6 +4,7 @@ import ../rules/gaze { Gaze }
 import ../rules/session { Session }
 import ../rules/trial { Kind, Trial }
 import ../rules/wording { kind_label, stopwatch }
+import ../state/screen_link
 import ./commands { CommandButton }
 import ./look_strip { LookStrip }
 import ./prompts { prompt_for }
@@ -12,6 +13,8 @@ pub view Guide(session: Session) {
   <section class="guide card" class.resting={session.step() is :rest(_)} aria-label="Guide">
     if session.phase is :running(kind, gaze) {
       <RunningTrial session={session} kind={kind} gaze={gaze}/>
+    } else if commands.waits_for_screen(session) {
+      <OpenScreen/>
     } else {
       <NextStep session={session}/>
     }
@@ -37,6 +40,27 @@ view RunningTrial(session: Session, kind: Kind, gaze: Gaze) {
       </div>
     </dl>
     <LookStrip looks={gaze.looks} elapsed={gaze.elapsed} span={@longest}/>
+  </div>
+}
+
+view OpenScreen() {
+  <div class="stack">
+    <hgroup role="status">
+      <h2>"Open the baby's screen"</h2>
+      <p class="advice">
+        "The pictures appear in a second window. Put it on a display that you can't see."
+      </p>
+    </hgroup>
+    <div class="row">
+      <a
+        class="button primary"
+        href="?screen={screen_link.line}"
+        target="_blank"
+        on.click.prevent={screen_link.open_screen()}
+      >
+        "Open it"
+      </a>
+    </div>
   </div>
 }
 

@@ -1,0 +1,57 @@
+// The observer's end of the line to the baby's screen, which is another window of this browser.
+// That window keeps saying that it's showing, and this one answers with what to show.
+import browser
+import json
+import page
+import ./runner
+
+pub const heartbeat = 500ms
+
+// After this much silence, each end takes the other to have gone.
+pub const patience = 3s
+
+pub const showing = "showing"
+pub const gone = "gone"
+
+// Each tab has its own line, so that practice in another tab can't reach a real baby's screen.
+pub var line = ""
+pub var is_connected = false
+
+pub live is_missing = runner.baby is none and not @is_connected
+
+pub fn open_screen() {
+  _ = window.open("?screen={@line}", @line, "popup,width=900,height=600")
+}
+
+task listen {
+  @line = Storage.get(:tab, "line") else page.uuid()
+  _ = Storage.set(:tab, "line", @line)
+  channel = BroadcastChannel(@line)
+  channel.on_message(event => {
+    message = event.data?.as_text()
+    if message == gone { disconnect() }
+    if message == showing {
+      stay_connected()
+      channel.post_message(json.encode(runner.cue()))
+    }
+  })
+
+  loop {
+    sent = runner.cue()
+    channel.post_message(json.encode(sent))
+    await until runner.cue() != sent
+  }
+}
+
+action stay_connected() {
+  restart if running
+
+  @is_connected = true
+  await sleep(patience)
+  disconnect()
+}
+
+fn disconnect() {
+  @is_connected = false
+  if @is_missing { runner.lose_screen() }
+}

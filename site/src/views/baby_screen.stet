@@ -1,0 +1,66 @@
+// The window that faces the baby. It shows what the observer's window tells it to.
+import browser
+import json
+import ../rules/visit { Cue }
+import ../state/screen_link { gone, heartbeat, patience, showing }
+import ./picture { PictureView }
+
+pub view BabyScreen(line: Text) {
+  var cue = Cue.blank
+  var is_in_use = false
+
+  action show(next: Cue) {
+    restart if running
+
+    @cue = next
+    if next is :picture(_) { @is_in_use = true }
+    await sleep(patience)
+    @cue = :blank
+  }
+
+  task follow_observer {
+    channel = BroadcastChannel(line)
+    channel.on_message(event => {
+      if json.try_decode<Cue>(event.data?.as_text() else "") is some(next) { show(next) }
+    })
+
+    window.on_pagehide(_ => channel.post_message(gone))
+    document.on_visibilitychange(_ => report(channel))
+    loop {
+      report(channel)
+      await sleep(heartbeat)
+    }
+  }
+
+  action fill_display() {
+    skip if running
+
+    @is_in_use = true
+    await document.document_element.request_fullscreen()
+  }
+
+  <main class="baby-screen dark" class.in-use={@is_in_use} on.dblclick={fill_display()}>
+    <title>"Baby's screen"</title>
+    match @cue {
+      :blank => {}
+      :attention_getter => <div
+        class="attention-getter"
+        role="img"
+        aria-label="Attention getter"
+      ></div>
+      :picture(picture) => <div class="stimulus"><PictureView picture={picture}/></div>
+    }
+    if not @is_in_use {
+      <aside class="card row">
+        <p>
+          "Put this window where only the baby can see it. Then click on the observer's window."
+        </p>
+        <button class="primary" on.click={fill_display()}>"Fill this display"</button>
+      </aside>
+    }
+  </main>
+}
+
+fn report(channel: BroadcastChannel) {
+  channel.post_message(if Window.is_visible() { showing } else { gone })
+}

@@ -1,0 +1,88 @@
+import test_tabs { BrowserTab, css, open_tab, wait }
+import ../observing { headline, look, open_screen, run_trial, verdict }
+
+with test_tabs
+
+fn shown(screen: BrowserTab) -> Text {
+  if screen.count(css("[role=img]")) == 0 { "nothing" } else { screen.name_of(css("[role=img]")) }
+}
+
+fn start_both() -> (BrowserTab, BrowserTab) {
+  tab = open_tab("/")
+  tab.click("Start session")
+  (tab, open_screen(tab))
+}
+
+test "no trial starts until the baby's screen is open" {
+  tab = open_tab("/")
+  tab.click("Start session")
+  tab.press("enter")
+  expect headline(tab) == "Open the baby's screen"
+  _ = open_screen(tab)
+  expect headline(tab) == "Ready for trial 1"
+}
+
+test "the baby's screen follows the session, and goes blank without an observer" {
+  (tab, screen) = start_both()
+  expect shown(screen) == "Attention getter"
+  for (key, expected) in [("b", "nothing"), ("enter", "Attention getter"), ("enter", "Bullseye")] {
+    tab.press(key)
+    wait(20ms)
+    expect shown(screen) == expected
+  }
+
+  tab.close()
+  wait(4s)
+  expect shown(screen) == "nothing"
+}
+
+test "hiding the baby's screen excludes the trial" {
+  (tab, screen) = start_both()
+  tab.press("enter")
+  look(tab, 2s)
+  screen.hide()
+  wait(100ms)
+  expect verdict(tab) == "Trial 1 is excluded. Baby's screen was closed or hidden."
+  expect headline(tab) == "Open the baby's screen"
+}
+
+test "two sessions at once each have their own screen" {
+  (first, first_screen) = start_both()
+  (second, second_screen) = start_both()
+  first.press("enter")
+  second.press("b")
+  wait(1s)
+  expect shown(first_screen) == "Bullseye" and shown(second_screen) == "nothing"
+}
+
+// Gives the first test picture, and all that the observer saw during and after each test trial.
+fn watch_tests() -> (Text, List<Text>) {
+  (tab, screen) = start_both()
+  for looking in [3s, 3s, 3s, 1s, 1s, 1s] { run_trial(tab, looking) }
+  var pictures = List<Text>(), seen = List<Text>()
+  for _ in 0..4 {
+    tab.press("enter")
+    look(tab, 2s)
+    pictures.push(shown(screen))
+    seen.push("{tab.title()} {tab.screen()}")
+    wait(2100ms)
+    seen.push("{tab.count(css(".novel"))} {tab.screen()}")
+  }
+
+  expect pictures[0] != pictures[1] and pictures[..2] == pictures[2..]
+  tab.close()
+  screen.close()
+  (pictures[0], seen)
+}
+
+test "the observer sees exactly the same, whichever test picture comes first" {
+  set_time_limit(120s)
+  (first_picture, first_view) = watch_tests()
+  for _ in 0..12 {
+    (picture, seen) = watch_tests()
+    expect seen == first_view
+    if picture != first_picture { return }
+  }
+
+  panic("the order of the test pictures never changed")
+}
