@@ -3,6 +3,7 @@ import widgets/dialog
 import ./rules/study { Study }
 import ./state/runner
 import ./views/baby_screen { BabyScreen }
+import ./views/results { Results }
 import ./views/console { ObserverConsole }
 
 view Page() {
@@ -10,6 +11,8 @@ view Page() {
     <BabyScreen line={line}/>
   } else if runner.session is some(session) {
     <ObserverConsole session={session}/>
+  } else if router.query("session") is some(id) {
+    <main class="flow"><Results id={id}/></main>
   } else {
     <main class="flow">
       <h1>"Second Look"</h1>

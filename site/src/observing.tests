@@ -39,3 +39,37 @@ pub fn text_of(tab: BrowserTab, selector: Str) -> Text { tab.texts(css(selector)
 pub fn headline(tab: BrowserTab) -> Text { text_of(tab, ".guide h2") }
 
 pub fn verdict(tab: BrowserTab) -> Text { text_of(tab, ".verdict p") }
+
+// Runs a whole session, with an excluded trial in each stage, a break and a glance away. The first
+// test picture gets 7 s and 5 s, and the other gets 3 s and 1 s. Gives the tab, and the test
+// pictures in the order that the baby's screen showed them.
+pub fn run_whole_session() -> (BrowserTab, Text, Text) {
+  tab = open_tab("/")
+  tab.click("Start session")
+  screen = open_screen(tab)
+  tab.press("enter")
+  look(tab, 3s)
+  wait(1s)
+  look(tab, 2s)
+  wait(2100ms)
+  run_trial(tab, 9s)
+  tab.press("f")
+  tab.press("enter")
+  for looking in [4s, 3s, 2s, 2s, 1500ms] { run_trial(tab, looking) }
+
+  var shown = List<Text>()
+  for looking in [7s, 500ms, 3s, 5s, 1s] {
+    tab.press("enter")
+    look(tab, looking)
+    shown.push(screen.name_of(css(".picture")))
+    wait(2100ms)
+  }
+
+  tab.click("Finish and see results")
+  (tab, shown[0], shown[1])
+}
+
+pub fn end_session(tab: BrowserTab) {
+  tab.click("End session")
+  tab.click("End it")
+}

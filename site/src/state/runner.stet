@@ -1,6 +1,8 @@
 // The visit that's under way. This feeds it the clock and the observer's key, and shares only the
 // parts of it that the observer may see.
 import page
+import router
+import ./archive
 import ../rules/practice { Baby, Practice }
 import ../rules/session { Session }
 import ../rules/study { Study }
@@ -33,10 +35,13 @@ pub fn start(name: Str, study: Study, baby: Baby? = none) {
   @visit = Visit(page.uuid(), name, Clock.now(), study, Random.below(2) == 0, practice: practice)
   @holds = []
   @caught_up_to = Clock.monotonic()
+  save()
 }
 
 pub fn set_held(hold: Hold, is_held: Bool) {
+  if @holds.has(hold) == is_held { return }
   catch_up()
+  if @is_running { save() }
   @holds.retain(other => other != hold)
   if is_held { @holds.push(hold) }
 }
@@ -72,16 +77,25 @@ pub fn end() { change(it => it.session.end()) }
 fn change(make_change: fn(edit Visit)) {
   catch_up()
   if edit @visit is some(visit) { make_change(edit visit) }
-  if @session?.outcome() is not none { @visit = none }
+  save()
+  if @visit is some(visit) and visit.session.outcome() is not none {
+    router.push("?session={visit.id}")
+    @visit = none
+  }
+}
+
+fn save() {
+  if @visit is some(visit) { archive.save(visit) }
 }
 
 // Gives the session the time that has passed, with the key as it has been all that while.
 fn catch_up() {
   time = Duration.from_ms((Clock.monotonic() - @caught_up_to).ms())
-  was_looking = @is_looking
+  (was_looking, was_running) = (@is_looking, @is_running)
   @caught_up_to += time
-  @since_last_trial = if @is_running { 0s } else { @since_last_trial + time }
+  @since_last_trial = if was_running { 0s } else { @since_last_trial + time }
   if edit @visit is some(visit) { visit.session.pass(time.ms(), was_looking) }
+  if was_running and not @is_running { save() }
 }
 
 task keep_time {

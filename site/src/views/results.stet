@@ -1,0 +1,68 @@
+// The results of one visit.
+import locale
+import ../rules/progress { standing }
+import ../rules/report { Report, report_on }
+import ../rules/study { Role }
+import ../rules/wording { seconds }
+import ../state/archive
+import ./chart { Chart }
+import ./picture { PictureView }
+import ./trial_table { TrialTable }
+
+pub view Results(id: Text) {
+  live visit = archive.find(id)
+
+  if @visit is some(visit) and report_on(visit) is some(report) {
+    <FullReport report={report}/>
+  } else if @visit is not none {
+    <p class="empty">"This session hasn't ended, so its results are still sealed."</p>
+  } else if not archive.is_loading {
+    <p class="empty">"This browser has no such session."</p>
+  }
+}
+
+view FullReport(report: Report) {
+  visit = report.visit
+  outcome = visit.session.outcome()?.label else ""
+
+  <header>
+    <hgroup>
+      <h1>{visit.participant}</h1>
+      <p class="about">"{visit.study_name} · {locale.date_time(visit.started)} · {outcome}"</p>
+    </hgroup>
+  </header>
+  <div class="card stack summary">
+    <h2 class="finding">{report.finding()}</h2>
+    <Figures report={report}/>
+    if not report.rows.is_empty() {
+      <Chart session={visit.session} roles={report.rows.map(row => row.role)}/>
+      <p class="standing">{standing(visit.session)}</p>
+    }
+  </div>
+  <h2>"Trials"</h2>
+  <TrialTable report={report}/>
+}
+
+view Figures(report: Report) {
+  <dl class="figures">
+    for role in Role.all {
+      <div class="with-picture">
+        <dt>
+          <span class="thumbnail">
+            <PictureView picture={report.visit.pictures.with_role(role)}/>
+          </span>
+          "{role.label}, test mean"
+        </dt>
+        <dd>{report.test_mean(role).map(seconds) else "–"}</dd>
+      </div>
+    }
+    <div>
+      <dt>"Share for the new picture"</dt>
+      <dd>{report.novelty_preference().map(share => "{share.to_fixed(0)}%") else "–"}</dd>
+    </div>
+    <div>
+      <dt>"Trials excluded"</dt>
+      <dd>"{report.rows.count(row => row.part is :excluded)} of {report.rows.size}"</dd>
+    </div>
+  </dl>
+}

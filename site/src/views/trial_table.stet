@@ -1,0 +1,65 @@
+import extra/data_table { column }
+import ../rules/report { Report, Row }
+import ./look_strip { LookStrip }
+
+const columns = [
+  column("trial", "Trial"),
+  column("stage", "Stage"),
+  column("picture", "Picture"),
+  column("looks", "Looks", has_data: false),
+  column("looking", "Looking (s)"),
+  column("length", "Length (s)"),
+  column("ending", "Ended by"),
+  column("part", "Used as", cell_class: "wrap"),
+]
+
+pub view TrialTable(report: Report) {
+  live table = data_table.table(
+    report.rows,
+    row => "{row.trial}",
+    columns,
+    default_sort: "trial",
+    is_paged: false,
+  )
+  live longest = report.rows.map(row => row.length.units).max() else 0
+
+  <data_table.Table
+    table={@table}
+    label="Trials"
+    empty="No trials were run."
+    cards={false}
+    class="trials"
+  >
+    view cell(row, field) {
+      match field {
+        "picture" => if row.role is :novel {
+          <strong class="new">"{row.picture} (new)"</strong>
+        } else {
+          {row.picture}
+        }
+        "looks" => <Looks report={report} row={row} span={max(1, @longest)}/>
+        "part" => <UsedAs row={row}/>
+        else => "{@table.cell_text(row, field)}"
+      }
+    }
+  </data_table.Table>
+}
+
+view Looks(report: Report, row: Row, span: Int) {
+  gaze = report.visit.session.trials[row.trial - 1].gaze
+
+  <div class="looks part-{row.part.name}" class.novel={row.part is :tested and row.role is :novel}>
+    <LookStrip looks={gaze.looks} elapsed={gaze.elapsed} span={span}/>
+  </div>
+}
+
+view UsedAs(row: Row) {
+  if row.part is :excluded {
+    <div class="warning">"Excluded: {row.reason}"</div>
+  } else {
+    <div>{row.part.label}</div>
+  }
+  if not row.break_after.is_empty() {
+    <small class="muted">"Then a break. {row.break_after}."</small>
+  }
+}
