@@ -1,4 +1,5 @@
 // What the experimenter decides before a session. The defaults are common in the literature.
+import fields
 import json { Json }
 
 pub type Tenths = Decimal(1)
@@ -36,6 +37,7 @@ pub data Criteria {
 }
 
 pub Criteria is Json
+pub Criteria is fields.Fields
 
 // The rules count time in whole milliseconds, so that no decision depends on rounding.
 pub fn milliseconds(seconds: Seconds) -> Int { seconds.units * 100 }

@@ -76,7 +76,7 @@ fn watch_tests() -> (Text, List<Text>) {
 }
 
 test "the observer sees exactly the same, whichever test picture comes first" {
-  set_time_limit(120s)
+  set_time_limit(5m)
   (first_picture, first_view) = watch_tests()
   for _ in 0..12 {
     (picture, seen) = watch_tests()

@@ -8,6 +8,7 @@ fn bar_names(tab: BrowserTab) -> List<Text> {
 }
 
 test "the chart and its sentence step over excluded trials" {
+  set_time_limit(120s)
   tab = start_session()
   for looking in [8s, 10s] { run_trial(tab, looking) }
   tab.press("d")

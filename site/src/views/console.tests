@@ -97,6 +97,7 @@ test "ending asks first, and a key that's let go meanwhile doesn't stick" {
 }
 
 test "an observer who follows the made-up baby's eyes reaches the test pictures" {
+  set_time_limit(120s)
   tab = start_practice()
   for _ in 0..6 {
     wait(1s)

@@ -1,5 +1,8 @@
 // The results of one visit.
+import browser
+import icons { Icon }
 import locale
+import ../rules/spreadsheet { to_csv }
 import ../rules/progress { standing }
 import ../rules/report { Report, report_on }
 import ../rules/study { Role }
@@ -21,6 +24,10 @@ pub view Results(id: Text) {
   }
 }
 
+pub fn download(reports: [Report], name: Str) {
+  Files.download(File([to_csv(reports)], "{name}.csv"))
+}
+
 view FullReport(report: Report) {
   visit = report.visit
   outcome = visit.session.outcome()?.label else ""
@@ -30,6 +37,10 @@ view FullReport(report: Report) {
       <h1>{visit.participant}</h1>
       <p class="about">"{visit.study_name} · {locale.date_time(visit.started)} · {outcome}"</p>
     </hgroup>
+    <button class="primary" on.click={download([report], "{visit.participant} trials")}>
+      <Icon name={icons.download}/>
+      "Download CSV"
+    </button>
   </header>
   <div class="card stack summary">
     <h2 class="finding">{report.finding()}</h2>

@@ -37,6 +37,11 @@ test "the results have every trial, with the picture that the baby was really sh
   expect text_of(tab, ".figures dd") == figures
   expect text_of(tab, ".bar.novel") == novel_bars
   expect text_of(tab, ".about").ends_with("Completed")
+
+  tab.click("Download CSV")
+  [file] = tab.downloads() else panic("one file was offered")
+  expect file.name == "P01 trials.csv" and file.text().lines().size == 13
+  expect file.text().lines()[2].contains(",excluded,Baby was fussy,Called for fussiness,")
 }
 
 test "a session that's ended before any trial has an empty report" {

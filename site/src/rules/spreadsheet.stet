@@ -1,0 +1,54 @@
+// The trial table as CSV. Every line repeats its session's details, so that files can be stacked.
+import csv
+import fields
+import ./criteria { Criteria }
+import ./gaze { Look }
+import ./report { ExactSeconds, Report, Row }
+
+const visit_columns: List<Text> = [
+  "study", "participant", "started", "practice", "outcome", "habituated",
+]
+
+const trial_columns: List<Text> = [
+  "trial", "stage", "picture", "role", "looking_s", "length_s", "looks_s", "ended_by", "used_as",
+  "exclusion_reason", "break_after",
+]
+
+pub fn to_csv(reports: [Report]) -> Text {
+  var out = csv.Writer.for_people(',')
+  criteria_columns = fields.values(Criteria {}).map(field => "criteria_{field.name}")
+  out.write_row(visit_columns + trial_columns + criteria_columns)
+  for report in reports {
+    criteria_cells = fields.values(report.visit.session.criteria).map(field => field.text)
+    for row in report.rows {
+      out.write_row(visit_cells(report) + trial_cells(report, row) + copy criteria_cells)
+    }
+  }
+
+  // Without this mark, Excel misreads accents.
+  "\u{feff}{out.take_text()}"
+}
+
+fn visit_cells(report: Report) -> List<Text> {
+  visit = report.visit
+  [
+    visit.study_name,
+    visit.participant,
+    "{visit.started}",
+    "{visit.baby() is not none}",
+    visit.session.outcome()?.name else "",
+    "{report.trials_to_habituate() is not none}",
+  ]
+}
+
+fn trial_cells(report: Report, row: Row) -> List<Text> {
+  looks = report.visit.session.trials[row.trial - 1].gaze.looks
+  [
+    "{row.trial}", row.stage, row.picture, row.role.name, "{row.looking}", "{row.length}",
+    looks.map(span_of).join("; "), row.ending, row.part.name, row.reason, row.break_after,
+  ]
+}
+
+fn span_of(look: Look) -> Text {
+  "{ExactSeconds.units(look.start)} to {ExactSeconds.units(look.end)}"
+}
