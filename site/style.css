@@ -21,6 +21,12 @@
 .part-tested, .part-excluded { --part-color: var(--familiar); }
 .novel { --part-color: var(--novel); }
 
+.card-grid {
+  display: grid;
+  grid-template-columns: repeat(auto-fit, minmax(min(26rem, 100%), 1fr));
+  gap: 1.5rem;
+}
+
 kbd { border-radius: 4px; }
 h1, h2 { font-family: var(--font-heading); }
 

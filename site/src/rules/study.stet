@@ -30,6 +30,10 @@ pub fn Pictures.with_role(self, role: Role) -> Picture {
   if role is :familiar { @familiar } else { @novel }
 }
 
+pub fn Pictures.choose(edit self, role: Role, picture: Picture) {
+  if role is :familiar { @familiar = picture } else { @novel = picture }
+}
+
 pub data Study {
   name: Text = "My first study",
   criteria: Criteria = Criteria {},

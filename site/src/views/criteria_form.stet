@@ -1,0 +1,179 @@
+// The study's criteria. Each one is saved as soon as it has been entered.
+import ../rules/criteria { Criteria, Seconds }
+import ../state/setup { change }
+
+pub view CriteriaForm(criteria: Criteria) {
+  <div class="card-grid">
+    <TrialCriteria criteria={criteria}/>
+    <SwitchCriteria criteria={criteria}/>
+    <BreakCriteria criteria={criteria}/>
+    <LengthCriteria criteria={criteria}/>
+  </div>
+}
+
+view TrialCriteria(criteria: Criteria) {
+  <Group title="When a trial ends">
+    <SecondsSetting
+      label="Look away"
+      hint="A briefer glance doesn't end the trial, and isn't counted as looking."
+      seconds={criteria.look_away}
+      on.enter={change(it => it.criteria.look_away = value)}
+    />
+    <SecondsSetting
+      label="Longest trial"
+      hint="The trial ends now, even if the baby is looking."
+      seconds={criteria.longest_trial}
+      on.enter={change(it => it.criteria.longest_trial = value)}
+    />
+    <SecondsSetting
+      label="Wait for a first look"
+      hint="With no look by now, the trial ends and is excluded."
+      seconds={criteria.first_look_wait}
+      on.enter={change(it => it.criteria.first_look_wait = value)}
+    />
+    <SecondsSetting
+      label="Least looking"
+      hint="A trial with less than this in all is excluded."
+      seconds={criteria.least_looking}
+      on.enter={change(it => it.criteria.least_looking = value)}
+    />
+  </Group>
+}
+
+view SwitchCriteria(criteria: Criteria) {
+  <Group title="When looking has fallen enough">
+    <Setting
+      label="Target"
+      hint="Recent looking has to fall to this share of the baseline, or below."
+      unit="%"
+    >
+      <input
+        aria-label="Target"
+        inputmode="numeric"
+        value={criteria.percent}
+        on.change={change(it => it.criteria.percent = value)}
+      />
+    </Setting>
+    <Setting
+      label="Window"
+      hint="The baseline has this many trials, and so has recent looking."
+      unit="trials"
+    >
+      <input
+        aria-label="Window"
+        inputmode="numeric"
+        value={criteria.window}
+        on.change={change(it => it.criteria.window = value)}
+      />
+    </Setting>
+    <Setting label="Baseline" hint="Only later trials are ever compared with it.">
+      <select
+        aria-label="Baseline"
+        value={criteria.baseline}
+        on.change={change(it => it.criteria.baseline = value)}
+      >
+        <option value="first">"First window"</option>
+        <option value="longest">"Longest window"</option>
+      </select>
+    </Setting>
+    <Setting label="Compare" hint="Slide the window at each trial, or wait for a whole new block.">
+      <select
+        aria-label="Compare"
+        value={criteria.stride}
+        on.change={change(it => it.criteria.stride = value)}
+      >
+        <option value="sliding">"At every trial"</option>
+        <option value="blocks">"In blocks"</option>
+      </select>
+    </Setting>
+  </Group>
+}
+
+view BreakCriteria(criteria: Criteria) {
+  <Group title="When to call a break">
+    <Setting
+      label="Exclusions in a row"
+      hint="This many call a break. So does one fussy trial."
+      unit="trials"
+    >
+      <input
+        aria-label="Exclusions in a row"
+        inputmode="numeric"
+        value={criteria.exclusions_for_break}
+        on.change={change(it => it.criteria.exclusions_for_break = value)}
+      />
+    </Setting>
+    <Setting
+      label="Most breaks"
+      hint="If another is needed, the session stops. Breaks that you choose to take are free."
+      unit="breaks"
+    >
+      <input
+        aria-label="Most breaks"
+        inputmode="numeric"
+        value={criteria.most_breaks}
+        on.change={change(it => it.criteria.most_breaks = value)}
+      />
+    </Setting>
+  </Group>
+}
+
+view LengthCriteria(criteria: Criteria) {
+  <Group title="How long a session runs">
+    <Setting
+      label="Most habituation trials"
+      hint="Excluded trials don't count toward this."
+      unit="trials"
+    >
+      <input
+        aria-label="Most habituation trials"
+        inputmode="numeric"
+        value={criteria.most_trials}
+        on.change={change(it => it.criteria.most_trials = value)}
+      />
+    </Setting>
+    <Setting label="At that limit" hint="Either way, the baby is reported as not habituated.">
+      <select
+        aria-label="At that limit"
+        value={criteria.at_limit}
+        on.change={change(it => it.criteria.at_limit = value)}
+      >
+        <option value="go_on">"Test anyway"</option>
+        <option value="stop">"Stop"</option>
+      </select>
+    </Setting>
+    <Setting
+      label="Test pairs"
+      hint="The two pictures take turns. A secret coin toss picks the first."
+      unit="pairs"
+    >
+      <input
+        aria-label="Test pairs"
+        inputmode="numeric"
+        value={criteria.test_pairs}
+        on.change={change(it => it.criteria.test_pairs = value)}
+      />
+    </Setting>
+  </Group>
+}
+
+view Group(title: Str, children: view()) {
+  <div class="card" role="group" aria-label={title}><h2>{title}</h2>children()</div>
+}
+
+view Setting(label: Str, hint: Str, unit: Str = "", children: view()) {
+  <label class="setting">
+    <span>{label} <small class="muted">{hint}</small></span>
+    if unit.is_empty() {
+      children()
+    } else {
+      <span class="input">children() <span class="muted">{unit}</span></span>
+    }
+  </label>
+}
+
+view SecondsSetting(label: Str, hint: Str, seconds: Seconds, on.enter: Seconds) {
+  <Setting label={label} hint={hint} unit="seconds">
+    <input aria-label={label} inputmode="decimal" value={seconds} on.change={on.enter(value)}/>
+  </Setting>
+}

@@ -1,0 +1,47 @@
+// Where the experimenter sets up the study.
+import ../rules/study { Drawing, Picture, Role }
+import ../state/setup
+import ./criteria_form { CriteriaForm }
+import ./picture { PictureView }
+
+pub view StudyPage() {
+  <header>
+    <hgroup>
+      <h1>"Study"</h1><p>"Changes are saved as you make them, and apply from the next session."</p>
+    </hgroup>
+    <label>
+      "Study name"
+      <input value={setup.study.name} on.input={setup.change(it => it.name = copy value)}/>
+    </label>
+  </header>
+  if setup.study.problem() is some(problem) {
+    <p class="alert danger problem" role="alert">{problem}</p>
+  }
+  <div class="card-grid">
+    for role in Role.all { <PicturePicker role={role}/> }
+  </div>
+  <CriteriaForm criteria={setup.study.criteria}/>
+}
+
+view PicturePicker(role: Role) {
+  live chosen = setup.study.pictures.with_role(role)
+  live choices = Drawing.all.map(drawing => Picture.drawn(drawing))
+
+  <div class="card stack">
+    <div class="row">
+      <h2>"{role.label} picture"</h2><span class="muted chosen">{@chosen.label()}</span>
+    </div>
+    <div class="choices">
+      for i, picture in @choices key i {
+        <button
+          class="plain"
+          aria-label="{role.label}: {picture.label()}"
+          aria-pressed={picture == @chosen}
+          on.click={setup.change(it => it.pictures.choose(role, picture))}
+        >
+          <PictureView picture={picture}/>
+        </button>
+      }
+    </div>
+  </div>
+}

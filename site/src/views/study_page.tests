@@ -1,0 +1,69 @@
+import test_tabs { css, open_tab, role, wait }
+import ../observing { headline, look, open_screen, verdict }
+
+with test_tabs
+
+const entries: [(Str, Str)] = [
+  ("Study name", "Stars"),
+  ("Look away", "1.5"),
+  ("Longest trial", "30.5"),
+  ("Wait for a first look", "6.5"),
+  ("Least looking", "0.7"),
+  ("Target", "65"),
+  ("Window", "4"),
+  ("Baseline", "longest"),
+  ("Compare", "blocks"),
+  ("Exclusions in a row", "5"),
+  ("Most breaks", "0"),
+  ("Most habituation trials", "9"),
+  ("At that limit", "stop"),
+  ("Test pairs", "3"),
+]
+
+test "every criterion is kept through a reload" {
+  tab = open_tab("/?view=study")
+  for (label, text) in entries { tab.type(label, text) }
+  tab.press("tab")
+  tab.reload()
+  for (label, text) in entries { expect tab.value(label) == text }
+}
+
+test "an entry that's out of range, or isn't a number, isn't saved" {
+  tab = open_tab("/?view=study")
+  for (label, text) in [
+    ("Look away", "0"), ("Target", "100"), ("Window", "few"), ("Most breaks", ""),
+  ] {
+    before = tab.value(label)
+    tab.type(label, text)
+    tab.press("tab")
+    expect tab.value(label) == before
+  }
+}
+
+test "criteria that no baby could meet are pointed out" {
+  tab = open_tab("/?view=study")
+  tab.type("Most habituation trials", "5")
+  tab.press("tab")
+  expect tab.has_text(css(".problem"), "Two separate windows of 3 need 6 trials")
+}
+
+test "a session follows the study, even its last entry before leaving" {
+  tab = open_tab("/?view=study")
+  tab.click("Familiar: Star")
+  for (label, text) in [("Window", "1"), ("Target", "80"), ("Look away", "0.5")] {
+    tab.type(label, text)
+  }
+
+  tab.click(role(:link, "Run"))
+  tab.click("Start session")
+  screen = open_screen(tab)
+  for looking in [2s, 1600ms] {
+    tab.press("enter")
+    look(tab, looking)
+    expect screen.name_of(css(".picture")) == "Star"
+    wait(600ms)
+  }
+
+  expect verdict(tab) == "Trial 2 had 1.6 s of looking."
+    and headline(tab) == "Time for the test pictures"
+}
