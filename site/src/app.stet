@@ -3,7 +3,7 @@ import router
 import site
 import widgets/dialog
 import ./state/runner
-import ./state/setup
+import ./views/home { Home }
 import ./views/baby_screen { BabyScreen }
 import ./views/console { ObserverConsole }
 import ./views/results { Results }
@@ -45,8 +45,7 @@ view Desk() {
       } else if @place == "study" {
         <StudyPage/>
       } else {
-        <button on.click={runner.start("P01", setup.study)}>"Start session"</button>
-        <button on.click={runner.start("Ada", setup.study, baby: :ada)}>"Practice with Ada"</button>
+        <Home/>
       }
     </main>
   </div>

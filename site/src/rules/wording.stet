@@ -1,4 +1,5 @@
 // How times and trials are written, wherever they appear.
+import ./criteria { Criteria }
 import ./gaze { Ending }
 import ./trial { Kind }
 
@@ -20,6 +21,14 @@ pub table ending_label(ending: Ending) -> Str {
   :never_looked => "No look"
   :time_up      => "Time limit"
   :stopped      => "Cut short"
+}
+
+pub fn criteria_summary(criteria: Criteria) -> Text {
+  window = criteria.window.with_noun("trial", "trials")
+  recent = if criteria.stride is :sliding { "the last {window}" } else { "a block of {window}" }
+  ending = "A trial ends after {criteria.look_away} s away, or at {criteria.longest_trial} s."
+  target = "{criteria.percent}% of the {criteria.baseline.name} {criteria.window}"
+  "{ending} The test begins when looking in {recent} falls to {target}."
 }
 
 expect stopwatch(999) == "0.9 s" and stopwatch(12_000) == "12.0 s"

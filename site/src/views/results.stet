@@ -6,7 +6,7 @@ import ../rules/spreadsheet { to_csv }
 import ../rules/progress { standing }
 import ../rules/report { Report, report_on }
 import ../rules/study { Role }
-import ../rules/wording { seconds }
+import ../rules/wording { criteria_summary, seconds }
 import ../state/archive
 import ./chart { Chart }
 import ./picture { PictureView }
@@ -50,7 +50,7 @@ view FullReport(report: Report) {
       <p class="standing">{standing(visit.session)}</p>
     }
   </div>
-  <h2>"Trials"</h2>
+  <hgroup><h2>"Trials"</h2><p>{criteria_summary(visit.session.criteria)}</p></hgroup>
   <TrialTable report={report}/>
 }
 

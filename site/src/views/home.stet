@@ -1,0 +1,95 @@
+// The first screen, where a practice or a real session is started.
+import icons { Icon }
+import ../rules/practice { Baby, Practice }
+import ../rules/rehearsal { rehearse }
+import ../rules/wording { criteria_summary }
+import ../state/archive
+import ../state/runner
+import ../state/setup
+import ./baby_face { BabyFace }
+import ./chart { Chart }
+
+live problem = setup.study.problem()
+
+pub view Home() {
+  <hgroup class="welcome">
+    <h1>"Show a picture until the baby is bored. " <em>"Then show a new one."</em></h1>
+    <p>
+      "You hold a key while the baby looks. This page ends each trial, calls the breaks and knows "
+      "when to switch, without letting you see which test picture is up."
+    </p>
+  </hgroup>
+  if @problem is some(problem) {
+    <p class="alert danger problem">
+      <span>"{problem} " <a href="?view=study">"Change the study"</a></span>
+    </p>
+  }
+  <div class="card-grid">
+    <Practicing/>
+    <RealSession/>
+  </div>
+  if @problem is none { <Rehearsal/> }
+}
+
+view Practicing() {
+  <div class="card stack">
+    <h2>"Practice on a made-up baby"</h2>
+    <div class="babies">
+      for baby in Baby.all {
+        <button
+          class="plain"
+          aria-label="Practice with {baby.called}"
+          disabled={@problem is not none}
+          on.click={runner.start("{baby.called} (practice)", setup.study, baby: baby)}
+        >
+          <span class="portrait">
+            <BabyFace baby={baby} pose={if baby is :milo { :left } else { :looking }}/>
+          </span>
+          <strong>{baby.called}</strong>
+          <small class="muted">{baby.nature}</small>
+        </button>
+      }
+    </div>
+  </div>
+}
+
+view RealSession() {
+  var typed = ""
+  live participant = if @typed.is_blank() { archive.unused_code } else { @typed.trim() }
+
+  <form class="card" on.submit={runner.start(@participant, setup.study)}>
+    <h2>"Run a real session"</h2>
+    <p class="criteria">
+      "{criteria_summary(setup.study.criteria)} " <a href="?view=study">"Change the criteria"</a>
+    </p>
+    <p class="muted">
+      "You'll need a second display that faces the baby. Everything stays in this browser."
+    </p>
+    <div class="starting">
+      <label>
+        "Participant code" <input value={edit @typed} placeholder={archive.unused_code}/>
+      </label>
+      <button class="primary" disabled={@problem is not none}>"Start session"</button>
+    </div>
+  </form>
+}
+
+view Rehearsal() {
+  var seed = 0
+  var opened_at = Clock.now()
+  live baby = Baby.all[@seed % Baby.all.size]
+  live report = rehearse(setup.study, Practice { baby: @baby, seed: @seed }, @opened_at)
+
+  <div class="card">
+    <div class="row">
+      <hgroup>
+        <h2>"How your study might go with {@baby.called}"</h2>
+        <p class="rehearsed">{@report.finding()}</p>
+      </hgroup>
+      <button class="ghost end" on.click={@seed += 1}>
+        <Icon name={icons.dices}/>"Another baby"
+      </button>
+    </div>
+    <Chart session={@report.visit.session} roles={@report.rows.map(row => row.role)}/>
+  </div>
+}

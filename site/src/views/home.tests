@@ -1,0 +1,37 @@
+import test_tabs { css, open_tab, role }
+import ../observing { end_session, text_of }
+
+with test_tabs
+
+test "a session without a code gets the next unused one" {
+  tab = open_tab("/")
+  for (typed, expected) in [("", "P01"), (" P02 ", "P02"), ("  ", "P03")] {
+    tab.type("Participant code", typed)
+    tab.click("Start session")
+    expect text_of(tab, "h1") == expected
+    end_session(tab)
+    tab.click(role(:link, "Run"))
+  }
+}
+
+test "a study that has the same picture twice can't be started" {
+  tab = open_tab("/?view=study")
+  tab.click("New: Bullseye")
+  tab.click(role(:link, "Run"))
+  expect tab.has_text(css(".problem"), "The new picture has to differ")
+  expect tab.is_disabled("Start session") and tab.is_disabled("Practice with Ada")
+}
+
+test "the summary and the rehearsal follow the criteria" {
+  tab = open_tab("/?view=study")
+  for (label, text) in [("Window", "2"), ("Target", "65"), ("Test pairs", "3")] {
+    tab.type(label, text)
+  }
+
+  tab.click(role(:link, "Run"))
+  expect tab.has_text(css(".criteria"), "A trial ends after 2.0 s away, or at 20.0 s.")
+  expect tab.has_text(css(".criteria"), "the last 2 trials falls to 65% of the first 2.")
+  expect tab.count(css(".bar.part-baseline")) == 2 and tab.count(css(".bar.novel")) == 3
+  tab.click("Another baby")
+  expect tab.is_visible("How your study might go with Milo")
+}
