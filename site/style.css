@@ -24,9 +24,10 @@
 .card-grid {
   display: grid;
   grid-template-columns: repeat(auto-fit, minmax(min(26rem, 100%), 1fr));
-  gap: 1.5rem;
+  gap: 1rem;
 }
 
+h2 { font-size: 1.25rem; }
 kbd { border-radius: 4px; }
 h1, h2 { font-family: var(--font-heading); }
 

@@ -9,7 +9,7 @@ const reaction_ms = 100
 // This always ends, since kept trials and breaks are both limited, and exclusions lead to breaks.
 pub fn rehearse(study: Study, practice: Practice, now: Moment) -> Report {
   var visit =
-    Visit("", practice.baby.called, now, study, practice.seed % 2 == 0, practice: practice)
+    Visit("", practice.baby.called, now, study, practice.seed % 2 == 0, practice: copy practice)
   while visit.session.outcome() is none {
     visit.go_on()
     while visit.session.is_running() { observe(edit visit) }

@@ -10,7 +10,7 @@ pub view BabyFace(baby: Baby, pose: Pose) {
     aria-label="{baby.called} is {pose.description}"
   >
     <path class="clothes" d="M92 300c2-52 40-78 108-78s106 26 108 78z"/>
-    <path class="bib" d="M146 228c0 40 24 58 54 58s54-18 54-58z"/>
+    <path class="bib" d="M146 230c0 38 24 56 54 56s54-18 54-56q-54-18-108 0z"/>
     <g class="head">
       <g class="ears"><circle cx="104" cy="152" r="19"/><circle cx="296" cy="152" r="19"/></g>
       <path

@@ -1,4 +1,5 @@
 .setting { grid-template-columns: 1fr 10rem; align-items: center; gap: 1rem; margin-top: 1rem; }
+.setting > * { grid-column: auto; }
 .setting small { display: block; font-weight: 400; }
 .setting input { min-width: 0; }
 .setting:has(:invalid) .input { border-color: var(--destructive); }

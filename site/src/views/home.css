@@ -20,4 +20,5 @@
 .babies button:hover .portrait { background: color-mix(in srgb, var(--looking) 45%, var(--card)); }
 
 form.card { display: flex; flex-direction: column; gap: 0.75rem; max-width: none; }
+form.card > p { margin: 0; }
 .starting { display: grid; grid-template-columns: 1fr auto; align-items: end; gap: 0.75rem; margin-top: auto; }

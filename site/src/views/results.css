@@ -1,5 +1,6 @@
 h1, .about { overflow-wrap: anywhere; }
 .summary { --gap: 1.25rem; padding: clamp(1rem, 3vw, 2rem); }
+.standing { max-width: none; }
 .finding { font-size: clamp(1.25rem, 3vw, 1.625rem); }
 
 .figures { display: flex; flex-wrap: wrap; gap: 1rem 2.5rem; margin: 0; }

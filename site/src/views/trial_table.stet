@@ -1,6 +1,8 @@
-import extra/data_table { column }
+import extra/data_table { Query, column }
 import ../rules/report { Report, Row }
 import ./look_strip { LookStrip }
+
+const rows_per_page = 100
 
 const columns = [
   column("trial", "Trial"),
@@ -14,12 +16,14 @@ const columns = [
 ]
 
 pub view TrialTable(report: Report) {
+  var query = Query { page_size: rows_per_page }
   live table = data_table.table(
     report.rows,
     row => "{row.trial}",
     columns,
+    @query,
     default_sort: "trial",
-    is_paged: false,
+    on.query: @query = value,
   )
   live longest = report.rows.map(row => row.length.units).max() else 0
 
@@ -43,6 +47,7 @@ pub view TrialTable(report: Report) {
       }
     }
   </data_table.Table>
+  if report.rows.size > rows_per_page { <data_table.Footer table={@table}/> }
 }
 
 view Looks(report: Report, row: Row, span: Int) {
