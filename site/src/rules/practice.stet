@@ -2,6 +2,7 @@
 import json { Json }
 import random { Rng }
 import ./criteria { Criteria, milliseconds }
+import ./study { Role }
 import ./gaze { Gaze, Look, Milliseconds }
 
 // `first_look` and `steady_look` are in milliseconds. `fading` is the share of a baby's interest
@@ -18,12 +19,19 @@ const bored_look = 1500.0
 // What the baby will really do in one trial.
 pub data Script { looks: List<Look>, cries_at: Int? = none }
 
-// There's a script for each trial that has been started.
-pub data Practice { baby: Baby, seed: Int, scripts: List<Script> = [] }
+// `favorite` is the picture that wins the baby back in the test. There's a script for each trial
+// that has been started.
+pub data Practice { baby: Baby, seed: Int, favorite: Role = :novel, scripts: List<Script> = [] }
 
 pub Practice is Json
 
-// `showings` is how many times the baby has seen the coming trial's picture.
+// Some real babies prefer the familiar picture, and one in four of these does. Otherwise a long
+// look would tell the observer which picture was showing.
+pub fn Practice.new(baby: Baby, seed: Int) -> Practice {
+  Practice { baby, seed, favorite: if seed % 4 == 3 { :familiar } else { :novel } }
+}
+
+// `showings` is how many trials have worn down the baby's interest in the coming picture.
 pub fn Practice.plan_trial(edit self, showings: Int, criteria: Criteria) {
   var dice = random.stream(@seed, @scripts.size)
   interest = bored_look + (@baby.first_look - bored_look) * @baby.fading.pow(F64(showings))

@@ -50,8 +50,12 @@ pub fn Visit.go_on(edit self) {
   if @session.is_running() { return }
   @session.go_on()
   :running(kind, _) = @session.phase else return
-  showings = @session.trials.count(trial => @role_in(trial.kind) == @role_in(kind))
+  showings = @session.trials.count(trial => @is_favorite(trial.kind) == @is_favorite(kind))
   if edit @practice is some(practice) { practice.plan_trial(showings, @session.criteria) }
+}
+
+fn Visit.is_favorite(self, kind: Kind) -> Bool {
+  kind is :test(_) and @practice?.favorite == @role_in(kind)
 }
 
 pub fn Visit.baby(self) -> Baby? { @practice?.baby }

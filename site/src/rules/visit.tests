@@ -32,3 +32,22 @@ test "a test trial that's run again shows the same picture" {
   _ = show(edit visit, [8000, 2000])
   expect show(edit visit, [3000, 0, 3000, 3000]) == ["Bullseye", "Checkers", "Checkers", "Bullseye"]
 }
+
+test "whatever a made-up baby does, it could have been either order" (baby: Baby, seed: u16) {
+  var visits = [(true, Role.novel), (false, Role.familiar)].map(((is_novel_first, favorite)) => {
+    Visit { ..short_visit(is_novel_first), practice: Practice { baby, seed, favorite } }
+  })
+
+  for edit visit in visits {
+    for looking in [8000, 2000, 3000, 3000, 3000, 3000] {
+      visit.go_on()
+      visit.session.pass(looking, true)
+      visit.session.pass(300_000, false)
+    }
+  }
+
+  expect visits[0].session.tests_kept() == 4
+  expect visits[0].practice?.scripts == visits[1].practice?.scripts
+}
+
+expect List.filled_by(100, seed => Practice(:ada, seed)).count(it => it.favorite is :familiar) == 25

@@ -31,7 +31,7 @@ pub live is_looking = not @holds.is_empty()
 pub fn cue() -> Cue { @visit?.cue() else :blank }
 
 pub fn start(name: Str, study: Study, baby: Baby? = none) {
-  practice = baby.map(chosen => Practice { baby: chosen, seed: Random.below(1 << 30) })
+  practice = baby.map(chosen => Practice(chosen, Random.below(1 << 30)))
   @visit = Visit(page.uuid(), name, Clock.now(), study, Random.below(2) == 0, practice: practice)
   @holds = []
   @caught_up_to = Clock.monotonic()

@@ -78,7 +78,7 @@ view Rehearsal() {
   var seed = 0
   var opened_at = Clock.now()
   live baby = Baby.all[@seed % Baby.all.size]
-  live report = rehearse(setup.study, Practice { baby: @baby, seed: @seed }, @opened_at)
+  live report = rehearse(setup.study, Practice(@baby, @seed), @opened_at)
 
   <div class="card">
     <div class="row">
