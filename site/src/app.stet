@@ -2,6 +2,9 @@ import icons { Icon }
 import router
 import site
 import widgets/dialog
+import widgets/toasts
+import ./state/archive
+import ./views/sessions { Sessions, Unfinished }
 import ./state/runner
 import ./views/home { Home }
 import ./views/baby_screen { BabyScreen }
@@ -12,6 +15,9 @@ import ./views/study_page { StudyPage }
 // Every screen is at one path and differs by its query, so any folder of any host can serve this.
 const config = site.Config { base: "./" }
 
+// A session is never deleted without asking.
+claim before archive.remove(_) { dialog.confirm returned true }
+
 view Page() {
   if router.query("screen") is some(line) {
     <BabyScreen line={line}/>
@@ -21,32 +27,49 @@ view Page() {
     <Desk/>
   }
   <dialog.ConfirmDialog/>
+  <toasts.ToastList/>
+}
+
+table Place | label: Str {
+  run       | "Run"
+  study     | "Study"
+  sessions  | "Sessions"
 }
 
 // What the experimenter sees when no session is under way.
 view Desk() {
-  live place = router.query("view") else "run"
+  live place = if router.query("session") is none {
+    Place.from_name(router.query("view") else "") else Place.run
+  } else {
+    Place.sessions
+  }
 
   <div class="shell">
     <header>
       <a class="brand" href="?view=run"><Icon name={icons.eye}/>"Second Look"</a>
       <nav>
-        <a href="?view=run" aria-current={if @place == "run" { "page" }}>
-          <Icon name={icons.baby}/>"Run"
-        </a>
-        <a href="?view=study" aria-current={if @place == "study" { "page" }}>
-          <Icon name={icons.sliders_horizontal}/>"Study"
-        </a>
+        <Link to={:run} from={@place}><Icon name={icons.baby}/></Link>
+        <Link to={:study} from={@place}><Icon name={icons.sliders_horizontal}/></Link>
+        <Link to={:sessions} from={@place}><Icon name={icons.chart_column}/></Link>
       </nav>
     </header>
     <main class="flow">
-      if router.query("session") is some(id) {
-        <Results id={id}/>
-      } else if @place == "study" {
-        <StudyPage/>
-      } else {
-        <Home/>
+      <Unfinished/>
+      match @place {
+        :run => <Home/>
+        :study => <StudyPage/>
+        :sessions => if router.query("session") is some(id) {
+          <Results id={id}/>
+        } else {
+          <Sessions/>
+        }
       }
     </main>
   </div>
+}
+
+view Link(to: Place, from: Place, children: view()) {
+  <a href="?view={to.name}" aria-current={if to == from { "page" }}>
+    children() {to.label}
+  </a>
 }

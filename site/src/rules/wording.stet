@@ -7,6 +7,8 @@ pub fn in_seconds(milliseconds: Int) -> F64 { F64(milliseconds) / 1000.0 }
 
 pub fn seconds(amount: F64) -> Text { "{amount.to_fixed(2)} s" }
 
+pub fn percentage(share: F64) -> Text { "{share.to_fixed(0)}%" }
+
 // This rounds down as a stopwatch does, so a limit never seems to be reached before it is.
 pub fn stopwatch(milliseconds: Int) -> Text {
   "{milliseconds / 1000}.{milliseconds % 1000 / 100} s"

@@ -1,18 +1,26 @@
 // Every visit that this browser has saved, whether or not it has ended.
 import json { Json }
+import page
 import storage
+import ../rules/report { report_on }
 import ../rules/visit { Visit }
 
-data Entry { visit: Visit }
+// A visit belongs to the page that saved it last, so that two tabs never run the same one.
+data Entry { visit: Visit, saved_by: Text }
 
 Entry is Json
 
+var this_page = page.uuid()
+
 live entries = storage.records<Entry>("visits")
 
+live visits = @entries.all.values().map(entry => entry.visit)
+
+pub live reports = @visits.filter_map(report_on)
+pub live unfinished = @visits.filter(visit => visit.session.outcome() is none)
 pub live is_loading = @entries.is_loading
 
-pub live unused_code =
-  first_unused_code(@entries.all.values().map(entry => entry.visit.participant))
+pub live unused_code = first_unused_code(@visits.map(visit => visit.participant))
 
 fn first_unused_code(used: [Text]) -> Text {
   var number = 1
@@ -22,4 +30,12 @@ fn first_unused_code(used: [Text]) -> Text {
 
 pub fn find(id: Str) -> Visit? { @entries.all.get(id)?.visit }
 
-pub fn save(visit: Visit) { @entries.set(visit.id, Entry { visit }) }
+pub fn save(visit: Visit) {
+  @entries.set(visit.id, Entry { visit, saved_by: @this_page })
+}
+
+pub fn is_taken_over(id: Str) -> Bool {
+  @entries.all.get(id) is some(entry) and entry.saved_by != @this_page
+}
+
+pub fn remove(id: Str) { @entries.remove(id) }

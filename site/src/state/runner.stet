@@ -2,6 +2,7 @@
 // parts of it that the observer may see.
 import page
 import router
+import widgets/toasts
 import ./archive
 import ../rules/practice { Baby, Practice }
 import ../rules/session { Session }
@@ -32,7 +33,12 @@ pub fn cue() -> Cue { @visit?.cue() else :blank }
 
 pub fn start(name: Str, study: Study, baby: Baby? = none) {
   practice = baby.map(chosen => Practice(chosen, Random.below(1 << 30)))
-  @visit = Visit(page.uuid(), name, Clock.now(), study, Random.below(2) == 0, practice: practice)
+  resume(Visit(page.uuid(), name, Clock.now(), study, Random.below(2) == 0, practice: practice))
+}
+
+pub fn resume(take saved: Visit) {
+  saved.session.stop_trial(:interrupted)
+  @visit = saved
   @holds = []
   @caught_up_to = Clock.monotonic()
   save()
@@ -105,6 +111,13 @@ task keep_time {
     await sleep(tick)
     catch_up()
   }
+}
+
+task give_way {
+  run while archive.is_taken_over(@visit?.id else "")
+
+  toasts.show("That session has moved to another tab.", kind: :warning)
+  @visit = none
 }
 
 task watch_keyboard {

@@ -6,7 +6,7 @@ import ../rules/spreadsheet { to_csv }
 import ../rules/progress { standing }
 import ../rules/report { Report, report_on }
 import ../rules/study { Role }
-import ../rules/wording { criteria_summary, seconds }
+import ../rules/wording { criteria_summary, percentage, seconds }
 import ../state/archive
 import ./chart { Chart }
 import ./picture { PictureView }
@@ -69,7 +69,7 @@ view Figures(report: Report) {
     }
     <div>
       <dt>"Share for the new picture"</dt>
-      <dd>{report.novelty_preference().map(share => "{share.to_fixed(0)}%") else "–"}</dd>
+      <dd>{report.novelty_preference().map(percentage) else "–"}</dd>
     </div>
     <div>
       <dt>"Trials excluded"</dt>

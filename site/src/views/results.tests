@@ -42,6 +42,10 @@ test "the results have every trial, with the picture that the baby was really sh
   [file] = tab.downloads() else panic("one file was offered")
   expect file.name == "P01 trials.csv" and file.text().lines().size == 13
   expect file.text().lines()[2].contains(",excluded,Baby was fussy,Called for fussiness,")
+
+  tab.visit("/?view=sessions")
+  expect text_of(tab, "tbody tr")
+    .ends_with(if first == "Checkers" { "Completed 6 75%" } else { "Completed 6 25%" })
 }
 
 test "a session that's ended before any trial has an empty report" {

@@ -1,0 +1,52 @@
+import test_tabs { becomes_true, css, open_tab, role, wait }
+import ../observing {
+  end_session, headline, look, run_trial, start_practice, start_session, text_of, verdict,
+}
+
+with test_tabs
+
+test "a reload keeps the session and its screen, and excludes the trial that it cut short" {
+  tab = start_session()
+  run_trial(tab, 3s)
+  tab.press("enter")
+  look(tab, 2s)
+  wait(100ms)
+  tab.reload()
+  wait(1s)
+  tab.click("Continue P01")
+  expect verdict(tab) == "Trial 2 is excluded. Page was closed during the trial."
+  expect headline(tab) == "Ready for trial 3" and text_of(tab, ".bar") == "3.0 | 2.0"
+}
+
+test "a session stays sealed in a second tab, and only one tab at a time can run it" {
+  first = start_practice()
+  run_trial(first, 2s)
+  second = open_tab("/?view=sessions")
+  expect second.is_visible("No session has ended yet. Try a practice, under Run.")
+  second.click("Continue Ada (practice)")
+  expect becomes_true(2s, () => first.is_visible("That session has moved to another tab."))
+  expect headline(first) == "" and headline(second) == "Ready for trial 2"
+}
+
+test "practice is listed but not downloaded, and deleting asks first" {
+  tab = start_session()
+  run_trial(tab, 2s)
+  end_session(tab)
+  tab.click(role(:link, "Run"))
+  tab.click("Practice with Ada")
+  run_trial(tab, 2s)
+  end_session(tab)
+  tab.click(role(:link, "Sessions"))
+  expect text_of(tab, "tbody a") == "Ada (practice) | P01"
+
+  tab.click("Download all but practice")
+  lines = tab.downloads()[0].text().lines()
+  expect lines.size == 2 and lines[1].contains("P01")
+
+  tab.click("Delete P01")
+  tab.click("Cancel")
+  tab.click("Delete Ada (practice)")
+  tab.click("Delete it")
+  tab.reload()
+  expect text_of(tab, "tbody a") == "P01"
+}
