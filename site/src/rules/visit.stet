@@ -1,10 +1,10 @@
 // A visit is a session together with what the observer mustn't know, which is the order of the test
 // pictures. That's private to this file.
 import json { Json }
-import ./practice { Baby, Pose, Practice }
+import ./practice { Baby, Pose, Practice, Script }
 import ./session { Session }
 import ./study { Picture, Pictures, Role, Study }
-import ./trial { Kind }
+import ./trial { Kind, Trial }
 
 pub type Visit {
   pub readonly id: Text,
@@ -59,6 +59,16 @@ fn Visit.is_favorite(self, kind: Kind) -> Bool {
 }
 
 pub fn Visit.baby(self) -> Baby? { @practice?.baby }
+
+pub fn Visit.script_for(self, trial: Trial) -> Script? { @practice?.scripts.get(trial.number - 1) }
+
+// For what percentage of these trials' time the observer's key matched a made-up baby's eyes.
+pub fn Visit.agreement(self, trials: [Trial]) -> F64? {
+  var agreed = 0
+  for trial in trials { agreed += (try @script_for(trial)).time_agreed(trial.gaze) }
+  length = trials.sum(trial => trial.gaze.elapsed)
+  if length == 0 { none } else { 100.0 * F64(agreed) / F64(length) }
+}
 
 // What a made-up baby is doing. Between trials, they take a while to calm down and turn back.
 pub fn Visit.pose(self, since_last_trial: Duration) -> Pose {

@@ -31,6 +31,11 @@ pub live is_looking = not @holds.is_empty()
 // This names the picture, so package.stet lets only the line to the baby's screen call it.
 pub fn cue() -> Cue { @visit?.cue() else :blank }
 
+pub fn last_trial_agreement() -> F64? {
+  current = try @visit
+  current.agreement([try current.session.trials.last()])
+}
+
 pub fn start(name: Str, study: Study, baby: Baby? = none) {
   practice = baby.map(chosen => Practice(chosen, Random.below(1 << 30)))
   resume(Visit(page.uuid(), name, Clock.now(), study, Random.below(2) == 0, practice: practice))

@@ -1,5 +1,7 @@
 import test_tabs { css, wait }
-import ../observing { headline, look, run_trial, start_practice, start_session, text_of, verdict }
+import ../observing {
+  end_session, headline, look, run_trial, start_practice, start_session, text_of, verdict,
+}
 
 with test_tabs
 
@@ -113,4 +115,21 @@ test "an observer who follows the made-up baby's eyes reaches the test pictures"
   }
 
   expect headline(tab) == "Time for the test pictures"
+}
+
+test "practice is scored trial by trial, and over the whole session" {
+  tab = start_practice()
+
+  // Ada's first look always outlasts these trials, so the key is right only while it's down.
+  for (missed, held, score) in [(500ms, 1500ms, "75%"), (400ms, 100ms, "20%")] {
+    tab.press("enter")
+    wait(missed)
+    look(tab, held)
+    tab.press("m")
+    expect tab.has_text(css(".coaching"), "Ada's eyes {score} of the time")
+  }
+
+  end_session(tab)
+  expect text_of(tab, ".figures dd").ends_with("2 of 2 | 64%")
+  expect tab.count(css(".look-strip.real")) == 2
 }

@@ -3,7 +3,7 @@
   display: flex;
   flex-direction: column;
   justify-content: space-between;
-  gap: 1.25rem;
+  gap: 0.75rem;
   padding: clamp(1rem, 2.5vw, 1.75rem);
 }
 
@@ -25,6 +25,8 @@ h2 { font-size: clamp(1.375rem, 3vw, 2rem); }
 }
 
 .looked dd { color: var(--looking); }
+
+.coaching { margin-top: auto; color: var(--looking); }
 
 .exclusions { display: grid; gap: 0.5rem; padding-top: 0.75rem; border-top: 1px solid var(--border); }
 .verdict { min-height: 2rem; }

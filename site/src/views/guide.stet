@@ -3,7 +3,8 @@ import ../rules/criteria { milliseconds }
 import ../rules/gaze { Gaze }
 import ../rules/session { Session }
 import ../rules/trial { Kind, Trial }
-import ../rules/wording { kind_label, stopwatch }
+import ../rules/wording { kind_label, percentage, stopwatch }
+import ../state/runner
 import ../state/screen_link
 import ./commands { CommandButton }
 import ./look_strip { LookStrip }
@@ -18,6 +19,7 @@ pub view Guide(session: Session) {
     } else {
       <NextStep session={session}/>
     }
+    if not session.is_running() and runner.baby is some(baby) { <Coaching name={baby.called}/> }
     <Exclusions session={session}/>
   </section>
 }
@@ -76,6 +78,17 @@ view NextStep(session: Session) {
       }
     </div>
   </div>
+}
+
+view Coaching(name: Str) {
+  <p class="coaching">
+    if runner.last_trial_agreement() is some(share) {
+      "In the last trial, your key matched {name}'s eyes {percentage(share)} of the time."
+    } else {
+      "You're behind the screen, so hold the key whenever {name} looks straight at you. "
+      "If {name} cries, press Fussy."
+    }
+  </p>
 }
 
 view Exclusions(session: Session) {

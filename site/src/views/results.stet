@@ -75,5 +75,8 @@ view Figures(report: Report) {
       <dt>"Trials excluded"</dt>
       <dd>"{report.rows.count(row => row.part is :excluded)} of {report.rows.size}"</dd>
     </div>
+    if report.visit.agreement(report.visit.session.trials) is some(share) {
+      <div><dt>"Your key matched the baby"</dt><dd>{percentage(share)}</dd></div>
+    }
   </dl>
 }

@@ -47,14 +47,23 @@ pub view TrialTable(report: Report) {
       }
     }
   </data_table.Table>
+  if report.visit.baby() is some(baby) {
+    <small class="muted">
+      "The thick strips are your key. The thin ones are when {baby.called} really looked."
+    </small>
+  }
   if report.rows.size > rows_per_page { <data_table.Footer table={@table}/> }
 }
 
 view Looks(report: Report, row: Row, span: Int) {
-  gaze = report.visit.session.trials[row.trial - 1].gaze
+  trial = report.visit.session.trials[row.trial - 1]
+  gaze = trial.gaze
 
   <div class="looks part-{row.part.name}" class.novel={row.part is :tested and row.role is :novel}>
     <LookStrip looks={gaze.looks} elapsed={gaze.elapsed} span={span}/>
+    if report.visit.script_for(trial) is some(script) {
+      <LookStrip class="real" looks={script.looks} elapsed={0} span={span}/>
+    }
   </div>
 }
 
