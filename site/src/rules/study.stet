@@ -11,11 +11,12 @@ pub table Drawing | label: Str {
   star            | "Star"
 }
 
-pub type Picture = drawn(Drawing)
+pub type Picture = drawn(Drawing) | own(file_name: Text)
 
 pub fn Picture.label(self) -> Text {
   match self {
     :drawn(drawing) => drawing.label
+    :own(file_name) => file_name
   }
 }
 
@@ -29,6 +30,8 @@ pub data Pictures { familiar: Picture = :drawn(:bullseye), novel: Picture = :dra
 pub fn Pictures.with_role(self, role: Role) -> Picture {
   if role is :familiar { @familiar } else { @novel }
 }
+
+pub fn Pictures.has(self, picture: Picture) -> Bool { @familiar == picture or @novel == picture }
 
 pub fn Pictures.choose(edit self, role: Role, picture: Picture) {
   if role is :familiar { @familiar = picture } else { @novel = picture }

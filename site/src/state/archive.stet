@@ -3,6 +3,7 @@ import json { Json }
 import page
 import storage
 import ../rules/report { report_on }
+import ../rules/study { Picture }
 import ../rules/visit { Visit }
 
 // A visit belongs to the page that saved it last, so that two tabs never run the same one.
@@ -29,6 +30,8 @@ fn first_unused_code(used: [Text]) -> Text {
 }
 
 pub fn find(id: Str) -> Visit? { @entries.all.get(id)?.visit }
+
+pub fn has_shown(picture: Picture) -> Bool { @visits.any(visit => visit.pictures.has(picture)) }
 
 pub fn save(visit: Visit) {
   @entries.set(visit.id, Entry { visit, saved_by: @this_page })

@@ -1,5 +1,6 @@
 // The pictures. Those that are built in are bold and simple, since young babies see little detail.
 import ../rules/study { Drawing, Picture }
+import ../state/gallery
 
 pub view PictureView(picture: Picture) {
   match picture {
@@ -12,6 +13,9 @@ pub view PictureView(picture: Picture) {
       <rect width="120" height="120" fill="white"/>
       <Shapes drawing={drawing}/>
     </svg>
+    :own(name) => if gallery.files.get(name) is some(file) {
+      <img class="picture" file={file} alt={name}/>
+    }
   }
 }
 

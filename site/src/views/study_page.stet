@@ -1,4 +1,7 @@
 // Where the experimenter sets up the study.
+import icons { Icon }
+import uploads
+import ../state/gallery
 import ../rules/study { Drawing, Picture, Role }
 import ../state/setup
 import ./criteria_form { CriteriaForm }
@@ -20,14 +23,21 @@ pub view StudyPage() {
   <div class="card-grid">
     for role in Role.all { <PicturePicker role={role}/> }
   </div>
+  if not gallery.unused.is_empty() {
+    <p>
+      <button class="link" on.click={gallery.remove_unused()}>
+        "Remove {gallery.unused.size.with_noun("unused picture", "unused pictures")}"
+      </button>
+    </p>
+  }
   <CriteriaForm criteria={setup.study.criteria}/>
 }
 
 view PicturePicker(role: Role) {
   live chosen = setup.study.pictures.with_role(role)
-  live choices = Drawing.all.map(drawing => Picture.drawn(drawing))
+  live choices = Drawing.all.map(drawing => Picture.drawn(drawing)) + gallery.pictures
 
-  <div class="card stack">
+  <div class="card stack picker">
     <div class="row">
       <h2>"{role.label} picture"</h2><span class="muted chosen">{@chosen.label()}</span>
     </div>
@@ -42,6 +52,16 @@ view PicturePicker(role: Role) {
           <PictureView picture={picture}/>
         </button>
       }
+      <uploads.FileButton
+        class="plain add"
+        aria-label="{role.label}: add your own"
+        accept="image/png,image/jpeg,image/gif,image/webp"
+        multiple={false}
+        on.files={for file in value { gallery.add(file, role) }}
+      >
+        <Icon name={icons.image_plus}/>
+        <small class="wide-only">"Yours"</small>
+      </uploads.FileButton>
     </div>
   </div>
 }

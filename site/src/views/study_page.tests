@@ -1,5 +1,6 @@
-import test_tabs { css, open_tab, role, wait }
-import ../observing { headline, look, open_screen, verdict }
+import codec
+import test_tabs { BrowserTab, becomes_true, css, open_tab, role, wait }
+import ../observing { end_session, headline, look, open_screen, verdict }
 
 with test_tabs
 
@@ -66,4 +67,40 @@ test "a session follows the study, even its last entry before leaving" {
 
   expect verdict(tab) == "Trial 2 had 1.6 s of looking."
     and headline(tab) == "Time for the test pictures"
+}
+
+const one_pixel = "R0lGODlhAQABAIAAAAAAAP///yH5BAEAAAAALAAAAAABAAEAAAIBRAA7"
+
+fn add_picture(tab: BrowserTab, name: Str, base64: Str) {
+  tab.add_file(name, "image/gif", codec.from_base64(base64) else panic("that's base64"))
+  tab.type(css(".picker:first-child input[type=file]"), name)
+}
+
+test "the experimenter's own picture reaches the baby's screen, and is kept with the session" {
+  tab = open_tab("/?view=study")
+  for name in ["spare.gif", "duck.gif"] {
+    add_picture(tab, name, one_pixel)
+    expect becomes_true(5s, () => tab.has_text(css(".chosen"), name))
+  }
+
+  tab.click(role(:link, "Run"))
+  tab.click("Start session")
+  screen = open_screen(tab)
+  tab.press("enter")
+  expect becomes_true(1s, () => screen.name_of(css("img.picture")) == "duck.gif")
+  tab.press("m")
+  end_session(tab)
+
+  tab.click(role(:link, "Study"))
+  tab.click("Familiar: Star")
+  tab.click("Remove 1 unused picture")
+  expect becomes_true(5s, () => not tab.is_visible("New: spare.gif"))
+  expect tab.is_visible("New: duck.gif")
+}
+
+test "a file that isn't a picture is refused" {
+  tab = open_tab("/?view=study")
+  add_picture(tab, "notes.gif", "aGVsbG8h")
+  expect becomes_true(5s, () => tab.is_visible("notes.gif isn't a PNG, JPEG, GIF or WebP picture."))
+  expect tab.texts(css(".chosen")) == ["Bullseye", "Checkers"]
 }
