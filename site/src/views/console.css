@@ -49,5 +49,6 @@ h1 { font-size: 1.375rem; overflow-wrap: anywhere; }
 .look-pad:only-child :global(svg) { width: 6rem; height: 6rem; }
 
 @media (max-width: 50rem) {
+  .stage { order: 1; width: 100%; }
   .console { grid-template: none / minmax(0, 1fr); align-content: start; gap: 0.75rem; padding: 0.5rem 0.75rem; }
 }

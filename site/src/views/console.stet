@@ -5,6 +5,7 @@ import ../rules/progress { stage, standing }
 import ../rules/session { Session }
 import ../state/runner
 import ./baby_face { BabyFace }
+import ./beeper { Beeper }
 import ./chart { Chart }
 import ./commands { CommandButton }
 import ./guide { Guide }
@@ -40,7 +41,8 @@ pub view ObserverConsole(session: Session) {
     <header class="row">
       <h1>{runner.participant}</h1>
       <p class="stage muted">{stage(session)}</p>
-      <CommandButton class="ghost end" command={commands.end} session={session}/>
+      <Beeper is_running={session.is_running()}/>
+      <CommandButton class="ghost" command={commands.end} session={session}/>
     </header>
     <div class="watching">
       if runner.baby is some(baby) and runner.pose is some(pose) {

@@ -133,3 +133,13 @@ test "practice is scored trial by trial, and over the whole session" {
   expect text_of(tab, ".figures dd").ends_with("2 of 2 | 64%")
   expect tab.count(css(".look-strip.real")) == 2
 }
+
+test "the beep is remembered, and leaves the keys working" {
+  tab = start_practice()
+  tab.click("Beep after trials")
+  run_trial(tab, 2s)
+  expect verdict(tab) == "Trial 1 had 2.0 s of looking."
+  tab.reload()
+  tab.click("Continue Ada (practice)")
+  expect tab.attribute("Beep after trials", "aria-pressed") == "true"
+}
