@@ -10,9 +10,9 @@ pub fn seconds(amount: F64) -> Text { "{amount.to_fixed(2)} s" }
 pub fn percentage(share: F64) -> Text { "{share.to_fixed(0)}%" }
 
 // This rounds down as a stopwatch does, so a limit never seems to be reached before it is.
-pub fn stopwatch(milliseconds: Int) -> Text {
-  "{milliseconds / 1000}.{milliseconds % 1000 / 100} s"
-}
+pub fn tenths(milliseconds: Int) -> Text { "{milliseconds / 1000}.{milliseconds % 1000 / 100}" }
+
+pub fn stopwatch(milliseconds: Int) -> Text { "{tenths(milliseconds)} s" }
 
 pub fn kind_label(kind: Kind) -> Text {
   if kind is :test(slot) { "Test {slot + 1}" } else { "Habituation" }

@@ -26,6 +26,7 @@ pub live participant = @visit?.participant else ""
 pub live is_running = @session?.is_running() == true
 pub live baby = @visit?.baby()
 pub live pose = @visit?.pose(@since_last_trial)
+pub live is_pad_held = @holds.any(hold => hold is :pointer(_))
 pub live is_looking = not @holds.is_empty()
 
 // This names the picture, so package.stet lets only the line to the baby's screen call it.

@@ -9,6 +9,7 @@ fn shown(screen: BrowserTab) -> Text {
 
 fn start_both() -> (BrowserTab, BrowserTab) {
   tab = open_tab("/")
+  tab.type("Participant code", "P01")
   tab.click("Start session")
   (tab, open_screen(tab))
 }

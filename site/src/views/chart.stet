@@ -2,9 +2,9 @@
 import ../rules/progress { Part, parts, target_seconds }
 import ../rules/session { Session }
 import ../rules/study { Role }
-import ../rules/wording { in_seconds }
+import ../rules/wording { in_seconds, tenths }
 
-data Bar { key number: Int, seconds: F64, part: Part, is_novel: Bool }
+data Bar { key number: Int, seconds: F64, label: Text, part: Part, is_novel: Bool }
 
 // Empty places are drawn up to this many, so that the first bars don't change width.
 const least_places = 10
@@ -22,14 +22,14 @@ pub view Chart(session: Session, roles: [Role] = []) {
           <div
             class="place"
             role="img"
-            aria-label="Trial {bar.number}, {bar.part.label}, {bar.seconds.to_fixed(1)} s"
+            aria-label="Trial {bar.number}, {bar.part.label}, {bar.label} s"
           >
             <div
               class="bar part-{bar.part.name}"
               class.novel={bar.is_novel}
               style.height="{100.0 * bar.seconds / @tallest}%"
             >
-              <span class="value">{bar.seconds.to_fixed(1)}</span>
+              <span class="value">{bar.label}</span>
             </div>
             <span class="tick">{bar.number}</span>
           </div>
@@ -51,6 +51,7 @@ fn bars_of(session: Session, roles: [Role]) -> List<Bar> {
   List.filled_by(used_as.size, i => Bar {
     number: i + 1,
     seconds: in_seconds(session.trials[i].gaze.looking_time()),
+    label: tenths(session.trials[i].gaze.looking_time()),
     part: used_as[i],
     is_novel: used_as[i] is :tested and roles.get(i) == :novel,
   })

@@ -43,15 +43,16 @@ pub fn waits_for_screen(session: Session) -> Bool {
 }
 
 pub fn run(chosen: Action) {
-  // With the focus left on a button, the next Enter would press that button again.
-  Window.focus("console")
   match chosen {
     :go_on => runner.go_on()
     :exclude(mishap) => runner.exclude(mishap)
     :restore => runner.restore()
     :rest => runner.rest()
-    :end => ask_to_end()
+    :end => return ask_to_end()
   }
+
+  // With the focus left on a button, the next Enter would press that button again.
+  if runner.session is not none { Window.focus("console") }
 }
 
 action ask_to_end() {
@@ -72,12 +73,16 @@ action ask_to_end() {
 }
 
 // The second half of a double click is ignored, since the button may have a new job by then.
+// A browser sends no click for a tap while another finger is down, as one may be on the pad.
 pub view CommandButton(command: Command<Action>, session: Session, ...button) {
+  live is_enabled = is_possible(command.id, session)
+
   <button
     type="button"
     aria-label={command.label}
-    disabled={not is_possible(command.id, session)}
+    disabled={not @is_enabled}
     on.click={if event.click_count <= 1 { run(command.id) } else { Window.focus("console") }}
+    on.pointerup={if event.touch and runner.is_pad_held and @is_enabled { run(command.id) }}
     ...
   >
     {command.label}

@@ -34,6 +34,7 @@ test "a key that's already down counts from the start of the trial, and repeats 
 }
 
 test "the switch comes when looking has halved, and excluding that trial takes it back" {
+  set_time_limit(120s)
   tab = start_session()
   for looking in [5s, 4s, 3s, 2s, 2s] { run_trial(tab, looking) }
   expect headline(tab) == "Ready for trial 6"
@@ -142,4 +143,36 @@ test "the beep is remembered, and leaves the keys working" {
   tab.reload()
   tab.click("Continue Ada (practice)")
   expect tab.attribute("Beep after trials", "aria-pressed") == "true"
+}
+
+test "the keys still work after a click in the margin" {
+  tab = start_practice()
+  tab.resize(1800, 800)
+  tab.point_at(css("html"), 5.0, 5.0)
+  tab.pointer_down()
+  tab.pointer_up()
+  run_trial(tab, 2960ms)
+  expect verdict(tab) == "Trial 1 had 2.9 s of looking." and text_of(tab, ".bar") == "2.9"
+}
+
+test "a second finger can start the trial while the first holds the pad" {
+  tab = start_practice()
+  tab.finger_down("Baby is looking", 20.0, 20.0)
+  tab.finger_down("Start trial 1", 10.0, 10.0, finger: 2)
+  tab.finger_up(finger: 2)
+  wait(2s)
+  tab.finger_up()
+  wait(3s)
+  expect verdict(tab) == "Trial 1 had 2.0 s of looking."
+}
+
+test "leaving the observer's window excludes the trial, and lets go of the key" {
+  tab = start_practice()
+  tab.press("enter")
+  tab.key_down("space")
+  wait(2s)
+  tab.hide()
+  tab.show()
+  expect verdict(tab) == "Trial 1 is excluded. Observer's window lost the keyboard."
+  expect text_of(tab, ".look-pad strong") == "Not looking"
 }

@@ -77,7 +77,13 @@ fn add_picture(tab: BrowserTab, name: Str, base64: Str) {
 }
 
 test "the experimenter's own picture reaches the baby's screen, and is kept with the session" {
-  tab = open_tab("/?view=study")
+  // The baby's screen is still open from an earlier session.
+  tab = open_tab("/")
+  tab.click("Start session")
+  screen = open_screen(tab)
+  end_session(tab)
+
+  tab.click(role(:link, "Study"))
   for name in ["spare.gif", "duck.gif"] {
     add_picture(tab, name, one_pixel)
     expect becomes_true(5s, () => tab.has_text(css(".chosen"), name))
@@ -85,7 +91,6 @@ test "the experimenter's own picture reaches the baby's screen, and is kept with
 
   tab.click(role(:link, "Run"))
   tab.click("Start session")
-  screen = open_screen(tab)
   tab.press("enter")
   expect becomes_true(1s, () => screen.name_of(css("img.picture")) == "duck.gif")
   tab.press("m")
