@@ -73,6 +73,11 @@ pub fn Script.pose_at(self, time: Milliseconds) -> Pose {
   [Pose.left, Pose.right, Pose.down][turned_at % 3]
 }
 
+// The looks that the baby had time for, in a trial that ended at `end`.
+pub fn Script.looks_until(self, end: Milliseconds) -> List<Look> {
+  @looks.filter(look => look.start < end).map(look => Look { ..look, end: min(look.end, end) })
+}
+
 // For how many milliseconds of a trial the observer's key matched what the baby was doing.
 pub fn Script.time_agreed(self, coded: Gaze) -> Int {
   real = @time_looking(0, coded.elapsed)

@@ -10,6 +10,9 @@ test "agreement leaves out looking that was missed, and looking that was imagine
   expect script.time_agreed(coded) == 3500
 }
 
+expect script.looks_until(4000).size == 1
+expect script.looks_until(5000).last() == Look { start: 4000, end: 5000 }
+
 test "the baby's pose follows the script" {
   expect [2999, 3000, 3999, 4000].map(time => script.pose_at(time))
     == [:looking, :left, :left, :looking]

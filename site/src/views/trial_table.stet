@@ -62,7 +62,7 @@ view Looks(report: Report, row: Row, span: Int) {
   <div class="looks part-{row.part.name}" class.novel={row.part is :tested and row.role is :novel}>
     <LookStrip looks={gaze.looks} elapsed={gaze.elapsed} span={span}/>
     if report.visit.script_for(trial) is some(script) {
-      <LookStrip class="real" looks={script.looks} elapsed={0} span={span}/>
+      <LookStrip class="real" looks={script.looks_until(gaze.elapsed)} elapsed={0} span={span}/>
     }
   </div>
 }
