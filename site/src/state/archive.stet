@@ -19,6 +19,7 @@ live visits = @entries.all.values().map(entry => entry.visit)
 
 pub live reports = @visits.filter_map(report_on)
 pub live unfinished = @visits.filter(visit => visit.session.outcome() is none)
+pub live unreadable_count = @entries.unreadable.size
 pub live is_loading = @entries.is_loading
 
 pub live unused_code = first_unused_code(@visits.map(visit => visit.participant))

@@ -59,6 +59,11 @@ pub view Sessions() {
       "Download all but practice"
     </button>
   </header>
+  if archive.unreadable_count > 0 {
+    <p class="alert danger">
+      "{archive.unreadable_count.with_noun("saved session", "saved sessions")} couldn't be read."
+    </p>
+  }
   <DataTable
     table={@table}
     label="Sessions"

@@ -50,3 +50,10 @@ test "practice is listed but not downloaded, and deleting asks first" {
   tab.reload()
   expect text_of(tab, "tbody a") == "P01"
 }
+
+test "a damaged session doesn't go missing in silence" {
+  tab = open_tab("/?view=sessions")
+  tab.store_file("visits/damaged", "[1, 2".bytes)
+  tab.reload()
+  expect tab.is_visible("1 saved session couldn't be read.")
+}
