@@ -7,5 +7,6 @@ limits site
   // The observer's view can't ask which picture is showing.
   only site/src/state/runner may use site/src/rules/visit.Visit.cue
   only site/src/state/screen_link may use site/src/state/runner.cue
+  only site/src/rules/report may use site/src/rules/visit.Visit.unblind
 
 ui site/

@@ -29,6 +29,15 @@ pub fn windows(trials: [Trial], criteria: Criteria) -> Windows {
     result.baseline.size == criteria.window and result.recent.size == criteria.window
   }
 
+  // With the usual criteria, the first and the last counted trials are compared as soon as they can
+  // be.
+  spec all = counted(trials)
+  claim if criteria.baseline is :first
+      and criteria.stride is :sliding
+      and all.size >= 2 * criteria.window {
+    result.baseline == all[..criteria.window] and result.recent == all[all.size - criteria.window..]
+  }
+
   kept = counted(trials)
   size = criteria.window
   if kept.size < size { return Windows {} }

@@ -86,6 +86,9 @@ pub type Cue = blank | attention_getter | picture(Picture)
 pub Cue is Json
 
 pub fn Visit.cue(self) -> Cue {
+  // No picture is ever up at a time when the order could be told.
+  claim if result is :picture(_) { @unblind() is none }
+
   if @session.phase is :running(kind, _) { return :picture(@pictures.with_role(@role_in(kind))) }
   if @session.step() is :trial(_) { :attention_getter } else { :blank }
 }
