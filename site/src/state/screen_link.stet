@@ -23,9 +23,17 @@ pub fn open_screen() {
   _ = window.open("?screen={@line}", @line, "popup,width=900,height=600")
 }
 
-task listen {
+// The line outlasts a reload, but it's only in storage while the page is away. A popup or a
+// duplicated tab gets a copy of that storage, and would answer the baby's screen too.
+fn take_line() {
   @line = Storage.get(:tab, "line") else page.uuid()
-  _ = Storage.set(:tab, "line", @line)
+  _ = Storage.set(:tab, "line", none)
+  window.on_pagehide(_ => _ = Storage.set(:tab, "line", @line))
+  window.on_pageshow(_ => _ = Storage.set(:tab, "line", none))
+}
+
+task listen {
+  take_line()
   channel = BroadcastChannel(@line)
   channel.on_message(event => {
     message = event.data?.as_text()

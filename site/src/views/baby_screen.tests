@@ -1,4 +1,4 @@
-import test_tabs { BrowserTab, css, open_tab, wait }
+import test_tabs { BrowserTab, css, open_blank_tab, open_tab, wait }
 import ../observing { headline, look, open_screen, run_trial, verdict }
 
 with test_tabs
@@ -54,6 +54,18 @@ test "two sessions at once each have their own screen" {
   second.press("b")
   wait(1s)
   expect shown(first_screen) == "Bullseye" and shown(second_screen) == "nothing"
+}
+
+test "a window that inherits the observer's storage doesn't blank the baby's screen" {
+  (tab, screen) = start_both()
+  popup = open_blank_tab()
+  for key in tab.stored_keys(:tab) { popup.store(:tab, key, tab.stored(:tab, key)) }
+  tab.press("enter")
+  popup.visit("/")
+  for _ in 0..10 {
+    wait(100ms)
+    expect shown(screen) == "Bullseye"
+  }
 }
 
 // Gives the first test picture, and all that the observer saw during and after each test trial.
