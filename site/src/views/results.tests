@@ -35,6 +35,11 @@ test "the results have every trial, with the picture that the baby was really sh
   expect text_of(tab, ".finding")
     == "Habituated after 6 counted trials, and looked longer at the {favorite} picture."
   expect text_of(tab, ".figures dd") == figures
+  expect tab.name_of(css(".with-picture:nth-child(1) .picture")) == "Bullseye"
+  expect tab.name_of(css(".with-picture:nth-child(2) .picture")) == "Checkers"
+  expect tab.count(css("tbody tr:nth-child(1) .look")) == 2
+  expect tab.attribute(css("tbody tr:nth-child(3) .look"), "width") == "4000"
+  expect tab.attribute(css("tbody tr:nth-child(3) .look-strip"), "viewBox") == "0 0 11000 1"
   expect text_of(tab, ".bar.novel") == novel_bars
   expect text_of(tab, ".about").ends_with("Completed")
 

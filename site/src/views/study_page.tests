@@ -65,6 +65,7 @@ test "a session follows the study, even its last entry before leaving" {
     wait(600ms)
   }
 
+  expect tab.has_text(css(".standing"), "is 2.00 s, so the target is 1.60 s.")
   expect verdict(tab) == "Trial 2 had 1.6 s of looking."
     and headline(tab) == "Time for the test pictures"
 }
