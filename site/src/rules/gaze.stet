@@ -51,6 +51,12 @@ pub fn Gaze.pass(edit self, time: Size, is_looking: Bool, criteria: Criteria) ->
     @time_away() < milliseconds(criteria.look_away)
   }
 
+  claim if result is some(:never_looked) {
+    @looks.is_empty() and @elapsed >= milliseconds(criteria.first_look_wait)
+  }
+
+  claim if result is some(:time_up) { @elapsed >= milliseconds(criteria.longest_trial) }
+  claim result is not some(:stopped)
   claim if result is none { @elapsed == old @elapsed + time }
 
   until_time_up = max(0, milliseconds(criteria.longest_trial) - @elapsed)
