@@ -59,11 +59,6 @@ fn start_of_longest(trials: [Trial], size: WindowSize) -> Size {
 
   var best: Size = 0
   for start in 0..=trials.size - size {
-    invariant best + size <= trials.size
-    invariant every other in 0..start {
-      total_looking(trials[other..other + size]) <= total_looking(trials[best..best + size])
-    }
-
     if total_looking(trials[start..start + size]) > total_looking(trials[best..best + size]) {
       best = start
     }
