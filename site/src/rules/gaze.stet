@@ -55,7 +55,15 @@ pub fn Gaze.pass(edit self, time: Size, is_looking: Bool, criteria: Criteria) ->
     @looks.is_empty() and @elapsed >= milliseconds(criteria.first_look_wait)
   }
 
-  claim if result is some(:time_up) { @elapsed >= milliseconds(criteria.longest_trial) }
+  claim if result is none and not is_looking and @looks.is_empty() {
+    @elapsed < milliseconds(criteria.first_look_wait)
+  }
+
+  // A trial runs up to its time limit, and never past it.
+  spec limit = milliseconds(criteria.longest_trial)
+  claim if result is some(:time_up) { @elapsed >= limit }
+  claim if result is none { @elapsed < limit }
+  claim @elapsed <= max(old @elapsed, limit)
   claim result is not some(:stopped)
   claim if result is none { @elapsed == old @elapsed + time }
 

@@ -45,6 +45,21 @@ pub type Session {
         and trial.gaze.looking_time() >= milliseconds(@criteria.least_looking)
     }
   }
+  // The pictures are told once a session has ended, so nothing can change it after that.
+  claim every method {
+    if old @phase is :ended(_) { identical(self, old self) }
+  }
+  claim every method {
+    @criteria == old @criteria and keeps_record(old @trials, @trials)
+  }
+
+// No trial is lost, and all that can change is whether the last one is excluded.
+spec fn keeps_record(before: [Trial], after: [Trial]) -> Bool {
+  before.size <= after.size and every i in 0..before.size {
+    after[i] == Trial { ..before[i], exclusion: after[i].exclusion }
+      and (i == before.size - 1 or after[i].exclusion == before[i].exclusion)
+  }
+}
 
 pub Session is Json
 
@@ -63,6 +78,19 @@ pub fn Session.tests_kept(self) -> Size {
 // What the observer should do now. It's worked out afresh each time, so excluding the last trial
 // also takes back whatever that trial had led to.
 pub fn Session.step(self) -> Step {
+  claim if result is :trial(kind) {
+    if kind is :test(slot) {
+      slot == @tests_kept() and slot < 2 * @criteria.test_pairs
+    } else {
+      not is_at_limit(@trials, @criteria)
+    }
+  }
+
+  // A fussy baby is never given another trial without a break.
+  claim if result is :trial(_) and @trials.last()?.exclusion is some(:mishap(:fussy)) {
+    any taken in @breaks { taken.after_trial >= @trials.size }
+  }
+
   if @phase is :ended(outcome) { return :finish(outcome) }
   if @phase is :resting { return :rest(:asked) }
   if @tests_kept() >= 2 * @criteria.test_pairs { return :finish(:completed) }
@@ -94,6 +122,11 @@ fn Session.cause_for_break(self) -> BreakCause? {
 
 // Takes the step that's due, which starts a trial, ends a break or finishes the session.
 pub fn Session.go_on(edit self) {
+  claim @trials == old @trials
+  claim if not old @is_running() and old @step() is :trial(kind) {
+    @phase == :running(kind, Gaze())
+  }
+
   if @is_running() { return }
   match @step() {
     :trial(kind) => @phase = :running(kind, Gaze())
@@ -106,6 +139,21 @@ pub fn Session.go_on(edit self) {
 }
 
 pub fn Session.pass(edit self, time: Size, is_looking: Bool) {
+  claim if not old @is_running() { identical(self, old self) }
+
+  // The trial's record gains just the time that was spent looking, whether or not it ends now.
+  claim if old @phase is :running(_, before) {
+    @trials.size == old @trials.size + (if @is_running() { 0 } else { 1 })
+      and @latest_gaze() is some(after)
+      and after.looking_time() - before.looking_time()
+        == (if is_looking { after.elapsed - before.elapsed } else { 0 })
+  }
+
+  // A trial that runs its course with enough looking is kept.
+  claim every trial in @trials[old @trials.size..] {
+    trial.is_kept() == (trial.gaze.looking_time() >= milliseconds(@criteria.least_looking))
+  }
+
   :running(kind, so_far) = @phase else return
   var gaze = so_far
   ending = gaze.pass(time, is_looking, @criteria) else {
@@ -118,8 +166,19 @@ pub fn Session.pass(edit self, time: Size, is_looking: Bool) {
   @phase = :between
 }
 
+spec fn Session.latest_gaze(self) -> Gaze? {
+  if @phase is :running(_, gaze) { gaze } else { @trials.last()?.gaze }
+}
+
 // Cuts the running trial short, and excludes it.
 pub fn Session.stop_trial(edit self, mishap: Mishap) {
+  claim not @is_running()
+  claim if old @is_running() {
+    @trials.size == old @trials.size + 1 and @trials.last()?.exclusion == :mishap(mishap)
+  } else {
+    identical(self, old self)
+  }
+
   :running(kind, gaze) = @phase else return
   exclusion = Exclusion.mishap(mishap)
   @trials.push(Trial { number: @trials.size + 1, kind, gaze, ending: :stopped, exclusion })
@@ -135,6 +194,12 @@ pub fn Session.open_trial(self) -> Trial? {
 
 // Excludes the open trial or, given none, takes that back.
 pub fn Session.review(edit self, mishap: Mishap?) {
+  claim if old @open_trial() is none {
+    identical(self, old self)
+  } else if mishap is some(given) {
+    @trials.last()?.exclusion == :mishap(given)
+  }
+
   last = @open_trial() else return
   exclusion: Exclusion? = if mishap is some(given) {
     :mishap(given)
