@@ -1,5 +1,7 @@
 // The study's criteria. Each one is saved as soon as it has been entered.
-import ../rules/criteria { Criteria, Seconds }
+import fields
+import widgets/toasts
+import ../rules/criteria { Criteria, Seconds, Tenths }
 import ../state/setup { change }
 
 pub view CriteriaForm(criteria: Criteria) {
@@ -42,30 +44,20 @@ view TrialCriteria(criteria: Criteria) {
 
 view SwitchCriteria(criteria: Criteria) {
   <Group title="When looking has fallen enough">
-    <Setting
+    <WholeSetting
       label="Target"
       hint="Recent looking has to fall to this share of the baseline, or below."
       unit="%"
-    >
-      <input
-        aria-label="Target"
-        inputmode="numeric"
-        value={criteria.percent}
-        on.change={change(it => it.criteria.percent = value)}
-      />
-    </Setting>
-    <Setting
+      number={criteria.percent}
+      on.enter={change(it => it.criteria.percent = value)}
+    />
+    <WholeSetting
       label="Window"
       hint="The baseline has this many trials, and so has recent looking."
       unit="trials"
-    >
-      <input
-        aria-label="Window"
-        inputmode="numeric"
-        value={criteria.window}
-        on.change={change(it => it.criteria.window = value)}
-      />
-    </Setting>
+      number={criteria.window}
+      on.enter={change(it => it.criteria.window = value)}
+    />
     <Setting label="Baseline" hint="Only later trials are ever compared with it.">
       <select
         aria-label="Baseline"
@@ -91,47 +83,32 @@ view SwitchCriteria(criteria: Criteria) {
 
 view BreakCriteria(criteria: Criteria) {
   <Group title="When to call a break">
-    <Setting
+    <WholeSetting
       label="Exclusions in a row"
       hint="This many call a break. So does one fussy trial."
       unit="trials"
-    >
-      <input
-        aria-label="Exclusions in a row"
-        inputmode="numeric"
-        value={criteria.exclusions_for_break}
-        on.change={change(it => it.criteria.exclusions_for_break = value)}
-      />
-    </Setting>
-    <Setting
+      number={criteria.exclusions_for_break}
+      on.enter={change(it => it.criteria.exclusions_for_break = value)}
+    />
+    <WholeSetting
       label="Most breaks"
       hint="If another is needed, the session stops. Breaks that you choose to take are free."
       unit="breaks"
-    >
-      <input
-        aria-label="Most breaks"
-        inputmode="numeric"
-        value={criteria.most_breaks}
-        on.change={change(it => it.criteria.most_breaks = value)}
-      />
-    </Setting>
+      number={criteria.most_breaks}
+      on.enter={change(it => it.criteria.most_breaks = value)}
+    />
   </Group>
 }
 
 view LengthCriteria(criteria: Criteria) {
   <Group title="How long a session runs">
-    <Setting
+    <WholeSetting
       label="Most habituation trials"
       hint="Excluded trials don't count toward this."
       unit="trials"
-    >
-      <input
-        aria-label="Most habituation trials"
-        inputmode="numeric"
-        value={criteria.most_trials}
-        on.change={change(it => it.criteria.most_trials = value)}
-      />
-    </Setting>
+      number={criteria.most_trials}
+      on.enter={change(it => it.criteria.most_trials = value)}
+    />
     <Setting label="At that limit" hint="Either way, the baby is reported as not habituated.">
       <select
         aria-label="At that limit"
@@ -142,18 +119,13 @@ view LengthCriteria(criteria: Criteria) {
         <option value="stop">"Stop"</option>
       </select>
     </Setting>
-    <Setting
+    <WholeSetting
       label="Test pairs"
       hint="The two pictures take turns. A secret coin toss picks the first."
       unit="pairs"
-    >
-      <input
-        aria-label="Test pairs"
-        inputmode="numeric"
-        value={criteria.test_pairs}
-        on.change={change(it => it.criteria.test_pairs = value)}
-      />
-    </Setting>
+      number={criteria.test_pairs}
+      on.enter={change(it => it.criteria.test_pairs = value)}
+    />
   </Group>
 }
 
@@ -174,6 +146,30 @@ view Setting(label: Str, hint: Str, unit: Str = "", children: view()) {
 
 view SecondsSetting(label: Str, hint: Str, seconds: Seconds, on.enter: Seconds) {
   <Setting label={label} hint={hint} unit="seconds">
-    <input aria-label={label} inputmode="decimal" value={seconds} on.change={on.enter(value)}/>
+    <input aria-label={label} inputmode="decimal" value={Tenths.units(seconds.units)} on.change={if in_range<Seconds>(label, "{value}") is some(entered) { on.enter(entered) }}/>
   </Setting>
+}
+
+view WholeSetting<T: Shown + Plain + fields.Fields>(label: Str, hint: Str, unit: Str, number: T, on.enter: T) {
+  whole = "{number}".to_int() else panic("the setting is a whole number")
+
+  <Setting label={label} hint={hint} unit={unit}>
+    <input aria-label={label} inputmode="numeric" value={whole} on.change={if in_range<T>(label, "{value}") is some(entered) { on.enter(entered) }}/>
+  </Setting>
+}
+
+data Entry<T> { number: T }
+
+Entry<T: fields.Fields> is fields.Fields
+
+// Gives the number if it's in T's range, and otherwise shows the message that T has. The fields take
+// any number and ask this, since a field that's outside a form only says that an entry isn't valid.
+fn in_range<T: fields.Fields + Owned>(label: Str, number: Text) -> T? {
+  var typed = Map<Text, Text>()
+  typed["number"] = number
+  for field in fields.inspect<Entry<T>>(typed) {
+    if field.problem is some(problem) { toasts.show("{label}: {problem}", kind: :error) }
+  }
+
+  fields.read<Entry<T>>(typed)?.number
 }

@@ -1,5 +1,5 @@
 import codec
-import test_tabs { BrowserTab, becomes_true, css, open_tab, role, wait }
+import test_tabs { BrowserTab, becomes_true, css, open_blank_tab, open_tab, role, wait }
 import ../observing { end_session, headline, look, open_screen, verdict }
 
 with test_tabs
@@ -39,6 +39,45 @@ test "an entry that's out of range, or isn't a number, isn't saved" {
     tab.press("tab")
     expect tab.value(label) == before
   }
+}
+
+// Each setting, the entries just outside its range and at its ends, and what a refusal says.
+const ranges: [(Str, [Str; 4], Str)] = [
+  ("Look away", ["0", "0.1", "300.0", "300.1"], "Enter 0.1 to 300 seconds."),
+  ("Longest trial", ["0", "0.1", "300.0", "300.1"], "Enter 0.1 to 300 seconds."),
+  ("Wait for a first look", ["0", "0.1", "300.0", "300.1"], "Enter 0.1 to 300 seconds."),
+  ("Least looking", ["0", "0.1", "300.0", "300.1"], "Enter 0.1 to 300 seconds."),
+  ("Target", ["0", "1", "99", "100"], "Enter 1 to 99 percent."),
+  ("Window", ["0", "1", "6", "7"], "Enter 1 to 6 trials."),
+  ("Exclusions in a row", ["0", "1", "9", "10"], "Enter 1 to 9 trials."),
+  ("Most breaks", ["-1", "0", "9", "10"], "Enter 0 to 9 breaks."),
+  ("Most habituation trials", ["1", "2", "40", "41"], "Enter 2 to 40 trials."),
+  ("Test pairs", ["0", "1", "6", "7"], "Enter 1 to 6 pairs."),
+]
+
+test "a number that's refused is told its range, and both ends of that are taken" {
+  set_time_limit(120s)
+  tab = open_tab("/?view=study")
+  for (label, [below, least, most, above], message) in ranges {
+    for (taken, refused) in [(least, below), (most, above)] {
+      for text in [taken, refused] {
+        tab.type(label, text)
+        tab.press("tab")
+      }
+
+      expect tab.is_visible("{label}: {message}") and tab.value(label) == taken
+      tab.click("Dismiss")
+    }
+  }
+}
+
+test "seconds can be typed with the decimal mark of the experimenter's language" {
+  tab = open_blank_tab()
+  tab.set_language("fr")
+  tab.visit("/?view=study")
+  tab.type("Look away", "1,5")
+  tab.click(role(:link, "Run"))
+  expect tab.has_text(css(".criteria"), "after 1.5 s away")
 }
 
 test "criteria that no baby could meet are pointed out" {
