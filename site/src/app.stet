@@ -4,6 +4,7 @@ import site
 import widgets/dialog
 import widgets/toasts
 import ./state/archive
+import ./state/line { BrowserLine, Line }
 import ./views/sessions { Sessions, Unfinished }
 import ./state/runner
 import ./views/home { Home }
@@ -14,6 +15,8 @@ import ./views/study_page { StudyPage }
 
 // Every screen is at one path and differs by its query, so any folder of any host can serve this.
 const config = site.Config { base: "./" }
+
+with Line = BrowserLine {}
 
 // A session is never deleted without asking.
 claim before archive.remove(_) { dialog.confirm returned true }

@@ -3,6 +3,7 @@
 import browser
 import json
 import page
+import ./line { Line }
 import ./runner
 
 pub const heartbeat = 500ms
@@ -34,19 +35,23 @@ fn take_line() {
 
 task listen {
   take_line()
-  channel = BroadcastChannel(@line)
-  channel.on_message(event => {
-    message = event.data?.as_text()
+  Line.open(@line)
+  loop {
+    :heard(message) = await Line.receive(@line, :observer) else return
     if message == gone { disconnect() }
     if message == showing {
       stay_connected()
-      channel.post_message(json.encode(runner.cue()))
+      Line.send(@line, :screen, json.encode(runner.cue()))
     }
-  })
+  }
+}
+
+task send_cues {
+  run while not @line.is_empty()
 
   loop {
     sent = runner.cue()
-    channel.post_message(json.encode(sent))
+    Line.send(@line, :screen, json.encode(sent))
     await until runner.cue() != sent
   }
 }

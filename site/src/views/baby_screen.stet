@@ -2,6 +2,7 @@
 import browser
 import json
 import ../rules/visit { Cue }
+import ../state/line { Line }
 import ../state/screen_link { gone, heartbeat, patience, showing }
 import ./picture { PictureView }
 
@@ -19,15 +20,18 @@ pub view BabyScreen(line: Text) {
   }
 
   task follow_observer {
-    channel = BroadcastChannel(line)
-    channel.on_message(event => {
-      if json.try_decode<Cue>(event.data?.as_text() else "") is some(next) { show(next) }
-    })
-
-    window.on_pagehide(_ => channel.post_message(gone))
-    document.on_visibilitychange(_ => report(channel))
+    Line.open(line)
     loop {
-      report(channel)
+      :heard(message) = await Line.receive(line, :screen) else return
+      if json.try_decode<Cue>(message) is some(next) { show(next) }
+    }
+  }
+
+  task keep_reporting {
+    window.on_pagehide(_ => Line.send(line, :observer, gone))
+    document.on_visibilitychange(_ => report(line))
+    loop {
+      report(line)
       await sleep(heartbeat)
     }
   }
@@ -61,6 +65,6 @@ pub view BabyScreen(line: Text) {
   </main>
 }
 
-fn report(channel: BroadcastChannel) {
-  channel.post_message(if Window.is_visible() { showing } else { gone })
+fn report(line: Str) {
+  Line.send(line, :observer, if Window.is_visible() { showing } else { gone })
 }

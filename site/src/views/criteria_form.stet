@@ -146,15 +146,31 @@ view Setting(label: Str, hint: Str, unit: Str = "", children: view()) {
 
 view SecondsSetting(label: Str, hint: Str, seconds: Seconds, on.enter: Seconds) {
   <Setting label={label} hint={hint} unit="seconds">
-    <input aria-label={label} inputmode="decimal" value={Tenths.units(seconds.units)} on.change={if in_range<Seconds>(label, "{value}") is some(entered) { on.enter(entered) }}/>
+    <input
+      aria-label={label}
+      inputmode="decimal"
+      value={Tenths.units(seconds.units)}
+      on.change={if in_range<Seconds>(label, "{value}") is some(entered) { on.enter(entered) }}
+    />
   </Setting>
 }
 
-view WholeSetting<T: Shown + Plain + fields.Fields>(label: Str, hint: Str, unit: Str, number: T, on.enter: T) {
+view WholeSetting<T: Shown + Plain + fields.Fields>(
+  label: Str,
+  hint: Str,
+  unit: Str,
+  number: T,
+  on.enter: T,
+) {
   whole = "{number}".to_int() else panic("the setting is a whole number")
 
   <Setting label={label} hint={hint} unit={unit}>
-    <input aria-label={label} inputmode="numeric" value={whole} on.change={if in_range<T>(label, "{value}") is some(entered) { on.enter(entered) }}/>
+    <input
+      aria-label={label}
+      inputmode="numeric"
+      value={whole}
+      on.change={if in_range<T>(label, "{value}") is some(entered) { on.enter(entered) }}
+    />
   </Setting>
 }
 
@@ -162,8 +178,9 @@ data Entry<T> { number: T }
 
 Entry<T: fields.Fields> is fields.Fields
 
-// Gives the number if it's in T's range, and otherwise shows the message that T has. The fields take
-// any number and ask this, since a field that's outside a form only says that an entry isn't valid.
+// Gives the number if it's in T's range, and otherwise shows the message that T has. The fields
+// take any number and ask this, since a field that's outside a form only says that an entry isn't
+// valid.
 fn in_range<T: fields.Fields + Owned>(label: Str, number: Text) -> T? {
   var typed = Map<Text, Text>()
   typed["number"] = number

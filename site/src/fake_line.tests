@@ -1,0 +1,20 @@
+// Lines between observers and their screens, which a test can cut as a crash or a freeze would.
+import ./state/line { End, Line }
+
+data Letter { name: Text, to: End, message: Text }
+
+pub shared type FakeLine { pub is_cut: Bool = false, pub unread: List<Letter> = [] }
+
+pub FakeLine is Line {
+  fn open(edit self, name: Str) { @unread.retain(letter => letter.name != name) }
+
+  fn send(edit self, name: Str, to: End, message: Str) {
+    if not @is_cut { @unread.push(Letter { name, to, message }) }
+  }
+
+  fn receive(edit self, name: Str, at: End) -> Line.receive {
+    next =
+      @unread.find_where(letter => letter.name == name and letter.to == at) else return :timed_out
+    :heard(@unread.remove(next).message)
+  }
+}
