@@ -189,7 +189,7 @@ pub fn Session.stop_trial(edit self, mishap: Mishap) {
 pub fn Session.open_trial(self) -> Trial? {
   if @phase is not :between { return none }
   last = try @trials.last()
-  if last.ending is :stopped or @breaks.last()?.after_trial == last.number { none } else { last }
+  if last.is_spoiled() or @breaks.last()?.after_trial == last.number { none } else { last }
 }
 
 // Excludes the open trial or, given none, takes that back.
@@ -199,6 +199,9 @@ pub fn Session.review(edit self, mishap: Mishap?) {
   } else if mishap is some(given) {
     @trials.last()?.exclusion == :mishap(given)
   }
+
+  // The observer can't bring back a trial whose picture the baby may not have seen.
+  claim if old @trials.last()?.exclusion is some(:mishap(:lost_screen)) { @trials == old @trials }
 
   last = @open_trial() else return
   exclusion: Exclusion? = if mishap is some(given) {

@@ -33,6 +33,11 @@ pub Trial is Json
 
 pub fn Trial.is_kept(self) -> Bool { @exclusion is none }
 
+// Whether the trial is excluded for good, so that the observer can't take that back.
+pub fn Trial.is_spoiled(self) -> Bool {
+  @ending is :stopped or @exclusion is some(:mishap(:lost_screen))
+}
+
 // Whether the trial counts toward the switch to the test pictures.
 pub fn Trial.counts(self) -> Bool { @kind is :habituation and @is_kept() }
 

@@ -21,6 +21,11 @@ var holds: List<Hold> = []
 var since_last_trial = 0s
 var caught_up_to = Clock.monotonic()
 
+// A baby turns away from a screen that has died, and that can end the trial before the screen's
+// silence is noticed. So a trial that has ended is in doubt until the screen is heard from again.
+// Meanwhile the session can't go on and isn't saved, so a reload finds that trial cut short.
+pub var is_in_doubt = false
+
 pub live session = @visit?.session
 pub live participant = @visit?.participant else ""
 pub live is_running = @session?.is_running() == true
@@ -45,6 +50,7 @@ pub fn start(name: Str, study: Study, baby: Baby? = none) {
 pub fn resume(take saved: Visit) {
   saved.session.stop_trial(:interrupted)
   @visit = saved
+  @is_in_doubt = false
   @holds = []
   @caught_up_to = Clock.monotonic()
   save()
@@ -64,7 +70,18 @@ pub fn lose_keyboard() {
   @holds = []
 }
 
-pub fn lose_screen() { change(it => it.session.stop_trial(:lost_screen)) }
+pub fn hear_from_screen() {
+  if not @is_in_doubt { return }
+  @is_in_doubt = false
+  save()
+}
+
+pub fn lose_screen() {
+  if not @is_running and not @is_in_doubt { return }
+  exclude(:lost_screen)
+  @is_in_doubt = false
+  save()
+}
 
 // A press that's made during a trial mustn't start the next, even if that trial is just ending.
 pub fn go_on() {
@@ -97,7 +114,7 @@ fn change(make_change: fn(edit Visit)) {
 }
 
 fn save() {
-  if @visit is some(visit) { archive.save(visit) }
+  if @visit is some(visit) and not @is_in_doubt { archive.save(visit) }
 }
 
 // Gives the session the time that has passed, with the key as it has been all that while.
@@ -107,7 +124,10 @@ fn catch_up() {
   @caught_up_to += time
   @since_last_trial = if was_running { 0s } else { @since_last_trial + time }
   if edit @visit is some(visit) { visit.session.pass(time.ms(), was_looking) }
-  if was_running and not @is_running { save() }
+  if was_running and not @is_running {
+    @is_in_doubt = @baby is none
+    save()
+  }
 }
 
 task keep_time {

@@ -60,6 +60,7 @@ action stay_connected() {
   restart if running
 
   @is_connected = true
+  runner.hear_from_screen()
   await sleep(patience)
   disconnect()
 }

@@ -1,6 +1,6 @@
-import test_tabs { wait }
+import test_tabs { BrowserTab, wait }
 import ../fake_line { FakeLine }
-import ../observing { headline, look, run_trial, start_session, verdict }
+import ../observing { headline, look, run_trial, start_session, text_of, verdict }
 
 with test_tabs, Line = FakeLine {}
 
@@ -20,4 +20,47 @@ test "a screen that falls silent stops the trial, and no other starts until it's
   Line.is_cut = false
   wait(600ms)
   expect headline(tab) == "Ready for trial 2"
+}
+
+// The screen dies, so the baby turns away, and that ends trial 2 before the silence is long enough
+// to be noticed.
+fn end_trial_in_silence() -> BrowserTab {
+  tab = start_session()
+  run_trial(tab, 2s)
+  tab.press("enter")
+  look(tab, 2s)
+  Line.is_cut = true
+  wait(2100ms)
+  tab
+}
+
+test "a trial that ends while the screen is silent is excluded for good, and no other is" {
+  tab = end_trial_in_silence()
+  for key in ["enter", "b", "e"] { tab.press(key) }
+  expect headline(tab) == "Ready for trial 3" and tab.is_disabled("End session")
+  wait(1s)
+  tab.press("u")
+  expect verdict(tab) == "Trial 2 is excluded. Baby's screen was closed or hidden."
+  expect text_of(tab, ".stage") == "Habituation: 1 counted, of 14 at most"
+
+  Line.is_cut = false
+  wait(600ms)
+  run_trial(tab, 3s)
+  expect verdict(tab) == "Trial 3 had 3.0 s of looking."
+}
+
+test "a reload doesn't rescue a trial that ended while the screen was silent" {
+  tab = end_trial_in_silence()
+  tab.reload()
+  tab.click("Continue P01")
+  expect verdict(tab) == "Trial 2 is excluded. Page was closed during the trial."
+}
+
+test "a screen that falls silent just after a trial doesn't cost that trial" {
+  tab = start_session()
+  run_trial(tab, 2s)
+  Line.is_cut = true
+  wait(4s)
+  expect headline(tab) == "Open the baby's screen"
+  expect verdict(tab) == "Trial 1 had 2.0 s of looking."
 }

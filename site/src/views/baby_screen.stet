@@ -13,6 +13,8 @@ pub view BabyScreen(line: Text) {
   action show(next: Cue) {
     restart if running
 
+    // The observer waits for a word after each trial, and needn't wait for the next heartbeat.
+    if next != @cue { report(line) }
     @cue = next
     if next is :picture(_) { @is_in_use = true }
     await sleep(patience)

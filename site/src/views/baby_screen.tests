@@ -37,11 +37,11 @@ test "the baby's screen follows the session, and goes blank without an observer"
   expect shown(screen) == "nothing"
 }
 
-test "hiding the baby's screen excludes the trial" {
+test "hiding or closing the baby's screen excludes the trial" {
   (tab, screen) = start_both()
   tab.press("enter")
   look(tab, 2s)
-  screen.hide()
+  if each(true, false) { screen.hide() } else { screen.close() }
   wait(100ms)
   expect verdict(tab) == "Trial 1 is excluded. Baby's screen was closed or hidden."
   expect headline(tab) == "Open the baby's screen"

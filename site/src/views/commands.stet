@@ -29,12 +29,13 @@ pub fn available(session: Session) -> List<Command<Action>> {
 }
 
 pub fn is_possible(chosen: Action, session: Session) -> Bool {
+  is_settled = not session.is_running() and not runner.is_in_doubt
   match chosen {
-    :go_on => not session.is_running() and not waits_for_screen(session)
-    :end => not session.is_running()
+    :go_on => is_settled and not waits_for_screen(session)
+    :end => is_settled
     :exclude(_) => session.is_running() or session.open_trial() is not none
     :restore => session.open_trial()?.exclusion is some(:mishap(_))
-    :rest => session.can_rest()
+    :rest => is_settled and session.can_rest()
   }
 }
 
