@@ -1,5 +1,7 @@
 // What an observer does at the page, for the page tests.
+import codec
 import test_tabs { BrowserTab, css, open_tab, wait }
+import ./rules/study { Role }
 
 pub fn start_session() -> BrowserTab {
   tab = open_tab("/")
@@ -72,4 +74,11 @@ pub fn run_whole_session() -> (BrowserTab, Text, Text) {
 pub fn end_session(tab: BrowserTab) {
   tab.click("End session")
   tab.click("End it")
+}
+
+pub const one_pixel = "R0lGODlhAQABAIAAAAAAAP///yH5BAEAAAAALAAAAAABAAEAAAIBRAA7"
+
+pub fn add_picture(tab: BrowserTab, name: Str, base64: Str, used_as: Role = :familiar) {
+  tab.add_file(name, "image/gif", codec.from_base64(base64) else panic("that's base64"))
+  tab.type(css(".picker:nth-child({Int(used_as) + 1}) input[type=file]"), name)
 }

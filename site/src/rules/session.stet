@@ -201,7 +201,9 @@ pub fn Session.review(edit self, mishap: Mishap?) {
   }
 
   // The observer can't bring back a trial whose picture the baby may not have seen.
-  claim if old @trials.last()?.exclusion is some(:mishap(:lost_screen)) { @trials == old @trials }
+  claim if old @trials.last()?.exclusion is some(:mishap(:lost_screen | :lost_picture)) {
+    @trials == old @trials
+  }
 
   last = @open_trial() else return
   exclusion: Exclusion? = if mishap is some(given) {

@@ -33,6 +33,18 @@ pub fn Pictures.with_role(self, role: Role) -> Picture {
 
 pub fn Pictures.has(self, picture: Picture) -> Bool { @familiar == picture or @novel == picture }
 
+// Which of these pictures' files aren't among `files`.
+pub fn Pictures.lacking(self, files: [Text]) -> List<Text> {
+  claim every name: Text {
+    result.has(name) == (@has(:own(name)) and not files.has(name))
+  }
+
+  var names = List<Text>()
+  if @familiar is :own(name) and not files.has(name) { names.push(name) }
+  if @novel is :own(name) and not files.has(name) { names.push(name) }
+  names
+}
+
 pub fn Pictures.choose(edit self, role: Role, picture: Picture) {
   if role is :familiar { @familiar = picture } else { @novel = picture }
 }

@@ -15,6 +15,7 @@ pub table Mishap | label: Str {
   lost_focus     | "Observer's window lost the keyboard"
   lost_screen    | "Baby's screen was closed or hidden"
   interrupted    | "Page was closed during the trial"
+  lost_picture   | "A picture's file was missing"
 }
 
 pub type Exclusion = no_look | too_little_looking | mishap(Mishap)
@@ -35,7 +36,7 @@ pub fn Trial.is_kept(self) -> Bool { @exclusion is none }
 
 // Whether the trial is excluded for good, so that the observer can't take that back.
 pub fn Trial.is_spoiled(self) -> Bool {
-  @ending is :stopped or @exclusion is some(:mishap(:lost_screen))
+  @ending is :stopped or @exclusion is some(:mishap(:lost_screen | :lost_picture))
 }
 
 // Whether the trial counts toward the switch to the test pictures.

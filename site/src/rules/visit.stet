@@ -106,3 +106,9 @@ pub proof fn either_picture_is_possible(visit: Visit, reversed: Visit, slot: Siz
   require visit.is_novel_first != reversed.is_novel_first
   claim visit.role_in(:test(slot)) != reversed.role_in(:test(slot))
 }
+
+// A screen that lacks neither picture has the file for whatever it's told to show.
+pub proof fn cued_picture_can_be_drawn(visit: Visit, files: [Text]) {
+  require visit.pictures.lacking(files).is_empty()
+  claim if visit.cue() is :picture(:own(name)) { files.has(name) }
+}

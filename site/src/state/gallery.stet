@@ -38,7 +38,11 @@ pub action add(file: File, role: Role) {
 
 // Says what went wrong, if anything did.
 fn store(name: Text, file: File) -> Text? {
-  if @files.has(name) { return "You already have a picture called {name}." }
+  // Only a damaged file may be replaced, since saved sessions know their pictures by name.
+  if @files.get(name) is some(held) and await is_picture(held) {
+    return "You already have a picture called {name}."
+  }
+
   if not await is_picture(file) { return "{name} isn't a PNG, JPEG, GIF or WebP picture." }
   if not await Storage.set_file("{folder}{name}", file) {
     return "This browser couldn't save {name}."
@@ -47,7 +51,7 @@ fn store(name: Text, file: File) -> Text? {
   none
 }
 
-fn is_picture(file: File) -> Bool {
+pub fn is_picture(file: File) -> Bool {
   bitmap = await window.create_image_bitmap(file) catch _ { return false }
   bitmap.close()
   true

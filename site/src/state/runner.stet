@@ -28,6 +28,7 @@ pub var is_in_doubt = false
 
 pub live session = @visit?.session
 pub live participant = @visit?.participant else ""
+pub live pictures = @visit?.pictures
 pub live is_running = @session?.is_running() == true
 pub live baby = @visit?.baby()
 pub live pose = @visit?.pose(@since_last_trial)
@@ -76,9 +77,10 @@ pub fn hear_from_screen() {
   save()
 }
 
-pub fn lose_screen() {
+// Excludes the trial that the baby may not have seen, if there is one.
+pub fn lose_screen(mishap: Mishap) {
   if not @is_running and not @is_in_doubt { return }
-  exclude(:lost_screen)
+  exclude(mishap)
   @is_in_doubt = false
   save()
 }

@@ -1,7 +1,7 @@
 // The observer's end of the line to the baby's screen, which is another window of this browser.
 // That window keeps saying that it's showing, and this one answers with what to show.
 import browser
-import json
+import json { Json }
 import page
 import ./line { Line }
 import ./runner
@@ -11,14 +11,24 @@ pub const heartbeat = 500ms
 // After this much silence, each end takes the other to have gone.
 pub const patience = 3s
 
-pub const showing = "showing"
-pub const gone = "gone"
+// What the baby's screen says of itself. `files` names the added pictures that it can draw.
+pub type Status = showing(files: List<Text>) | gone
+
+pub Status is Json
 
 // Each tab has its own line, so that practice in another tab can't reach a real baby's screen.
 pub var line = ""
-pub var is_connected = false
+var status = Status.gone
 
-pub live is_missing = runner.baby is none and not @is_connected
+// Both pictures are needed for every trial. If a file were only missed when its turn came, that
+// would tell the observer whose turn it was.
+pub live lacking_files = if @status is :showing(files) and runner.pictures is some(pictures) {
+  pictures.lacking(files)
+} else {
+  List<Text>()
+}
+
+pub live is_ready = runner.baby is not none or (@status != :gone and @lacking_files.is_empty())
 
 pub fn open_screen() {
   _ = window.open("?screen={@line}", @line, "popup,width=900,height=600")
@@ -38,10 +48,13 @@ task listen {
   Line.open(@line)
   loop {
     :heard(message) = await Line.receive(@line, :observer) else return
-    if message == gone { disconnect() }
-    if message == showing {
-      stay_connected()
-      Line.send(@line, :screen, json.encode(runner.cue()))
+    reported = json.try_decode<Status>(message) else continue
+    match reported {
+      :gone => disconnect()
+      :showing(files) => {
+        stay_connected(files)
+        Line.send(@line, :screen, json.encode(runner.cue()))
+      }
     }
   }
 }
@@ -56,16 +69,16 @@ task send_cues {
   }
 }
 
-action stay_connected() {
+action stay_connected(files: List<Text>) {
   restart if running
 
-  @is_connected = true
-  runner.hear_from_screen()
+  @status = :showing(files)
+  if @is_ready { runner.hear_from_screen() } else { runner.lose_screen(:lost_picture) }
   await sleep(patience)
   disconnect()
 }
 
 fn disconnect() {
-  @is_connected = false
-  if @is_missing { runner.lose_screen() }
+  @status = :gone
+  if not @is_ready { runner.lose_screen(:lost_screen) }
 }

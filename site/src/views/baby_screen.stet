@@ -2,19 +2,43 @@
 import browser
 import json
 import ../rules/visit { Cue }
+import ../state/gallery
 import ../state/line { Line }
-import ../state/screen_link { gone, heartbeat, patience, showing }
+import ../state/screen_link { Status, heartbeat, patience }
 import ./picture { PictureView }
 
 pub view BabyScreen(line: Text) {
   var cue = Cue.blank
   var is_in_use = false
 
+  // The added pictures that this window has opened. A stored file can go, or be damaged.
+  var drawable = List<Text>()
+
+  task check_files {
+    restart on gallery.files
+
+    @drawable.retain(name => gallery.files.has(name))
+    report()
+    var found = List<Text>()
+    for name, file in copy gallery.files {
+      if await gallery.is_picture(file) { found.push(name) }
+    }
+
+    @drawable = found
+    report()
+  }
+
+  fn send(status: Status) { Line.send(line, :observer, json.encode(status)) }
+
+  fn report() {
+    send(if Window.is_visible() { :showing(@drawable) } else { :gone })
+  }
+
   action show(next: Cue) {
     restart if running
 
     // The observer waits for a word after each trial, and needn't wait for the next heartbeat.
-    if next != @cue { report(line) }
+    if next != @cue { report() }
     @cue = next
     if next is :picture(_) { @is_in_use = true }
     await sleep(patience)
@@ -30,10 +54,10 @@ pub view BabyScreen(line: Text) {
   }
 
   task keep_reporting {
-    window.on_pagehide(_ => Line.send(line, :observer, gone))
-    document.on_visibilitychange(_ => report(line))
+    window.on_pagehide(_ => send(:gone))
+    document.on_visibilitychange(_ => report())
     loop {
-      report(line)
+      report()
       await sleep(heartbeat)
     }
   }
@@ -65,8 +89,4 @@ pub view BabyScreen(line: Text) {
       </aside>
     }
   </main>
-}
-
-fn report(line: Str) {
-  Line.send(line, :observer, if Window.is_visible() { showing } else { gone })
 }

@@ -40,7 +40,7 @@ pub fn is_possible(chosen: Action, session: Session) -> Bool {
 }
 
 pub fn waits_for_screen(session: Session) -> Bool {
-  session.step() is :trial(_) and screen_link.is_missing
+  session.step() is :trial(_) and not screen_link.is_ready
 }
 
 pub fn run(chosen: Action) {

@@ -15,7 +15,7 @@ pub view Guide(session: Session) {
     if session.phase is :running(kind, gaze) {
       <RunningTrial session={session} kind={kind} gaze={gaze}/>
     } else if commands.waits_for_screen(session) {
-      <OpenScreen/>
+      if screen_link.lacking_files.is_empty() { <OpenScreen/> } else { <MissingPicture/> }
     } else {
       <NextStep session={session}/>
     }
@@ -64,6 +64,16 @@ view OpenScreen() {
       </a>
     </div>
   </div>
+}
+
+view MissingPicture() {
+  <hgroup role="status">
+    <h2>"Waiting for a picture"</h2>
+    <p class="advice">
+      "The baby's screen can't open {screen_link.lacking_files.join(" or ")}. "
+      "If this stays, add it again under Study, in another tab."
+    </p>
+  </hgroup>
 }
 
 view NextStep(session: Session) {

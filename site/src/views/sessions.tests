@@ -57,3 +57,17 @@ test "a damaged session doesn't go missing in silence" {
   tab.reload()
   expect tab.is_visible("1 saved session couldn't be read.")
 }
+
+const first_layout: [u8] = embed "first_layout.json"
+
+test "a session that the first version saved still reads the same" {
+  tab = open_tab("/?session=old")
+  tab.store_file("visits/old", first_layout)
+  tab.reload()
+  expect tab.texts(css("tbody tr:has(.looks)")) == [
+    "1 Habituation Bullseye 8.000 10.000 Looked away Baseline",
+    "2 Habituation Bullseye 1.500 1.500 Cut short Excluded: Baby's screen was closed or hidden",
+    "3 Habituation Bullseye 2.000 4.000 Looked away Compared",
+    "4 Test 1 Checkers (new) 5.000 7.000 Looked away Test",
+  ]
+}

@@ -1,6 +1,5 @@
-import codec
 import test_tabs { BrowserTab, becomes_true, css, open_blank_tab, open_tab, role, wait }
-import ../observing { end_session, headline, look, open_screen, verdict }
+import ../observing { add_picture, end_session, headline, look, one_pixel, open_screen, verdict }
 
 with test_tabs
 
@@ -109,13 +108,6 @@ test "a session follows the study, even its last entry before leaving" {
     and headline(tab) == "Time for the test pictures"
 }
 
-const one_pixel = "R0lGODlhAQABAIAAAAAAAP///yH5BAEAAAAALAAAAAABAAEAAAIBRAA7"
-
-fn add_picture(tab: BrowserTab, name: Str, base64: Str) {
-  tab.add_file(name, "image/gif", codec.from_base64(base64) else panic("that's base64"))
-  tab.type(css(".picker:first-child input[type=file]"), name)
-}
-
 test "the experimenter's own picture reaches the baby's screen, and is kept with the session" {
   // The baby's screen is still open from an earlier session.
   tab = open_tab("/")
@@ -148,4 +140,10 @@ test "a file that isn't a picture is refused" {
   add_picture(tab, "notes.gif", "aGVsbG8h")
   expect becomes_true(5s, () => tab.is_visible("notes.gif isn't a PNG, JPEG, GIF or WebP picture."))
   expect tab.texts(css(".chosen")) == ["Bullseye", "Checkers"]
+}
+
+test "a picture isn't replaced by another of the same name" {
+  tab = open_tab("/?view=study")
+  for _ in 0..2 { add_picture(tab, "duck.gif", one_pixel) }
+  expect becomes_true(5s, () => tab.is_visible("You already have a picture called duck.gif."))
 }
