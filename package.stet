@@ -9,4 +9,18 @@ limits site
   only site/src/state/screen_link may use site/src/state/runner.cue
   only site/src/rules/report may use site/src/rules/visit.Visit.unblind
 
+  // No view can get hold of a visit that hasn't ended, from the archive or from storage.
+  only site/src/state/runner may use site/src/state/archive.find
+  only site/src/state/ may use Storage
+
+  // If one were ever handed to it, it couldn't encode it, report on a copy or compare it with a guess.
+  only site/src/state/, site/src/views/baby_screen may use json.encode
+  only site/src/state/archive, site/src/rules/rehearsal may use site/src/rules/report.report_on
+  only site/src/state/runner, site/src/rules/rehearsal may use site/src/rules/visit.Visit.new
+
+  // Nor can it listen in on the line to the baby's screen, or draw that screen itself.
+  only site/src/state/line may use Messages
+  only site/src/state/screen_link, site/src/views/baby_screen may use site/src/state/line.Line
+  only site/src/app may use site/src/views/baby_screen.BabyScreen
+
 ui site/

@@ -1,8 +1,9 @@
-// Every visit that this browser has saved, whether or not it has ended.
+// Every visit that this browser has saved, whether or not it has ended. Whoever holds a Visit can
+// work out its order, by encoding it or by ending a copy, so a view only gets one that has ended.
 import json { Json }
 import page
 import storage
-import ../rules/report { report_on }
+import ../rules/report { Report, report_on }
 import ../rules/study { Picture }
 import ../rules/visit { Visit }
 
@@ -11,6 +12,8 @@ data Entry { visit: Visit, saved_by: Text }
 
 Entry is Json
 
+pub data Sealed { key id: Text, participant: Text, started: Moment }
+
 var this_page = page.uuid()
 
 live entries = storage.records<Entry>("visits")
@@ -18,7 +21,11 @@ live entries = storage.records<Entry>("visits")
 live visits = @entries.all.values().map(entry => entry.visit)
 
 pub live reports = @visits.filter_map(report_on)
-pub live unfinished = @visits.filter(visit => visit.session.outcome() is none)
+
+pub live unfinished = @visits
+  .filter(visit => visit.session.outcome() is none)
+  .map(visit => Sealed { id: visit.id, participant: visit.participant, started: visit.started })
+
 pub live unreadable_count = @entries.unreadable.size
 pub live is_loading = @entries.is_loading
 
@@ -30,7 +37,10 @@ fn first_unused_code(used: [Text]) -> Text {
   "P{number.zero_pad(2)}"
 }
 
+// This visit may not have ended, so package.stet lets only the runner ask for it.
 pub fn find(id: Str) -> Visit? { @entries.all.get(id)?.visit }
+
+pub fn report(id: Str) -> Report? { report_on(try find(id)) }
 
 pub fn has_shown(picture: Picture) -> Bool { @visits.any(visit => visit.pictures.has(picture)) }
 

@@ -45,10 +45,14 @@ pub fn last_trial_agreement() -> F64? {
 
 pub fn start(name: Str, study: Study, baby: Baby? = none) {
   practice = baby.map(chosen => Practice(chosen, Random.below(1 << 30)))
-  resume(Visit(page.uuid(), name, Clock.now(), study, Random.below(2) == 0, practice: practice))
+  take_up(Visit(page.uuid(), name, Clock.now(), study, Random.below(2) == 0, practice: practice))
 }
 
-pub fn resume(take saved: Visit) {
+pub fn resume(id: Str) {
+  if archive.find(id) is some(saved) { take_up(saved) }
+}
+
+fn take_up(take saved: Visit) {
   saved.session.stop_trial(:interrupted)
   @visit = saved
   @is_in_doubt = false

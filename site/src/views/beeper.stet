@@ -2,15 +2,13 @@
 // first, since without headphones the baby would hear it too.
 import browser
 import icons { Icon }
-import storage
+import ../state/setup
 
 var audio: AudioContext? = none
 
 pub view Beeper(is_running: Bool) {
-  live wanted = storage.slot("beep", false)
-
   task beep_after_each_trial {
-    run while @wanted.value
+    run while setup.wants_beep
 
     loop {
       await until is_running
@@ -20,18 +18,18 @@ pub view Beeper(is_running: Bool) {
   }
 
   fn toggle() {
-    @wanted.set(not @wanted.value)
-    if @wanted.value { beep() }
+    setup.toggle_beep()
+    if setup.wants_beep { beep() }
     Window.focus("console")
   }
 
   <button
     class="ghost end"
     aria-label="Beep after trials"
-    aria-pressed={@wanted.value}
+    aria-pressed={setup.wants_beep}
     on.click={toggle()}
   >
-    <Icon name={if @wanted.value { icons.volume_2 } else { icons.volume_x }}/>
+    <Icon name={if setup.wants_beep { icons.volume_2 } else { icons.volume_x }}/>
     <span class="wide-only">"Beep after trials"</span>
   </button>
 }

@@ -4,7 +4,7 @@ import icons { Icon }
 import locale
 import ../rules/spreadsheet { to_csv }
 import ../rules/progress { standing }
-import ../rules/report { Report, report_on }
+import ../rules/report { Report }
 import ../rules/study { Role }
 import ../rules/wording { criteria_summary, percentage, seconds }
 import ../state/archive
@@ -13,11 +13,9 @@ import ./picture { PictureView }
 import ./trial_table { TrialTable }
 
 pub view Results(id: Text) {
-  live visit = archive.find(id)
-
-  if @visit is some(visit) and report_on(visit) is some(report) {
+  if archive.report(id) is some(report) {
     <FullReport report={report}/>
-  } else if @visit is not none {
+  } else if archive.unfinished.any(visit => visit.id == id) {
     <p class="empty">"This session hasn't ended, so its results are still sealed."</p>
   } else if not archive.is_loading {
     <p class="empty">"This browser has no such session."</p>

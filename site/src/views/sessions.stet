@@ -112,7 +112,7 @@ pub view Unfinished() {
       <button
         class="small end"
         aria-label="Continue {visit.participant}"
-        on.click={runner.resume(visit)}
+        on.click={runner.resume(visit.id)}
       >
         "Continue here"
       </button>
