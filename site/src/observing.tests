@@ -10,9 +10,9 @@ pub fn start_session() -> BrowserTab {
   tab
 }
 
-pub fn open_screen(observer: BrowserTab) -> BrowserTab {
+pub fn open_screen(observer: BrowserTab, browser: Str = "tab") -> BrowserTab {
   address = observer.attribute("Open it", "href") else panic("a link has an address")
-  screen = open_tab("/{address}")
+  screen = open_tab("/{address}", browser: browser)
   wait(100ms)
   screen
 }
