@@ -29,6 +29,18 @@ pub data Report { visit: Visit, rows: List<Row> }
 pub fn report_on(visit: Visit) -> Report? {
   claim (result is none) == (visit.session.phase is not :ended(_))
 
+  // Each trial has a row, with its own picture and looking, and a reason just if it's excluded.
+  claim if result is some(report) {
+    report.rows.size == visit.session.trials.size and every i, row in report.rows {
+      trial = visit.session.trials[i]
+      row.trial == i + 1
+        and visit.unblind()?.get(i) == row.role
+        and row.looking.units == trial.gaze.looking_time()
+        and (row.part is :excluded) == (trial.exclusion is not none)
+        and row.reason.is_empty() == (trial.exclusion is none)
+    }
+  }
+
   roles = try visit.unblind()
   used_as = parts(visit.session)
   Report { visit, rows: List.filled_by(roles.size, i => row_for(visit, i, roles[i], used_as[i])) }

@@ -52,6 +52,16 @@ pub type Session {
   claim every method {
     @criteria == old @criteria and keeps_record(old @trials, @trials)
   }
+  // A trial's kind picks its picture, so it's recorded as the kind that it began as.
+  claim every method {
+    if old @phase is :running(kind, _) {
+      if @phase is :running(still, _) {
+        still == kind
+      } else {
+        @trials.get(old @trials.size)?.kind == kind
+      }
+    }
+  }
 
 // No trial is lost, and all that can change is whether the last one is excluded.
 spec fn keeps_record(before: [Trial], after: [Trial]) -> Bool {

@@ -16,6 +16,9 @@ pub type Visit {
   practice: Practice? = none,
   is_novel_first: Bool,
 }
+  claim every method {
+    @is_novel_first == old @is_novel_first and @pictures == old @pictures
+  }
 
 pub Visit is Json
 
@@ -89,6 +92,13 @@ pub fn Visit.cue(self) -> Cue {
   // No picture is ever up at a time when the order could be told.
   claim if result is :picture(_) { @unblind() is none }
 
+  // A picture is up just while a trial runs, and it's the one that `unblind` will name.
+  claim if @session.phase is :running(kind, _) {
+    result == :picture(if @role_in(kind) is :novel { @pictures.novel } else { @pictures.familiar })
+  } else {
+    result is not :picture(_)
+  }
+
   if @session.phase is :running(kind, _) { return :picture(@pictures.with_role(@role_in(kind))) }
   if @session.step() is :trial(_) { :attention_getter } else { :blank }
 }
@@ -96,9 +106,28 @@ pub fn Visit.cue(self) -> Cue {
 // Which picture each trial showed. Nobody is told until the session has ended.
 pub fn Visit.unblind(self) -> List<Role>? {
   claim (result is none) == (@session.phase is not :ended(_))
+  claim if result is some(roles) { roles == @session.trials.map(trial => @role_in(trial.kind)) }
 
   _ = try @session.outcome()
   @session.trials.map(trial => @role_in(trial.kind))
+}
+
+// The baby never sees the new picture before the test, and then the two take turns.
+pub proof fn pictures_take_turns(visit: Visit, slot: Size, next: Size) {
+  require next == slot + 1
+  claim visit.role_in(:habituation) is :familiar
+  claim visit.role_in(:test(slot)) != visit.role_in(:test(next))
+}
+
+// The order never seeps into the session, which is what the observer's view is drawn from. Nothing
+// calls this, and it's here to be proved.
+pub fn order_leaves_no_trace(take visit: Visit) -> Bool fails nothing {
+  claim result
+
+  var reversed = Visit { ..visit, is_novel_first: not visit.is_novel_first }
+  visit.go_on()
+  reversed.go_on()
+  visit.session == reversed.session
 }
 
 // Any test trial shows the other picture if the order is reversed, so its place gives nothing away.
