@@ -20,6 +20,20 @@ test "a glance away isn't counted, and a longer look away ends the trial" {
   expect verdict(tab) == "Trial 1 had 5.0 s of looking."
 }
 
+test "a glance that's briefer than the clock's tick isn't counted either" {
+  tab = start_practice()
+  tab.press("enter")
+  for _ in 0..4 {
+    look(tab, 303ms)
+    wait(7ms)
+  }
+
+  wait(2100ms)
+  end_session(tab)
+  expect text_of(tab, "tbody tr:has(.looks)")
+    == "1 Habituation Bullseye 1.212 3.233 Looked away Counted"
+}
+
 test "a key that's already down counts from the start of the trial, and repeats change nothing" {
   tab = start_session()
   tab.key_down("space")

@@ -1,6 +1,7 @@
 import test_tabs { becomes_true, css, open_tab, role, wait }
 import ../observing {
-  end_session, headline, look, run_trial, start_practice, start_session, text_of, verdict,
+  end_session, headline, look, open_screen, run_trial, start_practice, start_session, text_of,
+  verdict,
 }
 
 with test_tabs
@@ -16,6 +17,34 @@ test "a reload keeps the session and its screen, and excludes the trial that it 
   tab.click("Continue P01")
   expect verdict(tab) == "Trial 2 is excluded. Page was closed during the trial."
   expect headline(tab) == "Ready for trial 3" and text_of(tab, ".bar") == "3.0 | 2.0"
+}
+
+test "a reload between trials keeps the last one" {
+  tab = if each(true, false) { start_session() } else { start_practice() }
+  run_trial(tab, 3s)
+  tab.reload()
+  tab.click(css(".unfinished button"))
+  expect verdict(tab) == "Trial 1 had 3.0 s of looking."
+}
+
+test "a session that's taken over during a trial loses that trial, and its first tab can't add to it" {
+  first = open_tab("/")
+  first.click("Start session")
+  screen = open_screen(first)
+  second = open_tab("/?view=sessions")
+  first.press("enter")
+  look(first, 2s)
+  first.key_down("space")
+  wait(100ms)
+  expect screen.count(css(".picture")) == 1
+  second.click("Continue P01")
+  expect becomes_true(2s, () => screen.count(css(".picture")) == 0)
+  end_session(second)
+  first.key_up("space")
+  run_trial(first, 2s)
+  second.reload()
+  [row] = second.texts(css("tbody tr:has(.looks)")) else panic("one trial was run")
+  expect row.ends_with("Cut short Excluded: Page was closed during the trial")
 }
 
 test "a session stays sealed in a second tab, and only one tab at a time can run it" {
