@@ -24,32 +24,49 @@ with a real baby or a second display, so pilot it before you collect data.
 ## The rules that it keeps
 
 **The baseline and the trials compared with it never overlap.** It's proved that in every session,
-under any criteria, each baseline trial comes before each compared one, and that only full windows
-are compared. With the default baseline and window movement, it's proved that they're the first and
-the last counted trials. The other choices, and the comparison with the percentage, are tested
-against a plain model.
+under any criteria, each baseline trial comes before each compared one. It's also proved that the
+baseline is the first or the longest run that the study asks for, that the last counted trials are
+compared with it exactly when their window or block is full, and that a baby has habituated exactly
+when their mean is at most the study's percentage of the baseline's.
 
 **Excluded trials never count toward the switch.** It's proved that neither window holds one, that
 the decision and the trial limit come out as if they had never been run, and that a trial is a test
-exactly when the trials before it call for the switch. It's also proved that a trial that was cut
-short, or had too little looking, is excluded.
+exactly when the trials before it call for the switch. It's also proved that a trial is excluded if
+it's cut short, has too little looking or is marked by the observer, and that only the last trial's
+exclusion can ever change. Passing on the observer's keys is only tested. So is noticing that the
+baby's screen has been closed or hidden, has fallen silent or lacks a picture's file.
 
-**Brief glances away never count as looking.** It's proved that the trial's timer adds nothing for
-time away and adds all time spent looking, and that a look away ends the trial once it's long enough
-and no sooner. Feeding that timer from the clock and the key is only tested.
+**Brief glances away never count as looking.** It's proved that a trial's record gains nothing for
+time away and gains all time spent looking, that a look away ends the trial once it's long enough and
+no sooner, and that no trial runs past its time limit. Feeding in the clock and the key is only
+tested. So are the small sums that these claims share with the code, such as a look's length, the
+time away and seconds to milliseconds.
 
-**The observer's view never reveals which test picture is showing.** That view is drawn from a
-`Session`, which doesn't hold the order, and package.stet stops the views from asking what's showing.
-It's proved that a visit gives out neither its list of pictures shown nor its report until it has
-ended, and that no picture is cued after that. What the view draws is only tested: with the same key
-presses, it reads the same under both orders. An observer can still guess from the baby, so one
-made-up baby in four secretly prefers the familiar picture. The order isn't hidden from the browser's
-developer tools.
+**The observer's view never reveals which test picture is showing.** Three things check this.
 
-It's also proved that a session is only deleted after a question has been answered yes, if Stet's
-experimental model of a page is right. Breaks, the table, the chart, the CSV, practice, saving and
-the baby's screen are only tested. The beep's sound and the full-screen button aren't tested. Times
-are taken when the page handles a key, and the display's delay isn't measured.
+- It's proved that a visit gives out neither its list of pictures shown nor its report until it has
+  ended, that an ended session never changes or cues a picture, and that starting a trial leaves the
+  same `Session` under either order. The observer's view is drawn from that `Session`.
+- No view is handed a real visit that hasn't ended, and the compiler refuses one that fetches it,
+  reads storage or asks what's showing. Only the baby's screen may listen on its line. Those limits
+  are in package.stet, and wouldn't stop new code in site/src/state from handing the order out.
+- What's drawn is only tested. Under both orders, the page has the same words, attributes and layout
+  before, during and after test trials, and with an exclusion, a break, a reload or a made-up baby.
+
+An observer can still guess from the baby, so one made-up baby in four secretly prefers the familiar
+picture. The order isn't hidden from the browser's developer tools.
+
+**The trial table gives a reason for each exclusion.** It's proved that the report has a row for each
+trial, with its looking time, whether the familiar or the new picture was cued, and a reason exactly
+if it was excluded. The other columns, the table as it's drawn and the CSV are only tested.
+
+It's also proved that a trial excluded for fussiness is never followed by another without a break,
+and that a session is only deleted after a question has been answered yes, if Stet's experimental
+model of a page is right. The proofs are about calls that return, and don't rule out a panic. The
+criteria's ranges are checked at run time, as they're typed and as they're read from storage. Other
+breaks, the chart, practice, saving and the baby's screen are only tested. The beep's sound, the
+full-screen button and opening the second window aren't tested. Times are taken when the page handles
+a key, and the display's delay isn't measured.
 
 ## Decisions where the brief is silent
 
@@ -68,6 +85,11 @@ differ, so the study chooses. By default the baby is tested, and reported as not
 - The first test picture is a coin toss for each session, and isn't balanced across babies.
 - A trial is excluded if the observer's window loses the keyboard, the baby's screen is closed or
   hidden, or the page is reloaded. The session can then be continued, in one tab at a time.
+- A baby's screen that's silent for 3 s counts as closed. After each trial the session waits to hear
+  from it, which is normally at once, and otherwise excludes that trial for good.
+- No trial starts unless the baby's screen can open both pictures, and losing either one excludes the
+  trial for good. Missing a file only when its turn came would give the order away. To go on, add
+  the file again under its old name, in another tab.
 
 ## The code
 
