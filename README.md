@@ -37,10 +37,10 @@ exclusion can ever change. Passing on the observer's keys is only tested. So is 
 baby's screen has been closed or hidden, has fallen silent or lacks a picture's file.
 
 **Brief glances away never count as looking.** It's proved that a trial's record gains nothing for
-time away and gains all time spent looking, that a look away ends the trial once it's long enough and
-no sooner, and that no trial runs past its time limit. Feeding in the clock and the key is only
-tested. So are the small sums that these claims share with the code, such as a look's length, the
-time away and seconds to milliseconds.
+time away and gains all time spent looking, and that the timer ends a trial once a look away is long
+enough and no sooner, and never runs past the time limit. Feeding it the clock, the key and the
+criteria is only tested. So are the small sums that these claims share with the code, such as a look's
+length, the time away and seconds to milliseconds.
 
 **The observer's view never reveals which test picture is showing.** Three things check this.
 

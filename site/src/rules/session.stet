@@ -133,6 +133,7 @@ fn Session.cause_for_break(self) -> BreakCause? {
 // Takes the step that's due, which starts a trial, ends a break or finishes the session.
 pub fn Session.go_on(edit self) {
   claim @trials == old @trials
+  claim @is_running() == (old @is_running() or old @step() is :trial(_))
   claim if not old @is_running() and old @step() is :trial(kind) {
     @phase == :running(kind, Gaze())
   }
@@ -157,6 +158,15 @@ pub fn Session.pass(edit self, time: Size, is_looking: Bool) {
       and @latest_gaze() is some(after)
       and after.looking_time() - before.looking_time()
         == (if is_looking { after.elapsed - before.elapsed } else { 0 })
+  }
+
+  // It's given all the time that has passed, unless it ends sooner.
+  claim if old @phase is :running(_, before) and @latest_gaze() is some(after) {
+    if @is_running() {
+      after.elapsed == before.elapsed + time
+    } else {
+      after.elapsed <= before.elapsed + time
+    }
   }
 
   // A trial that runs its course with enough looking is kept.
@@ -197,6 +207,11 @@ pub fn Session.stop_trial(edit self, mishap: Mishap) {
 
 // The last trial, for as long as the observer may still change their mind about it.
 pub fn Session.open_trial(self) -> Trial? {
+  // A kept trial can always be excluded, until the session moves on.
+  claim if @phase is :between and @trials.last() is some(latest) and latest.exclusion is none {
+    result == latest or @breaks.any(taken => taken.after_trial == @trials.size)
+  }
+
   if @phase is not :between { return none }
   last = try @trials.last()
   if last.is_spoiled() or @breaks.last()?.after_trial == last.number { none } else { last }
