@@ -1,4 +1,5 @@
 // The observer's view. It's drawn from a Session, which doesn't know what's on the baby's screen.
+import browser
 import icons { Icon }
 import widgets/shortcuts
 import ../rules/progress { stage, standing }
@@ -12,6 +13,10 @@ import ./guide { Guide }
 
 pub view ObserverConsole(session: Session) {
   var listener = shortcuts.Listener()
+
+  // While this holds, nothing else may take the keyboard. Even the browser's own menu would keep a
+  // key's release from the page.
+  live needs_keys = runner.is_running or runner.is_looking
 
   fn press(event: KeyEvent) {
     if event.key == " " {
@@ -30,11 +35,21 @@ pub view ObserverConsole(session: Session) {
     runner.set_held(:key, false)
   }
 
+  // Toasts and notices are outside this view, so it wouldn't hear a key that went to one of them.
+  fn keep_focus(console: HTMLElement) {
+    window.on_focusin(_ => {
+      is_outside = not console.contains(document.active_element)
+      if is_outside and @needs_keys { console.focus() }
+    })
+  }
+
   <main
     id="console"
     class="console dark"
     tabindex="-1"
     autofocus
+    on.mount={keep_focus(element)}
+    on.contextmenu={if @needs_keys { event.prevent_default() }}
     on.keydown={press(event)}
     on.keyup={release(event)}
   >
