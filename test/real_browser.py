@@ -1,0 +1,173 @@
+#!/usr/bin/env python3
+"""Drives the built site in Chromium, on the real clock, for what a page test can't do.
+
+A page test's clock stands still while the page is busy, so its keys are never late.
+"""
+import contextlib
+import functools
+import http.server
+import json
+import os
+import shutil
+import signal
+import socket
+import subprocess
+import tempfile
+import threading
+import time
+
+
+class Browser:
+    """Chromium, spoken to by its DevTools protocol."""
+
+    def __init__(self, connection):
+        self.connection, self.unread, self.last_id = connection, b"", 0
+
+    def call(self, method, session=None, **params):
+        self.last_id += 1
+        request = {"id": self.last_id, "method": method, "params": params}
+        if session:
+            request["sessionId"] = session
+        self.connection.sendall(json.dumps(request).encode() + b"\0")
+        while True:
+            while b"\0" not in self.unread:
+                received = self.connection.recv(65536)
+                assert received, "Chromium has gone"
+                self.unread += received
+            text, self.unread = self.unread.split(b"\0", 1)
+            reply = json.loads(text)
+            if reply.get("id") == self.last_id:
+                assert "result" in reply, reply
+                return reply["result"]
+
+    def open(self, address):
+        """Opens a window that has storage of its own."""
+        context = self.call("Target.createBrowserContext")["browserContextId"]
+        target = self.call("Target.createTarget", url=address, browserContextId=context)
+        return Window(self, target["targetId"])
+
+
+class Window:
+    def __init__(self, browser, target):
+        self.browser, self.target = browser, target
+        self.session = browser.call("Target.attachToTarget", targetId=target, flatten=True)["sessionId"]
+        self.call("Emulation.setFocusEmulationEnabled", enabled=True)
+
+    def call(self, method, **params):
+        return self.browser.call(method, self.session, **params)
+
+    def run(self, code):
+        reply = self.call(
+            "Runtime.evaluate", expression=code, awaitPromise=True, returnByValue=True, userGesture=True
+        )
+        assert "exceptionDetails" not in reply, reply
+        return reply["result"].get("value")
+
+    def find(self, selector, words=""):
+        """Waits for an element that has these words, and gives the code that finds it."""
+        matches = f"[...document.querySelectorAll({json.dumps(selector)})]"
+        code = f"{matches}.find(it => it.textContent.includes({json.dumps(words)}))"
+        wait_for(lambda: self.run(f"!!{code}"), f"{selector} {words}")
+        return code
+
+    def click(self, words):
+        self.run(f"{self.find('a, button:enabled', words)}.click()")
+
+
+def wait_for(answer, description):
+    deadline = time.monotonic() + 30
+    while not (found := answer()):
+        assert time.monotonic() < deadline, f"gave up waiting for {description}"
+        time.sleep(0.05)
+    return found
+
+
+# Starts a trial, and then keeps the page busy while the observer presses and lets go at these
+# times. The first press is handled at once. The others are stamped as they're made and handled
+# afterward, as real ones would be. Gives the stamps.
+PLAY_WHILE_BUSY = """async (times, is_pointer, is_timer_first) => {
+  const target = document.querySelector(is_pointer ? ".look-pad" : "#console");
+  const make = is_down => is_pointer
+    ? new PointerEvent(is_down ? "pointerdown" : "pointerup", { pointerId: 1, bubbles: true })
+    : new KeyboardEvent(is_down ? "keydown" : "keyup", { key: " ", bubbles: true });
+  const yield_to_timers = () => new Promise(resume => setTimeout(resume));
+
+  document.querySelector(".guide .primary").click();
+  await yield_to_timers();
+  const start = performance.now();
+  const events = times.map((time, i) => {
+    while (performance.now() < start + time);
+    const event = make(i % 2 == 0);
+    if (i == 0) target.dispatchEvent(event);
+    return event;
+  });
+
+  while (performance.now() < events.at(-1).timeStamp + 300);
+  if (is_timer_first) await yield_to_timers();
+  for (const event of events.slice(1)) target.dispatchEvent(event);
+  return events.map(event => event.timeStamp);
+}"""
+
+
+def check_late_keys(browser, site, times, is_pointer=False, is_timer_first=False):
+    """The trial's looking is the time that the key was really down, up to the first long look away."""
+    observer = browser.open(site)
+    observer.click("Ada")
+    observer.find(".guide h2", "Ready for trial 1")
+    stamps = observer.run(f"({PLAY_WHILE_BUSY})(...{json.dumps([times, is_pointer, is_timer_first])})")
+    observer.click("End session")
+    observer.click("End it")
+    recorded = 1000 * float(observer.run(f"{observer.find('.trials tbody td:nth-child(5)')}.textContent"))
+    observer.call("Page.close")
+
+    looks = list(zip(stamps[::2], stamps[1::2]))
+    count = next((i for i in range(1, len(looks)) if looks[i][0] - looks[i - 1][1] >= 2000), len(looks))
+    expected = sum(end - start for start, end in looks[:count])
+
+    # Each end of a look is rounded to a millisecond.
+    assert abs(recorded - expected) <= count + 0.5, f"{times}: {recorded:.0f} ms of looking, not {expected:.0f}"
+
+
+@contextlib.contextmanager
+def serve(folder):
+    class Handler(http.server.SimpleHTTPRequestHandler):
+        def log_message(self, *_):
+            pass
+
+    with http.server.ThreadingHTTPServer(("127.0.0.1", 0), functools.partial(Handler, directory=folder)) as server:
+        threading.Thread(target=server.serve_forever, daemon=True).start()
+        yield f"http://127.0.0.1:{server.server_port}/"
+        server.shutdown()
+
+
+@contextlib.contextmanager
+def launch():
+    program = os.environ.get("CHROME_PATH") or os.environ.get("CHROME") or shutil.which("chromium")
+    assert program, "Chromium has to be on the PATH, or named by CHROME_PATH"
+    ours, theirs = socket.socketpair()
+    ours.settimeout(60)
+    with tempfile.TemporaryDirectory(ignore_cleanup_errors=True) as profile:
+        # Chromium's sandbox can't start in a container, and only this site is opened.
+        flags = ["--headless", "--no-sandbox", "--remote-debugging-pipe", f"--user-data-dir={profile}"]
+
+        # Chromium reads the protocol from descriptor 3, and writes it to 4.
+        process = subprocess.Popen(
+            ["sh", "-c", 'exec "$@" 3<&0 4<&0 </dev/null >/dev/null 2>&1', "sh", program, *flags],
+            stdin=theirs,
+            start_new_session=True,
+        )
+        theirs.close()
+        try:
+            yield Browser(ours)
+        finally:
+            os.killpg(process.pid, signal.SIGKILL)
+            process.wait()
+
+
+def main():
+    with serve(os.environ["SITE"]) as site, launch() as browser:
+        check_late_keys(browser, site, [100, 700, 1200, 1800])
+
+
+if __name__ == "__main__":
+    main()
