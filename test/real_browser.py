@@ -6,8 +6,10 @@ A page test's clock stands still while the page is busy, so its keys are never l
 import contextlib
 import functools
 import http.server
+import itertools
 import json
 import os
+import random
 import shutil
 import signal
 import socket
@@ -167,6 +169,14 @@ def launch():
 def main():
     with serve(os.environ["SITE"]) as site, launch() as browser:
         check_late_keys(browser, site, [100, 700, 1200, 1800])
+
+        # A look away that's long enough ends the trial, even if the next press is waiting too.
+        check_late_keys(browser, site, [100, 400, 2600, 2900], is_timer_first=True)
+
+        dice = random.Random(1)
+        for is_pointer, is_timer_first in itertools.product([False, True], repeat=2):
+            times = itertools.accumulate(dice.randint(100, 400) for _ in range(dice.choice([2, 4, 6])))
+            check_late_keys(browser, site, list(times), is_pointer, is_timer_first)
 
 
 if __name__ == "__main__":
