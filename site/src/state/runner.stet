@@ -1,5 +1,6 @@
 // The visit that's under way. This feeds it the clock and the observer's key, and shares only the
 // parts of it that the observer may see.
+import browser
 import page
 import router
 import widgets/toasts
@@ -10,7 +11,7 @@ import ../rules/study { Study }
 import ../rules/trial { Mishap }
 import ../rules/visit { Cue, Visit }
 
-// This only sets how soon the screens follow. Times come from the clock, at each press and release.
+// This only sets how soon the screens follow. A look's times come from its press and its release.
 const tick = 40ms
 
 // The ways of saying that the baby is looking. It is for as long as any of them is held.
@@ -19,7 +20,7 @@ pub type Hold = key | pointer(id: Int)
 var visit: Visit? = none
 var holds: List<Hold> = []
 var since_last_trial = 0s
-var caught_up_to = Clock.monotonic()
+var caught_up_to = now()
 
 // A baby turns away from a screen that has died, and that can end the trial before the screen's
 // silence is noticed. So a trial that has ended is in doubt until the screen is heard from again.
@@ -57,13 +58,14 @@ fn take_up(take saved: Visit) {
   @visit = saved
   @is_in_doubt = false
   @holds = []
-  @caught_up_to = Clock.monotonic()
+  @caught_up_to = now()
   save()
 }
 
-pub fn set_held(hold: Hold, is_held: Bool) {
+// `time_stamp` is the event's. On a busy page, that can be well before it's handled.
+pub fn set_held(hold: Hold, is_held: Bool, time_stamp: F64) {
   if @holds.has(hold) == is_held { return }
-  catch_up()
+  catch_up(time_stamp)
   if @is_running { save() }
   @holds.retain(other => other != hold)
   if is_held { @holds.push(hold) }
@@ -110,7 +112,7 @@ pub fn rest() { change(it => it.session.rest()) }
 pub fn end() { change(it => it.session.end()) }
 
 fn change(make_change: fn(edit Visit)) {
-  catch_up()
+  catch_up(now())
   if edit @visit is some(visit) { make_change(edit visit) }
   save()
   if @visit is some(visit) and visit.session.outcome() is not none {
@@ -123,13 +125,18 @@ fn save() {
   if @visit is some(visit) and not @is_in_doubt { archive.save(visit) }
 }
 
-// Gives the session the time that has passed, with the key as it has been all that while.
-fn catch_up() {
-  time = Duration.from_ms((Clock.monotonic() - @caught_up_to).ms())
+// In milliseconds, on the clock that events are stamped by.
+fn now() -> F64 { window.performance.now() }
+
+// Gives the session the time up to `moment`, with the key as it has been all that while. A key can
+// be stamped just before the last tick, and then there's no time to give.
+fn catch_up(moment: F64) {
+  passed = max(0.0, moment - @caught_up_to).floor().to_int() else panic("a time is finite")
+  time = Duration.from_ms(passed)
   (was_looking, was_running) = (@is_looking, @is_running)
-  @caught_up_to += time
+  @caught_up_to += F64(passed)
   @since_last_trial = if was_running { 0s } else { @since_last_trial + time }
-  if edit @visit is some(visit) { visit.session.pass(time.ms(), was_looking) }
+  if edit @visit is some(visit) { visit.session.pass(passed, was_looking) }
   if was_running and not @is_running {
     @is_in_doubt = @baby is none
     save()
@@ -140,8 +147,10 @@ task keep_time {
   run while @visit is not none
 
   loop {
+    // If this wakes late, keys may be waiting that say what the baby did meanwhile.
+    due = now() + F64(tick.ms())
     await sleep(tick)
-    catch_up()
+    catch_up(due)
   }
 }
 

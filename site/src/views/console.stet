@@ -21,7 +21,7 @@ pub view ObserverConsole(session: Session) {
   fn press(event: KeyEvent) {
     if event.key == " " {
       event.prevent_default()
-      return runner.set_held(:key, true)
+      return runner.set_held(:key, true, event.time_stamp)
     }
 
     is_for_a_button = event.key == "Enter" and not event.target_is_self
@@ -32,7 +32,7 @@ pub view ObserverConsole(session: Session) {
   fn release(event: KeyEvent) {
     if event.key != " " { return }
     event.prevent_default()
-    runner.set_held(:key, false)
+    runner.set_held(:key, false, event.time_stamp)
   }
 
   // Toasts and notices are outside this view, so it wouldn't hear a key that went to one of them.
@@ -80,10 +80,12 @@ view LookPad() {
     aria-label="Baby is looking"
     aria-pressed={runner.is_looking}
     tabindex="-1"
-    on.pointerdown={if event.button == 0 { runner.set_held(:pointer(event.id), true) }}
+    on.pointerdown={
+      if event.button == 0 { runner.set_held(:pointer(event.id), true, event.time_stamp) }
+    }
     on.pointermove={}
-    on.pointerup={runner.set_held(:pointer(event.id), false)}
-    on.pointercancel={runner.set_held(:pointer(event.id), false)}
+    on.pointerup={runner.set_held(:pointer(event.id), false, event.time_stamp)}
+    on.pointercancel={runner.set_held(:pointer(event.id), false, event.time_stamp)}
     on.mousedown.prevent={}
     on.contextmenu.prevent={}
   >
