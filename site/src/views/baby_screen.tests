@@ -99,3 +99,13 @@ test "the observer sees exactly the same, whichever test picture comes first" {
 
   panic("the order of the test pictures never changed")
 }
+
+test "a forgotten copy of the baby's screen in a background tab doesn't cost a trial" {
+  tab = open_tab("/")
+  tab.click("Start session")
+  open_screen(tab).hide()
+  wait(150ms)
+  _ = open_screen(tab)
+  run_trial(tab, 2s)
+  expect verdict(tab) == "Trial 1 had 2.0 s of looking."
+}
