@@ -109,3 +109,36 @@ test "a forgotten copy of the baby's screen in a background tab doesn't cost a t
   run_trial(tab, 2s)
   expect verdict(tab) == "Trial 1 had 2.0 s of looking."
 }
+
+type Fate = left_open | hidden | reloaded | closed
+
+// The observer can see a second window, and the baby can't.
+test "whatever becomes of a second window, only the baby's screen shows a picture or decides a trial" {
+  set_time_limit(120s)
+  tab = open_tab("/")
+  tab.click("Start session")
+  screen = open_screen(tab)
+  tab.press("enter")
+  tab.key_down("space")
+  spare = open_tab(screen.address())
+  wait(600ms)
+  expect shown(spare) == "nothing"
+
+  fate = each(Fate.all)
+  match fate {
+    :left_open => {}
+    :hidden => spare.hide()
+    :reloaded => spare.reload()
+    :closed => spare.close()
+  }
+
+  wait(600ms)
+  expect headline(tab) == "Trial 1 · Habituation" and shown(screen) == "Bullseye"
+  if fate is :hidden { spare.show() }
+  if fate is not :closed { expect shown(spare) == "nothing" }
+
+  screen.close()
+  wait(1s)
+  expect verdict(tab) == "Trial 1 is excluded. Baby's screen was closed or hidden."
+  expect headline(tab) == "Open the baby's screen"
+}
