@@ -3,6 +3,7 @@
 import browser
 import json { Json }
 import page
+import ../rules/visit { Cue }
 import ./line { Line }
 import ./runner
 
@@ -14,10 +15,19 @@ pub const patience = 3s
 // What the baby's screen says of itself. `files` names the added pictures that it can draw.
 pub type Status = showing(files: List<Text>) | gone
 
-pub Status is Json
+// Any window that has the screen's address is on the line, so each message names its window.
+pub data Word { window_id: Text, status: Status }
+pub type Order = show(Cue) | stand_down
+pub data Reply { window_id: Text, order: Order }
+
+pub Word is Json
+pub Reply is Json
 
 // Each tab has its own line, so that practice in another tab can't reach a real baby's screen.
 pub var line = ""
+
+// The window that's the baby's screen. No other can take its place until it has gone.
+var screen_id = ""
 var status = Status.gone
 
 // Both pictures are needed for every trial. If a file were only missed when its turn came, that
@@ -48,15 +58,20 @@ task listen {
   Line.open(@line)
   loop {
     :heard(message) = await Line.receive(@line, :observer) else return
-    reported = json.try_decode<Status>(message) else continue
-    match reported {
-      :gone => disconnect()
-      :showing(files) => {
-        stay_connected(files)
-        Line.send(@line, :screen, json.encode(runner.cue()))
-      }
-    }
+    if json.try_decode<Word>(message) is some(word) { answer(word) }
   }
+}
+
+fn answer(word: Word) {
+  if @status != :gone and word.window_id != @screen_id { return send(word.window_id, :stand_down) }
+  :showing(files) = word.status else return disconnect()
+  @screen_id = word.window_id
+  stay_connected(files)
+  send(@screen_id, :show(runner.cue()))
+}
+
+fn send(window_id: Text, order: Order) {
+  Line.send(@line, :screen, json.encode(Reply { window_id, order }))
 }
 
 task send_cues {
@@ -64,7 +79,7 @@ task send_cues {
 
   loop {
     sent = runner.cue()
-    Line.send(@line, :screen, json.encode(sent))
+    send(@screen_id, :show(sent))
     await until runner.cue() != sent
   }
 }

@@ -1,13 +1,29 @@
 // The window that faces the baby. It shows what the observer's window tells it to.
 import browser
 import json
+import page
 import ../rules/visit { Cue }
 import ../state/gallery
 import ../state/line { Line }
-import ../state/screen_link { Status, heartbeat, patience }
+import ../state/screen_link { Reply, Status, Word, heartbeat, patience }
 import ./picture { PictureView }
 
 pub view BabyScreen(line: Text) {
+  // A spare window leaves the line for good, or it would take over when the real screen failed.
+  var is_spare = false
+
+  <title>"Baby's screen"</title>
+  if @is_spare {
+    <main class="baby-screen dark">
+      <p>"Another window is already the baby's screen, so you can close this one."</p>
+    </main>
+  } else {
+    <Display line={line} on.stand_down={@is_spare = true}/>
+  }
+}
+
+view Display(line: Text, on.stand_down) {
+  var window_id = page.uuid()
   var cue = Cue.blank
   var is_in_use = false
 
@@ -28,7 +44,9 @@ pub view BabyScreen(line: Text) {
     report()
   }
 
-  fn send(status: Status) { Line.send(line, :observer, json.encode(status)) }
+  fn send(status: Status) {
+    Line.send(line, :observer, json.encode(Word { window_id: @window_id, status }))
+  }
 
   fn report() {
     send(if Window.is_visible() { :showing(@drawable) } else { :gone })
@@ -49,8 +67,15 @@ pub view BabyScreen(line: Text) {
     Line.open(line)
     loop {
       :heard(message) = await Line.receive(line, :screen) else return
-      if json.try_decode<Cue>(message) is some(next) { show(next) }
+      reply = json.try_decode<Reply>(message) else continue
+      if reply.window_id != @window_id { continue }
+      match reply.order {
+        :show(next) => show(next)
+        :stand_down => break
+      }
     }
+
+    await on.stand_down()
   }
 
   task keep_reporting {
@@ -70,7 +95,6 @@ pub view BabyScreen(line: Text) {
   }
 
   <main class="baby-screen dark" class.in-use={@is_in_use} on.dblclick={fill_display()}>
-    <title>"Baby's screen"</title>
     match @cue {
       :blank => {}
       :attention_getter => <div

@@ -142,3 +142,14 @@ test "whatever becomes of a second window, only the baby's screen shows a pictur
   expect verdict(tab) == "Trial 1 is excluded. Baby's screen was closed or hidden."
   expect headline(tab) == "Open the baby's screen"
 }
+
+test "a baby's screen that's reloaded is taken back, and a second window says that it's spare" {
+  (tab, screen) = start_both()
+  screen.reload()
+  spare = open_tab(screen.address())
+  wait(100ms)
+  tab.press("enter")
+  wait(100ms)
+  expect shown(screen) == "Bullseye"
+  expect spare.has_text(css("main"), "Another window is already the baby's screen")
+}
