@@ -1,5 +1,5 @@
-import test_tabs { BrowserTab, css, open_blank_tab, open_tab, wait }
-import ../observing { headline, look, open_screen, run_trial, verdict }
+import test_tabs { BrowserTab, css, open_blank_tab, open_tab, role, wait }
+import ../observing { end_session, headline, look, open_screen, run_trial, verdict }
 
 with test_tabs
 
@@ -152,4 +152,14 @@ test "a baby's screen that's reloaded is taken back, and a second window says th
   wait(100ms)
   expect shown(screen) == "Bullseye"
   expect spare.has_text(css("main"), "Another window is already the baby's screen")
+}
+
+test "a baby who's waiting at the screen doesn't see the pictures of a practice" {
+  (tab, screen) = start_both()
+  end_session(tab)
+  tab.click(role(:link, "Run"))
+  tab.click("Practice with Ada")
+  tab.press("enter")
+  wait(1s)
+  expect headline(tab) == "Trial 1 · Habituation" and shown(screen) == "nothing"
 }
