@@ -92,6 +92,9 @@ pub fn Visit.cue(self) -> Cue {
   // No picture is ever up at a time when the order could be told.
   claim if result is :picture(_) { @unblind() is none }
 
+  // A real baby may be at the screen, so nothing is put on it for a made-up one.
+  claim if @practice is not none { result is :blank }
+
   // A picture is up just while a trial runs, and it's the one that `unblind` will name.
   claim if @session.phase is :running(kind, _) {
     result == :picture(if @role_in(kind) is :novel { @pictures.novel } else { @pictures.familiar })
