@@ -95,13 +95,14 @@ pub fn Visit.cue(self) -> Cue {
   // A real baby may be at the screen, so nothing is put on it for a made-up one.
   claim if @practice is not none { result is :blank }
 
-  // A picture is up just while a trial runs, and it's the one that `unblind` will name.
-  claim if @session.phase is :running(kind, _) {
+  // A picture is up just while a real trial runs, and it's the one that `unblind` will name.
+  claim if @practice is none and @session.phase is :running(kind, _) {
     result == :picture(if @role_in(kind) is :novel { @pictures.novel } else { @pictures.familiar })
   } else {
     result is not :picture(_)
   }
 
+  if @practice is not none { return :blank }
   if @session.phase is :running(kind, _) { return :picture(@pictures.with_role(@role_in(kind))) }
   if @session.step() is :trial(_) { :attention_getter } else { :blank }
 }
