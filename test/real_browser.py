@@ -1,7 +1,8 @@
 #!/usr/bin/env python3
 """Drives the built site in Chromium, on the real clock, for what a page test can't do.
 
-A page test's clock stands still while the page is busy, so its keys are never late.
+A page test's clock stands still while the page is busy, so its keys are never late. Nor does a
+page test open the baby's screen as a popup.
 """
 import contextlib
 import functools
@@ -51,7 +52,7 @@ class Browser:
 
 class Window:
     def __init__(self, browser, target):
-        self.browser, self.target = browser, target
+        self.browser = browser
         self.session = browser.call("Target.attachToTarget", targetId=target, flatten=True)["sessionId"]
         self.call("Emulation.setFocusEmulationEnabled", enabled=True)
 
@@ -130,6 +131,25 @@ def check_late_keys(browser, site, times, is_pointer=False, is_timer_first=False
     assert abs(recorded - expected) <= count + 0.5, f"{times}: {recorded:.0f} ms of looking, not {expected:.0f}"
 
 
+def check_popup(browser, site):
+    """The popup can fill its display, shows the picture, and excludes the trial if it's closed."""
+    observer = browser.open(site)
+    observer.click("Start session")
+    observer.click("Open it")
+    [popup] = wait_for(
+        lambda: [it for it in browser.call("Target.getTargets")["targetInfos"] if "?screen=" in it["url"]],
+        "the popup",
+    )
+    screen = Window(browser, popup["targetId"])
+    screen.click("Fill this display")
+    screen.find(":fullscreen .attention-getter")
+    observer.click("Start trial 1")
+    screen.find(".picture[aria-label=Bullseye]")
+    screen.call("Page.close")
+    observer.find(".verdict", "Trial 1 is excluded. Baby's screen was closed or hidden.")
+    observer.call("Page.close")
+
+
 @contextlib.contextmanager
 def serve(folder):
     class Handler(http.server.SimpleHTTPRequestHandler):
@@ -168,6 +188,7 @@ def launch():
 
 def main():
     with serve(os.environ["SITE"]) as site, launch() as browser:
+        check_popup(browser, site)
         check_late_keys(browser, site, [100, 700, 1200, 1800])
 
         # A look away that's long enough ends the trial, even if the next press is waiting too.
