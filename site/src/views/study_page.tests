@@ -147,3 +147,11 @@ test "a picture isn't replaced by another of the same name" {
   for _ in 0..2 { add_picture(tab, "duck.gif", one_pixel) }
   expect becomes_true(5s, () => tab.is_visible("You already have a picture called duck.gif."))
 }
+
+test "an entry isn't lost by going back while it's still in its field" {
+  tab = open_tab("/")
+  tab.click(role(:link, "Study"))
+  tab.type("Target", "65")
+  tab.back()
+  expect tab.has_text(css(".criteria"), "falls to 65%")
+}
