@@ -155,3 +155,28 @@ test "an entry isn't lost by going back while it's still in its field" {
   tab.back()
   expect tab.has_text(css(".criteria"), "falls to 65%")
 }
+
+type Exit = back | reload | close
+
+test "however the page is left, each setting keeps its last entry, unless that's refused" {
+  set_time_limit(5m)
+  exit = each(Exit.all)
+  var tab = open_tab("/")
+  tab.click(role(:link, "Study"))
+  for (label, text) in entries + [("Target", "100")] {
+    tab.type(label, text)
+    match exit {
+      :back => {
+        tab.back()
+        tab.forward()
+      }
+      :reload => tab.reload()
+      :close => {
+        tab.close()
+        tab = open_tab("/?view=study")
+      }
+    }
+  }
+
+  for (label, text) in entries { expect tab.value(label) == text }
+}
