@@ -1,4 +1,5 @@
 // The study's criteria. Each one is saved as soon as it has been entered.
+import browser
 import fields
 import widgets/toasts
 import ../rules/criteria { Criteria, Seconds, Tenths }
@@ -145,13 +146,17 @@ view Setting(label: Str, hint: Str, unit: Str = "", children: view()) {
 }
 
 view SecondsSetting(label: Str, hint: Str, seconds: Seconds, on.enter: Seconds) {
+  live saved = Tenths.units(seconds.units)
+  var typed: Tenths? = @saved
+  live draft = draft_of(@typed, @saved, on.reset: @typed = @saved, on.enter: enter(value))
+
+  fn enter(entry: Tenths?) {
+    new = entry else return refuse(label, "Enter a number, with at most one decimal place.")
+    if in_range<Seconds>(label, "{new}") is some(entered) { on.enter(entered) }
+  }
+
   <Setting label={label} hint={hint} unit="seconds">
-    <input
-      aria-label={label}
-      inputmode="decimal"
-      value={Tenths.units(seconds.units)}
-      on.change={if in_range<Seconds>(label, "{value}") is some(entered) { on.enter(entered) }}
-    />
+    <input aria-label={label} inputmode="decimal" value={edit @typed} on.change={@draft.enter()}/>
   </Setting>
 }
 
@@ -162,17 +167,46 @@ view WholeSetting<T: Shown + Plain + fields.Fields>(
   number: T,
   on.enter: T,
 ) {
-  whole = "{number}".to_int() else panic("the setting is a whole number")
+  live saved = "{number}".to_int() else panic("the setting is a whole number")
+  var typed: Int? = @saved
+  live draft = draft_of(@typed, @saved, on.reset: @typed = @saved, on.enter: enter(value))
+
+  fn enter(entry: Int?) {
+    new = entry else return refuse(label, "Enter a whole number.")
+    if in_range<T>(label, "{new}") is some(entered) { on.enter(entered) }
+  }
 
   <Setting label={label} hint={hint} unit={unit}>
-    <input
-      aria-label={label}
-      inputmode="numeric"
-      value={whole}
-      on.change={if in_range<T>(label, "{value}") is some(entered) { on.enter(entered) }}
-    />
+    <input aria-label={label} inputmode="numeric" value={edit @typed} on.change={@draft.enter()}/>
   </Setting>
 }
+
+// Keeps what's typed in a field in step with what's saved. A field gets no `on.change` if the
+// person goes back, reloads or closes the tab while they're in it, so this takes the entry then
+// too.
+helper draft_of<T: Plain + Equal>(typed: T?, saved: T, on.reset, on.enter: T?) {
+  pub fn enter() {
+    if typed == saved { return }
+    on.enter(typed)
+    on.reset()
+  }
+
+  task follow_saved {
+    restart on saved
+
+    on.reset()
+  }
+
+  task enter_on_leaving {
+    if window.supports("navigation") { window.navigation.on_navigate(_ => enter()) }
+    loop {
+      await Window.wait_for(["pagehide"])
+      enter()
+    }
+  }
+}
+
+fn refuse(label: Str, problem: Str) { toasts.show("{label}: {problem}", kind: :error) }
 
 data Entry<T> { number: T }
 
@@ -185,7 +219,7 @@ fn in_range<T: fields.Fields + Owned>(label: Str, number: Text) -> T? {
   var typed = Map<Text, Text>()
   typed["number"] = number
   for field in fields.inspect<Entry<T>>(typed) {
-    if field.problem is some(problem) { toasts.show("{label}: {problem}", kind: :error) }
+    if field.problem is some(problem) { refuse(label, "{problem}") }
   }
 
   fields.read<Entry<T>>(typed)?.number

@@ -70,6 +70,27 @@ test "a number that's refused is told its range, and both ends of that are taken
   }
 }
 
+test "an entry that can't be read is told what to enter" {
+  tab = open_tab("/?view=study")
+  for (label, text, message) in [
+    ("Look away", "1.25", "Enter a number, with at most one decimal place."),
+    ("Window", "few", "Enter a whole number."),
+    ("Target", "", "Enter a whole number."),
+  ] {
+    tab.type(label, text)
+    tab.press("tab")
+    expect tab.is_visible("{label}: {message}")
+    tab.click("Dismiss")
+  }
+}
+
+test "an entry shows in another tab's field" {
+  (tab, other) = (open_tab("/?view=study"), open_tab("/?view=study"))
+  tab.type("Target", "65")
+  tab.press("tab")
+  expect becomes_true(2s, () => other.value("Target") == "65")
+}
+
 test "seconds can be typed with the decimal mark of the experimenter's language" {
   tab = open_blank_tab()
   tab.set_language("fr")
