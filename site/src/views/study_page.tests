@@ -201,3 +201,11 @@ test "however the page is left, each setting keeps its last entry, unless that's
 
   for (label, text) in entries { expect tab.value(label) == text }
 }
+
+test "a target that only an excluded trial could meet is pointed out" {
+  tab = open_tab("/?view=study")
+  for (label, text) in [("Longest trial", "5"), ("Least looking", "3")] { tab.type(label, text) }
+  tab.press("tab")
+  expect tab.texts(css(".problem"))
+    == ["Looking would have to fall to 50% of 5.0 s or less, but a trial needs 3.0 s to count."]
+}
