@@ -52,10 +52,16 @@ pub fn Criteria.conflict(self) -> Text? {
     return "A trial needs {@least_looking} s of looking, but may only last {@longest_trial} s."
   }
 
+  if 100 * @least_looking.units > @percent * @longest_trial.units {
+    target = "{@percent}% of {@longest_trial} s or less"
+    return "Looking would have to fall to {target}, but a trial needs {@least_looking} s to count."
+  }
+
   none
 }
 
 expect Criteria {}.conflict() is none
-expect Criteria { window: 3, most_trials: 6, least_looking: 20.0 }.conflict() is none
+expect Criteria { window: 3, most_trials: 6, least_looking: 10.0 }.conflict() is none
 expect Criteria { window: 3, most_trials: 5 }.conflict() is not none
+expect Criteria { least_looking: 10.1 }.conflict() is not none
 expect Criteria { least_looking: 20.1 }.conflict() is not none
