@@ -190,3 +190,12 @@ test "leaving the observer's window excludes the trial, and lets go of the key" 
   expect verdict(tab) == "Trial 1 is excluded. Observer's window lost the keyboard."
   expect text_of(tab, ".look-pad strong") == "Not looking"
 }
+
+test "a tap counts once while the mouse holds the pad" {
+  tab = start_practice()
+  tab.press("b")
+  tab.point_at("Baby is looking", 20.0, 20.0)
+  tab.pointer_down()
+  tab.tap("End the break")
+  expect headline(tab) == "Ready for trial 1"
+}
