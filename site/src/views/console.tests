@@ -199,3 +199,24 @@ test "a tap counts once while the mouse holds the pad" {
   tab.tap("End the break")
   expect headline(tab) == "Ready for trial 1"
 }
+
+type Holder = nothing | space | mouse | finger
+
+test "a tap does one thing, whatever is saying that the baby looks" {
+  set_time_limit(120s)
+  tab = start_practice()
+  tab.press("b")
+  match each(Holder.all) {
+    :nothing => {}
+    :space => tab.key_down("space")
+    :mouse => {
+      tab.point_at("Baby is looking", 20.0, 20.0)
+      tab.pointer_down()
+    }
+    :finger => tab.finger_down("Baby is looking", 20.0, 20.0)
+  }
+
+  tab.finger_down("End the break", 10.0, 10.0, finger: 2)
+  tab.finger_up(finger: 2)
+  expect headline(tab) == "Ready for trial 1"
+}
