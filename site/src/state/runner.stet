@@ -15,7 +15,7 @@ import ../rules/visit { Cue, Visit }
 const tick = 40ms
 
 // The ways of saying that the baby is looking. It is for as long as any of them is held.
-pub type Hold = key | pointer(id: Int)
+pub type Hold = key | pointer(id: Int, is_finger: Bool)
 
 var visit: Visit? = none
 var holds: List<Hold> = []
@@ -33,7 +33,7 @@ pub live pictures = @visit?.pictures
 pub live is_running = @session?.is_running() == true
 pub live baby = @visit?.baby()
 pub live pose = @visit?.pose(@since_last_trial)
-pub live is_pad_held = @holds.any(hold => hold is :pointer(_))
+pub live is_finger_on_pad = @holds.any(hold => hold is :pointer(_, true))
 pub live is_looking = not @holds.is_empty()
 
 // This names the picture, so package.stet lets only the line to the baby's screen call it.

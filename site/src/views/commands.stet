@@ -83,7 +83,7 @@ pub view CommandButton(command: Command<Action>, session: Session, ...button) {
     aria-label={command.label}
     disabled={not @is_enabled}
     on.click={if event.click_count <= 1 { run(command.id) } else { Window.focus("console") }}
-    on.pointerup={if event.touch and runner.is_pad_held and @is_enabled { run(command.id) }}
+    on.pointerup={if event.touch and runner.is_finger_on_pad and @is_enabled { run(command.id) }}
     ...
   >
     {command.label}

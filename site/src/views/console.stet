@@ -74,18 +74,20 @@ pub view ObserverConsole(session: Session) {
 }
 
 view LookPad() {
+  fn hold(event: PointerEvent, is_held: Bool) {
+    runner.set_held(:pointer(event.id, event.touch), is_held, event.time_stamp)
+  }
+
   <button
     type="button"
     class="look-pad plain"
     aria-label="Baby is looking"
     aria-pressed={runner.is_looking}
     tabindex="-1"
-    on.pointerdown={
-      if event.button == 0 { runner.set_held(:pointer(event.id), true, event.time_stamp) }
-    }
+    on.pointerdown={if event.button == 0 { hold(event, true) }}
     on.pointermove={}
-    on.pointerup={runner.set_held(:pointer(event.id), false, event.time_stamp)}
-    on.pointercancel={runner.set_held(:pointer(event.id), false, event.time_stamp)}
+    on.pointerup={hold(event, false)}
+    on.pointercancel={hold(event, false)}
     on.mousedown.prevent={}
     on.contextmenu.prevent={}
   >

@@ -191,15 +191,6 @@ test "leaving the observer's window excludes the trial, and lets go of the key" 
   expect text_of(tab, ".look-pad strong") == "Not looking"
 }
 
-test "a tap counts once while the mouse holds the pad" {
-  tab = start_practice()
-  tab.press("b")
-  tab.point_at("Baby is looking", 20.0, 20.0)
-  tab.pointer_down()
-  tab.tap("End the break")
-  expect headline(tab) == "Ready for trial 1"
-}
-
 type Holder = nothing | space | mouse | finger
 
 test "a tap does one thing, whatever is saying that the baby looks" {
