@@ -64,3 +64,14 @@ test "a screen that falls silent just after a trial doesn't cost that trial" {
   expect headline(tab) == "Open the baby's screen"
   expect verdict(tab) == "Trial 1 had 2.0 s of looking."
 }
+
+test "a fussy baby still gets a break if that trial is then lost to the screen's silence" {
+  tab = end_trial_in_silence()
+  tab.press("f")
+  expect headline(tab) == "Time for a break"
+  wait(1s)
+  Line.is_cut = false
+  wait(600ms)
+  expect verdict(tab) == "Trial 2 is excluded. Baby's screen was closed or hidden."
+  expect headline(tab) == "Time for a break"
+}
