@@ -230,6 +230,13 @@ pub fn Session.review(edit self, mishap: Mishap?) {
     @trials == old @trials
   }
 
+  // A fault of the screen doesn't calm a baby, so only the observer can take back their break.
+  claim if old @trials.last()?.exclusion is some(:mishap(:fussy))
+      and mishap is some(:lost_screen | :lost_picture)
+      and old @step() is not :trial(_) {
+    @step() is not :trial(_)
+  }
+
   last = @open_trial() else return
   exclusion: Exclusion? = if mishap is some(given) {
     :mishap(given)
