@@ -245,6 +245,8 @@ pub fn Session.review(edit self, mishap: Mishap?) {
   }
 
   @trials[@trials.size - 1] = Trial { ..last, exclusion }
+  was_fussy = last.exclusion is some(:mishap(:fussy))
+  if was_fussy and mishap is some(:lost_screen | :lost_picture) { @rest() }
 }
 
 pub fn Session.can_rest(self) -> Bool { @phase is :between and @step() is :trial(_) }
