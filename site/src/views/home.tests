@@ -35,3 +35,12 @@ test "the summary and the rehearsal follow the criteria" {
   tab.click("Another baby")
   expect tab.is_visible("How your study might go with Milo")
 }
+
+test "a saved study that can't be read isn't swapped for the default in silence" {
+  tab = open_tab("/")
+  expect tab.count(css(".unreadable")) == 0
+  tab.store(:unsent, "study", `{"criteria": {"percent": 150}}`)
+  tab.reload()
+  expect text_of(tab, ".unreadable")
+    == "Your saved study couldn't be read, so this is the default one. Check it under Study."
+}
