@@ -209,3 +209,23 @@ test "a target that only an excluded trial could meet is pointed out" {
   expect tab.texts(css(".problem"))
     == ["Looking would have to fall to 50% of 5.0 s or less, but a trial needs 3.0 s to count."]
 }
+
+test "nothing that can't be read is taken to have no use for a picture" {
+  set_time_limit(120s)
+  tab = open_tab("/?view=study")
+  add_picture(tab, "duck.gif", one_pixel)
+  expect becomes_true(5s, () => tab.has_text(css(".chosen"), "duck.gif"))
+  tab.click("Familiar: Star")
+  expect tab.is_visible("Remove 1 unused picture")
+
+  unreadable = each("[1, 2", `{"criteria": {"baseline": "newer"}}`)
+  if each(true, false) {
+    tab.store(:unsent, "study", unreadable)
+  } else {
+    tab.store_file("visits/damaged", unreadable.bytes)
+  }
+
+  tab.reload()
+  expect becomes_true(5s, () => tab.is_visible("New: duck.gif"))
+  expect not tab.is_visible("Remove 1 unused picture")
+}
