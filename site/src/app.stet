@@ -7,6 +7,7 @@ import ./state/archive
 import ./state/line { BrowserLine, Line }
 import ./views/sessions { Sessions, Unfinished }
 import ./state/runner
+import ./state/setup
 import ./views/home { Home }
 import ./views/baby_screen { BabyScreen }
 import ./views/console { ObserverConsole }
@@ -58,6 +59,11 @@ view Desk() {
     </header>
     <main class="flow">
       <Unfinished/>
+      if setup.is_unreadable {
+        <p class="alert danger unreadable">
+          "Your saved study couldn't be read, so this is the default one. Check it under Study."
+        </p>
+      }
       match @place {
         :run => <Home/>
         :study => <StudyPage/>

@@ -14,9 +14,12 @@ live other_tabs = storage.watch(folder, on.outside_change: load())
 
 pub live pictures = @files.keys().map(name => Picture.own(name))
 
+live is_every_use_known =
+  not archive.is_loading and archive.unreadable_count == 0 and not setup.is_unreadable
+
 // A picture that a saved session showed has to stay, or that session's record would be incomplete.
 pub live unused = @files.keys()
-  .filter(name => not setup.study.pictures.has(:own(name)) and not archive.has_shown(:own(name)))
+  .filter(name => @is_every_use_known and not setup.study.pictures.has(:own(name)) and not archive.has_shown(:own(name)))
 
 task load_at_start { load() }
 
