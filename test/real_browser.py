@@ -2,7 +2,7 @@
 """Drives the built site in Chromium, on the real clock, for what a page test can't do.
 
 A page test's clock stands still while the page is busy, so its keys are never late. Nor does a
-page test open the baby's screen as a popup.
+page test open the baby's screen as a popup, or see the page before its saved sessions have loaded.
 """
 import contextlib
 import functools
@@ -43,16 +43,16 @@ class Browser:
                 assert "result" in reply, reply
                 return reply["result"]
 
-    def open(self, address):
-        """Opens a window that has storage of its own."""
-        context = self.call("Target.createBrowserContext")["browserContextId"]
+    def open(self, address, beside=None):
+        """Opens a window that has storage of its own, or shares that of the one it's beside."""
+        context = beside.context if beside else self.call("Target.createBrowserContext")["browserContextId"]
         target = self.call("Target.createTarget", url=address, browserContextId=context)
-        return Window(self, target["targetId"])
+        return Window(self, target["targetId"], context)
 
 
 class Window:
-    def __init__(self, browser, target):
-        self.browser = browser
+    def __init__(self, browser, target, context):
+        self.browser, self.context = browser, context
         self.session = browser.call("Target.attachToTarget", targetId=target, flatten=True)["sessionId"]
         self.call("Emulation.setFocusEmulationEnabled", enabled=True)
 
@@ -140,7 +140,7 @@ def check_popup(browser, site):
         lambda: [it for it in browser.call("Target.getTargets")["targetInfos"] if "?screen=" in it["url"]],
         "the popup",
     )
-    screen = Window(browser, popup["targetId"])
+    screen = Window(browser, popup["targetId"], observer.context)
     screen.click("Fill this display")
     screen.find(":fullscreen .attention-getter")
     observer.click("Start trial 1")
@@ -148,6 +148,33 @@ def check_popup(browser, site):
     screen.call("Page.close")
     observer.find(".verdict", "Trial 1 is excluded. Baby's screen was closed or hidden.")
     observer.call("Page.close")
+
+
+NOTE_CODES_ON_OFFER = """
+window.offered = new Set();
+new MutationObserver(() => {
+  const field = document.querySelector("form:has(button:enabled) input");
+  if (field) offered.add(field.placeholder);
+}).observe(document, { subtree: true, childList: true, attributes: true });
+"""
+
+
+def check_codes_while_loading(browser, site):
+    """No session can be started under a code that's been used, at any moment after a reload."""
+    observer = browser.open(site)
+    observer.click("Start session")
+    observer.click("End session")
+    observer.click("End it")
+
+    # Once a second window can list the session, it has been saved.
+    other = browser.open(f"{site}?view=sessions", beside=observer)
+    other.find("tbody a", "P01")
+    other.call("Page.enable")
+    other.call("Page.addScriptToEvaluateOnNewDocument", source=NOTE_CODES_ON_OFFER)
+    other.call("Page.navigate", url=site)
+    other.find("form:has(button:enabled) [placeholder=P02]")
+    offered = other.run("[...offered]")
+    assert offered == ["P02"], f"the codes on offer were {offered}"
 
 
 @contextlib.contextmanager
@@ -189,6 +216,7 @@ def launch():
 def main():
     with serve(os.environ["SITE"]) as site, launch() as browser:
         check_popup(browser, site)
+        check_codes_while_loading(browser, site)
         check_late_keys(browser, site, [100, 700, 1200, 1800])
 
         # A look away that's long enough ends the trial, even if the next press is waiting too.
