@@ -57,6 +57,9 @@ view RealSession() {
   var typed = ""
   live participant = if @typed.is_blank() { archive.unused_code } else { @typed.trim() }
 
+  // Until the saved sessions have been read, every code looks unused.
+  live lacks_code = @typed.is_blank() and archive.is_loading
+
   <form class="card" on.submit={runner.start(@participant, setup.study)}>
     <h2>"Run a real session"</h2>
     <p class="criteria">
@@ -69,7 +72,9 @@ view RealSession() {
       <label>
         "Participant code" <input value={edit @typed} placeholder={archive.unused_code}/>
       </label>
-      <button class="primary" disabled={@problem is not none}>"Start session"</button>
+      <button class="primary" disabled={@problem is not none or @lacks_code}>
+        "Start session"
+      </button>
     </div>
   </form>
 }
