@@ -18,8 +18,11 @@ live is_every_use_known =
   not archive.is_loading and archive.unreadable_count == 0 and not setup.is_unreadable
 
 // A picture that a saved session showed has to stay, or that session's record would be incomplete.
-pub live unused = @files.keys()
-  .filter(name => @is_every_use_known and not setup.study.pictures.has(:own(name)) and not archive.has_shown(:own(name)))
+pub live unused = @files.keys().filter(
+  name => @is_every_use_known
+    and not setup.study.pictures.has(:own(name))
+    and not archive.has_shown(:own(name))
+)
 
 task load_at_start { load() }
 
