@@ -2,7 +2,7 @@
 """Drives the built site in Chromium, on the real clock, for what a page test can't do.
 
 A page test's clock stands still while the page is busy, so its keys are never late. Nor does a
-page test open the baby's screen as a popup, or see the page before its saved sessions have loaded.
+page test open a popup, read a style, or see the page before its saved sessions have loaded.
 """
 import contextlib
 import functools
@@ -52,7 +52,7 @@ class Browser:
 
 class Window:
     def __init__(self, browser, target, context):
-        self.browser, self.context = browser, context
+        self.browser, self.target, self.context = browser, target, context
         self.session = browser.call("Target.attachToTarget", targetId=target, flatten=True)["sessionId"]
         self.call("Emulation.setFocusEmulationEnabled", enabled=True)
 
@@ -131,16 +131,22 @@ def check_late_keys(browser, site, times, is_pointer=False, is_timer_first=False
     assert abs(recorded - expected) <= count + 0.5, f"{times}: {recorded:.0f} ms of looking, not {expected:.0f}"
 
 
+def start_with_popup(browser, observer):
+    observer.click("Start session")
+    observer.click("Open it")
+
+    def popups():
+        targets = browser.call("Target.getTargets")["targetInfos"]
+        return [it for it in targets if it.get("openerId") == observer.target and "?screen=" in it["url"]]
+
+    [popup] = wait_for(popups, "the popup")
+    return Window(browser, popup["targetId"], observer.context)
+
+
 def check_popup(browser, site):
     """The popup can fill its display, shows the picture, and excludes the trial if it's closed."""
     observer = browser.open(site)
-    observer.click("Start session")
-    observer.click("Open it")
-    [popup] = wait_for(
-        lambda: [it for it in browser.call("Target.getTargets")["targetInfos"] if "?screen=" in it["url"]],
-        "the popup",
-    )
-    screen = Window(browser, popup["targetId"], observer.context)
+    screen = start_with_popup(browser, observer)
     screen.click("Fill this display")
     screen.find(":fullscreen .attention-getter")
     observer.click("Start trial 1")
@@ -148,6 +154,41 @@ def check_popup(browser, site):
     screen.call("Page.close")
     observer.find(".verdict", "Trial 1 is excluded. Baby's screen was closed or hidden.")
     observer.call("Page.close")
+
+
+ADD_CLEAR_PICTURE = """async field => {
+  const canvas = new OffscreenCanvas(8, 8);
+  canvas.getContext("2d").fillRect(2, 2, 4, 4);
+  const chosen = new DataTransfer();
+  chosen.items.add(new File([await canvas.convertToBlob()], "ink.png", { type: "image/png" }));
+  field.files = chosen.files;
+  field.dispatchEvent(new Event("change", { bubbles: true }));
+}"""
+
+COLOR_BEHIND = """element => {
+  const color = () => getComputedStyle(element).backgroundColor;
+  while (color() == "rgba(0, 0, 0, 0)") element = element.parentElement;
+  return color();
+}"""
+
+
+def check_clear_picture(browser, site):
+    """Wherever a picture with clear parts is drawn, it has the backdrop that the baby sees."""
+    def backdrop(window):
+        return window.run(f"({COLOR_BEHIND})({window.find('img.picture')})")
+
+    observer = browser.open(f"{site}?view=study")
+    observer.run(f"({ADD_CLEAR_PICTURE})({observer.find('input[type=file]')})")
+    in_study = backdrop(observer)
+    observer.click("Run")
+    screen = start_with_popup(browser, observer)
+    observer.click("Start trial 1")
+    for_baby = backdrop(screen)
+    observer.click("My mistake")
+    observer.click("End session")
+    observer.click("End it")
+    in_results = backdrop(observer)
+    assert in_study == for_baby == in_results, f"the baby sees {for_baby}, not {in_study} and {in_results}"
 
 
 NOTE_CODES_ON_OFFER = """
@@ -216,6 +257,7 @@ def launch():
 def main():
     with serve(os.environ["SITE"]) as site, launch() as browser:
         check_popup(browser, site)
+        check_clear_picture(browser, site)
         check_codes_while_loading(browser, site)
         check_late_keys(browser, site, [100, 700, 1200, 1800])
 
