@@ -13,7 +13,8 @@ with a real baby or a second display, so pilot it before you collect data.
     stet run --watch    # serves it at http://127.0.0.1:8080, and needs Node 22.15 or later
     stet release        # writes the site to site/dist
 
-1. Under **Study**, set the criteria, and choose two pictures or add your own.
+1. Under **Study**, set the criteria, and choose two pictures or add your own. They're shown on
+   black. Keep yours near the display's size, since a large one is slow to appear.
 2. Under **Run**, practice on a made-up baby, which scores your key against what the baby really
    did. Or start a real session, and put its second window on a display that only the baby sees.
 3. Press **Enter** to start a trial, and hold **Space** while the baby looks. **F**, **C**, **D** or
@@ -40,7 +41,8 @@ baby's screen has been closed or hidden, has fallen silent or lacks a picture's 
 time away and gains all time spent looking, and that the timer ends a trial once a look away is long
 enough and no sooner, and never runs past the time limit. Feeding it the clock, the key and the
 criteria is only tested. So are the small sums that these claims share with the code, such as a look's
-length, the time away and seconds to milliseconds.
+length, the time away and seconds to milliseconds. A look is timed by when its key moved, even if the
+page is busy, though a key that moves just as a stall begins can be up to 40 ms out.
 
 **The observer's view never reveals which test picture is showing.** Three things check this.
 
@@ -49,9 +51,10 @@ length, the time away and seconds to milliseconds.
   same `Session` under either order. The observer's view is drawn from that `Session`.
 - No view is handed a real visit that hasn't ended, and the compiler refuses one that fetches it,
   reads storage or asks what's showing. Only the baby's screen may listen on its line. Those limits
-  are in package.stet, and wouldn't stop new code in site/src/state from handing the order out.
+  are in package.stet, and wouldn't stop a file that they name from handing the order out.
 - What's drawn is only tested. Under both orders, the page has the same words, attributes and layout
   before, during and after test trials, and with an exclusion, a break, a reload or a made-up baby.
+  It's also tested that a second copy of the baby's screen shows no picture.
 
 An observer can still guess from the baby, so one made-up baby in four secretly prefers the familiar
 picture. The order isn't hidden from the browser's developer tools.
@@ -61,19 +64,32 @@ trial, with its looking time, whether the familiar or the new picture was cued, 
 if it was excluded. The other columns, the table as it's drawn and the CSV are only tested.
 
 It's also proved that a trial excluded for fussiness is never followed by another without a break,
-and that a session is only deleted after a question has been answered yes, if Stet's experimental
-model of a page is right. The proofs are about calls that return, and don't rule out a panic. The
-criteria's ranges are checked at run time, as they're typed and as they're read from storage. Other
-breaks, the chart, practice, saving and the baby's screen are only tested. The beep's sound, the
-full-screen button and opening the second window aren't tested. Times are taken when the page handles
-a key, and the display's delay isn't measured.
+that a fault of the screen doesn't take that break back, that practice cues nothing for the baby's
+screen, and that a session is only deleted after a question has been answered yes, if Stet's
+experimental model of a page is right. The proofs are about calls that return, and don't rule out a
+panic. The criteria's ranges are checked at run time, as they're typed and as they're read from
+storage. Refusing criteria that no baby could meet, other breaks, the chart, the rest of practice,
+saving and the baby's screen are only tested. The beep's sound isn't tested.
+
+## Open questions
+
+- **Should a trial wait for its picture?** Its clock starts at Enter, and the display's delay isn't
+  measured. A 24-megapixel photo took over half a second to decode, and a screen that freezes for
+  under 3 s costs no trial, so looking in that time counts. The screen could confirm each picture.
+- **What about a baby who reaches the trial limit without habituating?** Labs differ, so the study
+  chooses. By default the baby is tested, and reported as not habituated.
+- **What about a baby whose target is below the least looking?** With the defaults, that's a baseline
+  under 2 s. Every trial that's short enough is excluded, so that baby can't habituate.
+- **Should the page's own faults use up breaks?** A lost screen or keyboard counts toward the
+  exclusions in a row, as the baby's do, and so can end a session.
+- **Should a deleted session's code be retired?** It's suggested again, and a typed code may repeat.
+- **Should the CSV list a session with no trials?** It has no rows, so it's left out.
 
 ## Decisions where the brief is silent
 
-An open question is what to do with a baby who reaches the trial limit without habituating. Labs
-differ, so the study chooses. By default the baby is tested, and reported as not habituated.
-
 - Looking that's exactly at the target has fallen enough.
+- A study can't be run if no baby could habituate in it, as when the target's share of the longest
+  trial is below the least looking.
 - Any press of the key is a look. "Least looking" applies to the trial's total.
 - The longest baseline is the run of counted trials with the most looking so far, and the earliest
   wins a tie. If it moves, the comparison waits for a full window after it. Blocks are counted from
@@ -87,6 +103,8 @@ differ, so the study chooses. By default the baby is tested, and reported as not
   hidden, or the page is reloaded. The session can then be continued, in one tab at a time.
 - A baby's screen that's silent for 3 s counts as closed. After each trial the session waits to hear
   from it, which is normally at once, and otherwise excludes that trial for good.
+  If it had been marked as fussy, the break stands, and is listed as one that the observer took.
+- The first window that's showing is the baby's screen, and any other copy is told that it's spare.
 - No trial starts unless the baby's screen can open both pictures, and losing either one excludes the
   trial for good. Missing a file only when its turn came would give the order away. To go on, add
   the file again under its old name, in another tab.
@@ -95,7 +113,8 @@ differ, so the study chooses. By default the baby is tested, and reported as not
 
 site/src/rules has the rules and their claims, with no vars or views. site/src/state has the vars,
 and site/src/views draws them. To check it all, run `stet prove --thorough` and then
-`stet test --thorough --scripts`, which needs Chromium.
+`stet test --thorough --scripts`, which needs Chromium and Python 3.10. test/real_browser.py covers
+what needs a real clock or a real popup.
 
 The page uses Stet's look, data_table, dialog, toasts, shortcuts, uploads and icons. It leaves out
 tabs, since its screens are links that Back should follow, and tooltips, since every hint is written
