@@ -101,9 +101,10 @@ saving and the baby's screen are only tested. The beep's sound isn't tested.
 - The first test picture is a coin toss for each session, and isn't balanced across babies.
 - A trial is excluded if the observer's window loses the keyboard, the baby's screen is closed or
   hidden, or the page is reloaded. The session can then be continued, in one tab at a time.
+- During a trial or a look, the focus can't leave the observer's view, and a right click opens no menu.
 - A baby's screen that's silent for 3 s counts as closed. After each trial the session waits to hear
   from it, which is normally at once, and otherwise excludes that trial for good.
-  If it had been marked as fussy, the break stands, and is listed as one that the observer took.
+  If it had been marked as fussy, the break stands, and may be listed as one that the observer took.
 - The first window that's showing is the baby's screen, and any other copy is told that it's spare.
 - No trial starts unless the baby's screen can open both pictures, and losing either one excludes the
   trial for good. Missing a file only when its turn came would give the order away. To go on, add

@@ -131,6 +131,18 @@ def check_late_keys(browser, site, times, is_pointer=False, is_timer_first=False
     assert abs(recorded - expected) <= count + 0.5, f"{times}: {recorded:.0f} ms of looking, not {expected:.0f}"
 
 
+def check_no_menu(browser, site):
+    """The browser's menu would take the release of Space, so it's held back during a trial."""
+    observer = browser.open(site)
+    observer.click("Ada")
+    right_click = "new MouseEvent('contextmenu', { bubbles: true, cancelable: true })"
+    opens_menu = f"{observer.find('.console h1')}.dispatchEvent({right_click})"
+    assert observer.run(opens_menu), "there's no menu between trials"
+    observer.click("Start trial 1")
+    assert not observer.run(opens_menu), "there's a menu during a trial"
+    observer.call("Page.close")
+
+
 def start_with_popup(browser, observer):
     observer.click("Start session")
     observer.click("Open it")
@@ -256,6 +268,7 @@ def launch():
 
 def main():
     with serve(os.environ["SITE"]) as site, launch() as browser:
+        check_no_menu(browser, site)
         check_popup(browser, site)
         check_clear_picture(browser, site)
         check_codes_while_loading(browser, site)
