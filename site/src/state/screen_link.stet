@@ -23,7 +23,7 @@ pub data Reply { window_id: Text, order: Order }
 pub Word is Json
 pub Reply is Json
 
-// Each tab has its own line, so that practice in another tab can't reach a real baby's screen.
+// Each tab has its own line, so that a session in another tab can't reach this baby's screen.
 pub var line = ""
 
 // The window that's the baby's screen. No other can take its place until it has gone.
