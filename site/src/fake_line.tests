@@ -3,16 +3,23 @@ import ./state/line { End, Line }
 
 data Letter { name: Text, to: End, message: Text }
 
-pub shared type FakeLine { pub is_cut: Bool = false, pub unread: List<Letter> = [] }
+// A screen that's stalled says nothing, and hears what it missed once it wakes.
+pub shared type FakeLine {
+  pub is_cut: Bool = false,
+  pub is_screen_stalled: Bool = false,
+  pub unread: List<Letter> = [],
+}
 
 pub FakeLine is Line {
   fn open(edit self, name: Str) { @unread.retain(letter => letter.name != name) }
 
   fn send(edit self, name: Str, to: End, message: Str) {
+    if @is_screen_stalled and to is :observer { return }
     if not @is_cut { @unread.push(Letter { name, to, message }) }
   }
 
   fn receive(edit self, name: Str, at: End) -> Line.receive {
+    if @is_screen_stalled and at is :screen { return :timed_out }
     next =
       @unread.find_where(letter => letter.name == name and letter.to == at) else return :timed_out
     :heard(@unread.remove(next).message)
