@@ -68,3 +68,32 @@ test "a trial whose screen stalls for 5 s is excluded for good, with no looking"
   expect verdict(tab) == "Trial 1 is excluded. Baby's screen was closed or hidden."
   expect headline(tab) == "Ready for trial 2" and recorded(tab) == (0, 0)
 }
+
+// Whether the key is held, for each stretch of 200 ms. These are too short for a trial to time out.
+type Keys = List<Bool> where it.size <= 9
+
+fn play(tab: BrowserTab, keys: Keys) {
+  for is_held in keys {
+    if is_held { look(tab, 200ms) } else { wait(200ms) }
+  }
+}
+
+test "whatever the key does before the picture comes, a trial has just the time after it" (
+  before: Keys,
+  is_held_as_it_comes: Bool,
+  after: Keys,
+) {
+  set_time_limit(5m)
+  tab = start_stalled_trial()
+  play(tab, before)
+  Line.is_screen_stalled = false
+  play(tab, [is_held_as_it_comes])
+  play(tab, after)
+  tab.press("m")
+
+  (looking, length) = recorded(tab)
+  first_stretch = length - 200 * after.size
+  expect 200 - drawing_ms <= first_stretch <= 200
+  expect looking
+    == 200 * after.count(it => it) + (if is_held_as_it_comes { first_stretch } else { 0 })
+}
