@@ -17,9 +17,10 @@ with a real baby or a second display, so pilot it before you collect data.
    black. Keep yours near the display's size, since a large one is slow to appear.
 2. Under **Run**, practice on a made-up baby, which scores your key against what the baby really
    did. Or start a real session, and put its second window on a display that only the baby sees.
-3. Press **Enter** to start a trial, and hold **Space** while the baby looks. **F**, **C**, **D** or
-   **M** excludes the trial for fussiness, the caregiver, a distraction or your own mistake. Between
-   trials, **U** undoes an exclusion that you've just made, **B** takes a break, and **E** ends early.
+3. Press **Enter** to start a trial, and hold **Space** while the baby looks. The clocks start once
+   the picture is up. **F**, **C**, **D** or **M** excludes the trial for fussiness, the caregiver, a
+   distraction or your own mistake. Between trials, **U** undoes an exclusion that you've just made,
+   **B** takes a break, and **E** ends early.
 4. Finish, to learn which picture was which. **Sessions** keeps the results, to download as CSV.
 
 ## The rules that it keeps
@@ -43,6 +44,13 @@ enough and no sooner, and never runs past the time limit. Feeding it the clock, 
 criteria is only tested. So are the small sums that these claims share with the code, such as a look's
 length, the time away and seconds to milliseconds. A look is timed by when its key moved, even if the
 page is busy, though a key that moves just as a stall begins can be up to 40 ms out.
+
+**No time before the picture is up ever counts.** It's proved that a real trial waits to be told that
+its picture is up, that its clocks then start from nothing, and that a trial that ends while it waits
+is excluded for good, with no looking and no length. It's also proved that the wait ends at 3 s, and
+that practice doesn't wait. Noticing that the picture is up, and telling the trial when, are only
+tested. The picture is taken to be up once the browser has drawn a frame with it. **The display's own
+lag isn't measured.**
 
 **The observer's view never reveals which test picture is showing.** Three things check this.
 
@@ -71,11 +79,14 @@ panic. The criteria's ranges are checked at run time, as they're typed and as th
 storage. Refusing criteria that no baby could meet, other breaks, the chart, the rest of practice,
 saving and the baby's screen are only tested. The beep's sound isn't tested.
 
+## The owner's decisions
+
+- **A real trial is timed from its picture.** A key that's already held counts from then. Until then
+  the observer is told that the trial is starting, and whatever excludes a running trial still does.
+  If the picture isn't up 3 s after Enter, the trial is excluded for good, as a fault of the screen.
+
 ## Open questions
 
-- **Should a trial wait for its picture?** Its clock starts at Enter, and the display's delay isn't
-  measured. A 24-megapixel photo took over half a second to decode, and a screen that freezes for
-  under 3 s costs no trial, so looking in that time counts. The screen could confirm each picture.
 - **What about a baby who reaches the trial limit without habituating?** Labs differ, so the study
   chooses. By default the baby is tested, and reported as not habituated.
 - **What about a baby whose target is below the least looking?** With the defaults, that's a baseline

@@ -3,10 +3,12 @@ import ./state/line { End, Line }
 
 data Letter { name: Text, to: End, message: Text }
 
-// A screen that's stalled says nothing, and hears what it missed once it wakes.
+// A screen that's stalled says nothing, and hears what it missed once it wakes. One that's deaf
+// goes on talking.
 pub shared type FakeLine {
   pub is_cut: Bool = false,
   pub is_screen_stalled: Bool = false,
+  pub is_screen_deaf: Bool = false,
   pub unread: List<Letter> = [],
 }
 
@@ -15,6 +17,7 @@ pub FakeLine is Line {
 
   fn send(edit self, name: Str, to: End, message: Str) {
     if @is_screen_stalled and to is :observer { return }
+    if @is_screen_deaf and to is :screen { return }
     if not @is_cut { @unread.push(Letter { name, to, message }) }
   }
 

@@ -1,18 +1,23 @@
-// Real trials whose picture is slow to come. Once a screen wakes, it takes a few frames to draw.
-import test_tabs { BrowserTab, css, wait }
+// Real trials whose picture is slow to come. In a page test, drawing it takes no time.
+import test_tabs { BrowserTab, becomes_true, css, wait }
 import ./fake_line { FakeLine }
-import ./observing { end_session, headline, look, start_session, text_of, verdict }
+import ./observing { end_session, headline, look, run_trial, start_session, text_of, verdict }
 import ./state/line { Line }
 
 with test_tabs, Line = FakeLine {}
 
-const drawing_ms = 70
-
 fn start_stalled_trial() -> BrowserTab {
   tab = start_session()
+  expect becomes_true(1s, () => headline(tab) == "Ready for trial 1")
   Line.is_screen_stalled = true
   tab.press("enter")
   tab
+}
+
+// The fake line only hands over what it has been holding at the start or the end of a wait.
+fn wake_screen() {
+  Line.is_screen_stalled = false
+  wait(0s)
 }
 
 // Ends the session, and gives its one trial's looking and length in milliseconds.
@@ -30,7 +35,9 @@ test "a key that's held before the picture comes counts from the picture" {
   tab = start_stalled_trial()
   tab.key_down("space")
   wait(2s)
-  Line.is_screen_stalled = false
+  expect headline(tab) == "Trial 1 is starting…"
+  expect text_of(tab, ".clocks dd") == "0.0 s | 0.0 s of 8.0 s | 0.0 s of 20.0 s"
+  wake_screen()
   wait(3s)
   tab.key_up("space")
   wait(1950ms)
@@ -38,8 +45,7 @@ test "a key that's held before the picture comes counts from the picture" {
   wait(100ms)
   expect headline(tab) == "Ready for trial 2" and tab.count(css(".bar.part-counted")) == 1
 
-  (looking, length) = recorded(tab)
-  expect 3000 - drawing_ms <= looking <= 3000 and length == looking + 2000
+  expect recorded(tab) == (3000, 5000)
   expect tab.count(css(".look")) == 1 and tab.attribute(css(".look"), "x") == "0"
 }
 
@@ -48,7 +54,7 @@ test "a look that's over before the picture comes is no look" {
   wait(500ms)
   look(tab, 1s)
   wait(500ms)
-  Line.is_screen_stalled = false
+  wake_screen()
   wait(7990ms)
   expect headline(tab) == "Trial 1 · Habituation"
   wait(110ms)
@@ -60,13 +66,55 @@ test "a trial whose screen stalls for 5 s is excluded for good, with no looking"
   tab = start_stalled_trial()
   tab.key_down("space")
   wait(3s)
-  expect verdict(tab) == "Trial 1 is excluded. Baby's screen was closed or hidden."
+  expect verdict(tab) == "Trial 1 is excluded. Baby's screen didn't show the picture in time."
   wait(2s)
-  Line.is_screen_stalled = false
+  wake_screen()
   wait(600ms)
   tab.press("u")
-  expect verdict(tab) == "Trial 1 is excluded. Baby's screen was closed or hidden."
+  expect verdict(tab) == "Trial 1 is excluded. Baby's screen didn't show the picture in time."
   expect headline(tab) == "Ready for trial 2" and recorded(tab) == (0, 0)
+}
+
+test "whatever excludes a running trial excludes one that's starting, and no other key acts" {
+  set_time_limit(120s)
+  tab = start_stalled_trial()
+  look(tab, 1s)
+  for key in ["enter", "b", "e"] { tab.press(key) }
+  expect headline(tab) == "Trial 1 is starting…"
+
+  (cause, reason) = each(
+    ("f", "Baby was fussy"),
+    ("d", "Distraction in the room"),
+    ("blur", "Observer's window lost the keyboard"),
+    ("reload", "Page was closed during the trial"),
+  )
+  match cause {
+    "blur" => {
+      tab.hide()
+      tab.show()
+    }
+    "reload" => {
+      tab.reload()
+      tab.click("Continue P01")
+    }
+    else => tab.press(cause)
+  }
+
+  wake_screen()
+  wait(600ms)
+  tab.press("u")
+  expect verdict(tab) == "Trial 1 is excluded. {reason}." and recorded(tab) == (0, 0)
+}
+
+test "a trial doesn't start on the word that the last one's picture was up" {
+  tab = start_session()
+  run_trial(tab, 2s)
+  Line.is_screen_deaf = true
+  tab.press("enter")
+  look(tab, 2900ms)
+  expect headline(tab) == "Trial 2 is starting…"
+  wait(140ms)
+  expect verdict(tab) == "Trial 2 is excluded. Baby's screen didn't show the picture in time."
 }
 
 // Whether the key is held, for each stretch of 200 ms. These are too short for a trial to time out.
@@ -80,20 +128,13 @@ fn play(tab: BrowserTab, keys: Keys) {
 
 test "whatever the key does before the picture comes, a trial has just the time after it" (
   before: Keys,
-  is_held_as_it_comes: Bool,
   after: Keys,
 ) {
   set_time_limit(5m)
   tab = start_stalled_trial()
   play(tab, before)
-  Line.is_screen_stalled = false
-  play(tab, [is_held_as_it_comes])
+  wake_screen()
   play(tab, after)
   tab.press("m")
-
-  (looking, length) = recorded(tab)
-  first_stretch = length - 200 * after.size
-  expect 200 - drawing_ms <= first_stretch <= 200
-  expect looking
-    == 200 * after.count(it => it) + (if is_held_as_it_comes { first_stretch } else { 0 })
+  expect recorded(tab) == (200 * after.count(it => it), 200 * after.size)
 }

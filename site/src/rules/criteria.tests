@@ -8,6 +8,7 @@ fn can_be_met(criteria: Criteria) -> Bool {
   for trial in 0..2 * criteria.window {
     if session.step() != :trial(:habituation) { return false }
     session.go_on()
+    session.start_clocks()
     session.pass(
       if trial < criteria.window { 300_000 } else { criteria.least_looking.units * 100 },
       true,

@@ -5,6 +5,7 @@ import ./session { Session }
 // Runs one trial, in which the baby looks for this many milliseconds and then turns away.
 pub fn run_trial(edit session: Session, looking: Size) {
   session.go_on()
+  session.start_clocks()
   session.pass(looking, true)
   session.pass(300_000, false)
 }

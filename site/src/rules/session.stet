@@ -21,8 +21,18 @@ pub table Outcome  | label: Str {
   ended_early      | "Ended early"
 }
 
+// How many milliseconds the baby's screen has to put a trial's picture up.
+const picture_deadline = 3000
+
 pub type Step = trial(Kind) | rest(BreakCause) | finish(Outcome)
-pub type Phase = between | running(Kind, Gaze) | resting | ended(Outcome)
+
+// A trial is `starting` until its picture is up, and has no clocks until then.
+pub type Phase =
+  | between
+  | starting(Kind, waited: Size)
+  | running(Kind, Gaze)
+  | resting
+  | ended(Outcome)
 
 pub type Session {
   pub readonly criteria: Criteria,
@@ -35,7 +45,7 @@ pub type Session {
   claim every i in 0..@trials.size {
     (@trials[i].kind is :test(_)) == is_time_to_switch(@trials[..i], @criteria)
   }
-  claim if @phase is :running(kind, _) {
+  claim if @phase is :starting(kind, _) | :running(kind, _) {
     (kind is :test(_)) == is_time_to_switch(@trials, @criteria)
   }
   // A trial that was cut short, or had too little looking, is never kept.
@@ -54,12 +64,22 @@ pub type Session {
   }
   // A trial's kind picks its picture, so it's recorded as the kind that it began as.
   claim every method {
-    if old @phase is :running(kind, _) {
-      if @phase is :running(still, _) {
+    if old @kind_under_way() is some(kind) {
+      if @kind_under_way() is some(still) {
         still == kind
       } else {
         @trials.get(old @trials.size)?.kind == kind
       }
+    }
+  }
+  // No time before the picture is up ever counts. Every trial waits for it, and whether that ends
+  // in the picture or an exclusion, the trial has no looking and no time away.
+  claim every method {
+    if old @phase is not :running(_, _) {
+      (if @phase is :running(_, gaze) { old @phase is :starting(_, _) and gaze == Gaze() })
+        and every trial in @trials[old @trials.size..] {
+          trial.gaze == Gaze() and trial.is_spoiled()
+        }
     }
   }
 
@@ -75,7 +95,16 @@ pub Session is Json
 
 pub fn Session.new(criteria: Criteria) -> Session { Session { criteria } }
 
-pub fn Session.is_running(self) -> Bool { @phase is :running(_, _) }
+pub fn Session.kind_under_way(self) -> Kind? {
+  if @phase is :starting(kind, _) | :running(kind, _) { kind } else { none }
+}
+
+// Whether a trial is under way, even if it's still waiting for its picture.
+pub fn Session.is_running(self) -> Bool { @kind_under_way() is not none }
+
+pub fn Session.gaze_so_far(self) -> Gaze {
+  if @phase is :running(_, gaze) { gaze } else { Gaze() }
+}
 
 pub fn Session.outcome(self) -> Outcome? {
   if @phase is :ended(outcome) { outcome } else { none }
@@ -134,13 +163,11 @@ fn Session.cause_for_break(self) -> BreakCause? {
 pub fn Session.go_on(edit self) {
   claim @trials == old @trials
   claim @is_running() == (old @is_running() or old @step() is :trial(_))
-  claim if not old @is_running() and old @step() is :trial(kind) {
-    @phase == :running(kind, Gaze())
-  }
+  claim if not old @is_running() and old @step() is :trial(kind) { @phase == :starting(kind, 0) }
 
   if @is_running() { return }
   match @step() {
-    :trial(kind) => @phase = :running(kind, Gaze())
+    :trial(kind) => @phase = :starting(kind, 0)
     :rest(cause) => {
       @breaks.push(Break { after_trial: @trials.size, cause })
       @phase = :between
@@ -149,8 +176,28 @@ pub fn Session.go_on(edit self) {
   }
 }
 
+// This is called for the moment at which the trial's picture is up.
+pub fn Session.start_clocks(edit self) {
+  claim if old @phase is :starting(kind, _) {
+    @phase == :running(kind, Gaze()) and @trials == old @trials
+  } else {
+    identical(self, old self)
+  }
+
+  if @phase is :starting(kind, _) { @phase = :running(kind, Gaze()) }
+}
+
 pub fn Session.pass(edit self, time: Size, is_looking: Bool) {
   claim if not old @is_running() { identical(self, old self) }
+
+  // A trial waits 3 s for its picture, and is then excluded as the screen's fault.
+  claim if old @phase is :starting(_, waited) {
+    if waited + time < 3000 {
+      @phase is :starting(_, so_far) and so_far == waited + time and @trials == old @trials
+    } else {
+      not @is_running() and @trials.last()?.exclusion == :mishap(:late_picture)
+    }
+  }
 
   // The trial's record gains just the time that was spent looking, whether or not it ends now.
   claim if old @phase is :running(_, before) {
@@ -172,6 +219,12 @@ pub fn Session.pass(edit self, time: Size, is_looking: Bool) {
   // A trial that runs its course with enough looking is kept.
   claim every trial in @trials[old @trials.size..] {
     trial.is_kept() == (trial.gaze.looking_time() >= milliseconds(@criteria.least_looking))
+  }
+
+  if @phase is :starting(kind, waited) {
+    if waited + time >= picture_deadline { return @stop_trial(:late_picture) }
+    @phase = :starting(kind, waited + time)
+    return
   }
 
   :running(kind, so_far) = @phase else return
@@ -199,7 +252,8 @@ pub fn Session.stop_trial(edit self, mishap: Mishap) {
     identical(self, old self)
   }
 
-  :running(kind, gaze) = @phase else return
+  kind = @kind_under_way() else return
+  gaze = @gaze_so_far()
   exclusion = Exclusion.mishap(mishap)
   @trials.push(Trial { number: @trials.size + 1, kind, gaze, ending: :stopped, exclusion })
   @phase = :between

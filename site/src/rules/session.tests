@@ -30,10 +30,28 @@ test "a trial that was stopped or too short can't be restored" {
   var session = session_with(short, [500])
   session.review(none)
   session.go_on()
+  session.start_clocks()
   session.pass(5000, true)
   session.stop_trial(:distraction)
   session.review(none)
   expect session.trials.map(it => it.exclusion) == [:too_little_looking, :mishap(:distraction)]
+}
+
+test "a picture has just under 3 s to come, and the wait is no part of the trial" {
+  var session = Session(short)
+  for waited in [2999, 3000] {
+    session.go_on()
+    session.pass(waited - 1000, true)
+    session.pass(1000, false)
+    session.start_clocks()
+    session.pass(1500, true)
+    session.pass(300_000, false)
+  }
+
+  session.review(none)
+  expect session.trials.map(it => (it.gaze.looking_time(), it.gaze.elapsed))
+    == [(1500, 3500), (0, 0)]
+  expect session.trials.map(it => it.exclusion) == [none, :mishap(:late_picture)]
 }
 
 test "exclusions in a row call a break, and end the session once the breaks are used up" {
@@ -65,7 +83,7 @@ test "a baby who never loses interest goes on or stops, as the study says" {
   expect session_with(strict, [8000, 8000, 4000]).step() == :trial(:test(0))
 }
 
-type Move = go_on | pass(u16, Bool) | stop(Mishap) | review(Mishap?) | rest | end
+type Move = go_on | start_clocks | pass(u16, Bool) | stop(Mishap) | review(Mishap?) | rest | end
 
 test "any session reads back as it was saved, and an ended one never changes" (moves: List<Move>) {
   var session = Session(short)
@@ -73,6 +91,7 @@ test "any session reads back as it was saved, and an ended one never changes" (m
     before = copy session
     match move {
       :go_on => session.go_on()
+      :start_clocks => session.start_clocks()
       :pass(time, is_looking) => session.pass(time, is_looking)
       :stop(mishap) => session.stop_trial(mishap)
       :review(mishap) => session.review(mishap)

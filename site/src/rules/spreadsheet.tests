@@ -8,6 +8,7 @@ test "each cell is under its own heading, and a name can't run as a formula" {
   started = Moment.checked_from_ms(0) else panic("that's a moment")
   var visit = Visit("id", "=P1", started, study, true)
   visit.go_on()
+  visit.session.start_clocks()
   for (time, is_looking) in [(3000, true), (700, false), (1250, true), (2000, false)] {
     visit.session.pass(time, is_looking)
   }

@@ -16,6 +16,7 @@ pub table Mishap | label: Str {
   lost_screen    | "Baby's screen was closed or hidden"
   interrupted    | "Page was closed during the trial"
   lost_picture   | "A picture's file was missing"
+  late_picture   | "Baby's screen didn't show the picture in time"
 }
 
 pub type Exclusion = no_look | too_little_looking | mishap(Mishap)

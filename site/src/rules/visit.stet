@@ -50,11 +50,19 @@ fn Visit.role_in(self, kind: Kind) -> Role {
 
 // Takes the session's next step. If that's a trial, a made-up baby decides what to do in it.
 pub fn Visit.go_on(edit self) {
+  // A real trial waits for its picture. Practice has none to wait for.
+  claim if not old @session.is_running() and @session.is_running() {
+    (@session.phase is :starting(_, _)) == (@practice is none)
+  }
+
   if @session.is_running() { return }
   @session.go_on()
-  :running(kind, _) = @session.phase else return
+  kind = @session.kind_under_way() else return
   showings = @session.trials.count(trial => @is_favorite(trial.kind) == @is_favorite(kind))
-  if edit @practice is some(practice) { practice.plan_trial(showings, @session.criteria) }
+  if edit @practice is some(practice) {
+    practice.plan_trial(showings, @session.criteria)
+    @session.start_clocks()
+  }
 }
 
 fn Visit.is_favorite(self, kind: Kind) -> Bool {
@@ -95,15 +103,19 @@ pub fn Visit.cue(self) -> Cue {
   // A real baby may be at the screen, so nothing is put on it for a made-up one.
   claim if @practice is not none { result is :blank }
 
-  // A picture is up just while a real trial runs, and it's the one that `unblind` will name.
-  claim if @practice is none and @session.phase is :running(kind, _) {
+  // A picture is cued just while a real trial is under way, and it's the one that `unblind` will
+  // name.
+  claim if @practice is none and @session.phase is :starting(kind, _) | :running(kind, _) {
     result == :picture(if @role_in(kind) is :novel { @pictures.novel } else { @pictures.familiar })
   } else {
     result is not :picture(_)
   }
 
   if @practice is not none { return :blank }
-  if @session.phase is :running(kind, _) { return :picture(@pictures.with_role(@role_in(kind))) }
+  if @session.kind_under_way() is some(kind) {
+    return :picture(@pictures.with_role(@role_in(kind)))
+  }
+
   if @session.step() is :trial(_) { :attention_getter } else { :blank }
 }
 

@@ -7,6 +7,7 @@ fn show(edit visit: Visit, times: [Size]) -> List<Text> {
     expect visit.cue() == :attention_getter
     visit.session.go_on()
     if visit.cue() is :picture(picture) { shown.push(picture.label()) }
+    visit.session.start_clocks()
     visit.session.pass(looking, true)
     visit.session.pass(300_000, false)
   }

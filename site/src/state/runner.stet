@@ -17,10 +17,17 @@ const tick = 40ms
 // The ways of saying that the baby is looking. It is for as long as any of them is held.
 pub type Hold = key | pointer(id: Int, is_finger: Bool)
 
+// A time through which the key didn't move. It begins where the one before it ends.
+data Stretch { end: F64, is_looking: Bool }
+
 var visit: Visit? = none
 var holds: List<Hold> = []
 var since_last_trial = 0s
 var caught_up_to = now()
+
+// What the key has done while a trial is starting. Word that the picture is up can come late, and
+// the trial is then owed the end of this.
+var waited_through: List<Stretch> = []
 
 // A baby turns away from a screen that has died, and that can end the trial before the screen's
 // silence is noticed. So a trial that has ended is in doubt until the screen is heard from again.
@@ -31,10 +38,14 @@ pub live session = @visit?.session
 pub live participant = @visit?.participant else ""
 pub live pictures = @visit?.pictures
 pub live is_running = @session?.is_running() == true
+live is_starting = @session?.phase is some(:starting(_, _))
 pub live baby = @visit?.baby()
 pub live pose = @visit?.pose(@since_last_trial)
 pub live is_finger_on_pad = @holds.any(hold => hold is :pointer(_, true))
 pub live is_looking = not @holds.is_empty()
+
+// Tells the trial that's under way, or is next, from every other.
+pub live trial_id = @visit.map(it => "{it.id}/{it.session.trials.size + 1}") else ""
 
 // This names the picture, so package.stet lets only the line to the baby's screen call it.
 pub fn cue() -> Cue { @visit?.cue() else :blank }
@@ -77,6 +88,18 @@ pub fn lose_keyboard() {
   @holds = []
 }
 
+// Starts a trial's clocks from when its picture came up, however long ago that was.
+pub fn hear_of_picture(trial_id: Str, up_since: Moment) {
+  if not @is_starting or trial_id != @trial_id { return }
+  onset = now() - F64((Clock.now() - up_since).ms())
+  catch_up(onset)
+  if not @is_starting { return }
+
+  if edit @visit is some(visit) { visit.session.start_clocks() }
+  @caught_up_to = onset
+  for stretch in copy @waited_through { pass_time(stretch) }
+}
+
 pub fn hear_from_screen() {
   if not @is_in_doubt { return }
   @is_in_doubt = false
@@ -93,7 +116,9 @@ pub fn lose_screen(mishap: Mishap) {
 
 // A press that's made during a trial mustn't start the next, even if that trial is just ending.
 pub fn go_on() {
-  if not @is_running { change(it => it.go_on()) }
+  if @is_running { return }
+  @waited_through = []
+  change(it => it.go_on())
 }
 
 // Excludes the running trial, or else the one that has just ended.
@@ -128,17 +153,23 @@ fn save() {
 // In milliseconds, on the clock that events are stamped by.
 fn now() -> F64 { window.performance.now() }
 
-// Gives the session the time up to `moment`, with the key as it has been all that while. A key can
-// be stamped just before the last tick, and then there's no time to give.
+// Gives the session the time up to `moment`, with the key as it has been all that while.
 fn catch_up(moment: F64) {
-  passed = max(0.0, moment - @caught_up_to).floor().to_int() else panic("a time is finite")
+  stretch = Stretch { end: moment, is_looking: @is_looking }
+  if @is_starting { @waited_through.push(stretch) }
+  pass_time(stretch)
+}
+
+// A key can be stamped just before the last tick, and then there's no time to give.
+fn pass_time(stretch: Stretch) {
+  passed = max(0.0, stretch.end - @caught_up_to).floor().to_int() else panic("a time is finite")
   time = Duration.from_ms(passed)
-  (was_looking, was_running) = (@is_looking, @is_running)
+  (was_starting, was_running) = (@is_starting, @is_running)
   @caught_up_to += F64(passed)
   @since_last_trial = if was_running { 0s } else { @since_last_trial + time }
-  if edit @visit is some(visit) { visit.session.pass(passed, was_looking) }
+  if edit @visit is some(visit) { visit.session.pass(passed, stretch.is_looking) }
   if was_running and not @is_running {
-    @is_in_doubt = @baby is none
+    @is_in_doubt = @baby is none and not was_starting
     save()
   }
 }

@@ -15,9 +15,15 @@ pub const patience = 3s
 // What the baby's screen says of itself. `files` names the added pictures that it can draw.
 pub type Status = showing(files: List<Text>) | gone
 
+// What the baby's screen is to show, and for which trial.
+pub data Scene { cue: Cue = :blank, trial_id: Text = "" }
+
+// When a trial's picture came up. It's a time of day, since each window has its own finer clock.
+pub data Onset { trial_id: Text, at: Moment }
+
 // Any window that has the screen's address is on the line, so each message names its window.
-pub data Word { window_id: Text, status: Status }
-pub type Order = show(Cue) | stand_down
+pub data Word { window_id: Text, status: Status, onset: Onset? = none }
+pub type Order = show(Scene) | stand_down
 pub data Reply { window_id: Text, order: Order }
 
 pub Word is Json
@@ -67,8 +73,11 @@ fn answer(word: Word) {
   :showing(files) = word.status else return disconnect()
   @screen_id = word.window_id
   stay_connected(files)
-  send(@screen_id, :show(runner.cue()))
+  if word.onset is some(onset) { runner.hear_of_picture(onset.trial_id, onset.at) }
+  send(@screen_id, :show(scene()))
 }
+
+fn scene() -> Scene { Scene { cue: runner.cue(), trial_id: runner.trial_id } }
 
 fn send(window_id: Text, order: Order) {
   Line.send(@line, :screen, json.encode(Reply { window_id, order }))
@@ -78,9 +87,9 @@ task send_cues {
   run while not @line.is_empty()
 
   loop {
-    sent = runner.cue()
+    sent = scene()
     send(@screen_id, :show(sent))
-    await until runner.cue() != sent
+    await until scene() != sent
   }
 }
 

@@ -2,10 +2,10 @@
 import browser
 import json
 import page
-import ../rules/visit { Cue }
+import ../rules/study { Picture }
 import ../state/gallery
 import ../state/line { Line }
-import ../state/screen_link { Reply, Status, Word, heartbeat, patience }
+import ../state/screen_link { Onset, Reply, Scene, Status, Word, heartbeat, patience }
 import ./picture { PictureView }
 
 pub view BabyScreen(line: Text) {
@@ -24,7 +24,8 @@ pub view BabyScreen(line: Text) {
 
 view Display(line: Text, on.stand_down) {
   var window_id = page.uuid()
-  var cue = Cue.blank
+  var scene = Scene {}
+  var onset: Onset? = none
   var is_in_use = false
 
   // The added pictures that this window has opened. A stored file can go, or be damaged.
@@ -45,22 +46,27 @@ view Display(line: Text, on.stand_down) {
   }
 
   fn send(status: Status) {
-    Line.send(line, :observer, json.encode(Word { window_id: @window_id, status }))
+    Line.send(line, :observer, json.encode(Word { window_id: @window_id, status, onset: @onset }))
   }
 
   fn report() {
     send(if Window.is_visible() { :showing(@drawable) } else { :gone })
   }
 
-  action show(next: Cue) {
+  action show(next: Scene) {
     restart if running
 
     // The observer waits for a word after each trial, and needn't wait for the next heartbeat.
-    if next != @cue { report() }
-    @cue = next
-    if next is :picture(_) { @is_in_use = true }
+    if next != @scene { report() }
+    @scene = next
+    if next.cue is :picture(_) { @is_in_use = true }
     await sleep(patience)
-    @cue = :blank
+    @scene = Scene {}
+  }
+
+  fn note_onset(trial_id: Text) {
+    @onset = Onset { trial_id, at: Clock.now() }
+    report()
   }
 
   task follow_observer {
@@ -95,14 +101,19 @@ view Display(line: Text, on.stand_down) {
   }
 
   <main class="baby-screen dark" class.in-use={@is_in_use} on.dblclick={fill_display()}>
-    match @cue {
+    match @scene.cue {
       :blank => {}
       :attention_getter => <div
         class="attention-getter"
         role="img"
         aria-label="Attention getter"
       ></div>
-      :picture(picture) => <div class="stimulus"><PictureView picture={picture}/></div>
+      :picture(picture) => <Stimulus
+        key={@scene.trial_id}
+        trial_id={@scene.trial_id}
+        picture={picture}
+        on.up={note_onset(value)}
+      />
     }
     if not @is_in_use {
       <aside class="card row">
@@ -113,4 +124,21 @@ view Display(line: Text, on.stand_down) {
       </aside>
     }
   </main>
+}
+
+// Draws a trial's picture, and says when it's up. If that never comes, the trial is soon excluded.
+view Stimulus(trial_id: Text, picture: Picture, on.up: Text) {
+  fn put_up(stimulus: HTMLElement) {
+    for element in stimulus.query_selector_all("img") {
+      if element.as<HTMLImageElement>() is some(image) {
+        await image.decode() catch _ { return }
+      }
+    }
+
+    // The first frame draws the picture, so it's only up once the second begins.
+    for _ in 0..2 { _ = await Window.next_frame() }
+    await on.up(trial_id)
+  }
+
+  <div class="stimulus" on.mount={await put_up(element)}><PictureView picture={picture}/></div>
 }

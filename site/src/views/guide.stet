@@ -1,6 +1,5 @@
 // The part of the observer's view that says what's happening, and what to do next.
 import ../rules/criteria { milliseconds }
-import ../rules/gaze { Gaze }
 import ../rules/session { Session }
 import ../rules/trial { Kind, Trial }
 import ../rules/wording { kind_label, percentage, stopwatch }
@@ -12,8 +11,8 @@ import ./prompts { prompt_for }
 
 pub view Guide(session: Session) {
   <section class="guide card" class.resting={session.step() is :rest(_)} aria-label="Guide">
-    if session.phase is :running(kind, gaze) {
-      <RunningTrial session={session} kind={kind} gaze={gaze}/>
+    if session.kind_under_way() is some(kind) {
+      <RunningTrial session={session} kind={kind}/>
     } else if commands.waits_for_screen(session) {
       if screen_link.lacking_files.is_empty() { <OpenScreen/> } else { <MissingPicture/> }
     } else {
@@ -24,24 +23,28 @@ pub view Guide(session: Session) {
   </section>
 }
 
-view RunningTrial(session: Session, kind: Kind, gaze: Gaze) {
+view RunningTrial(session: Session, kind: Kind) {
+  live gaze = session.gaze_so_far()
   live longest = milliseconds(session.criteria.longest_trial)
-  live allowed = gaze.allowed_away(session.criteria)
+  live allowed = @gaze.allowed_away(session.criteria)
 
   <div class="stack">
-    <h2>"Trial {session.trials.size + 1} · {kind_label(kind)}"</h2>
+    <h2 aria-live="polite">
+      "Trial {session.trials.size + 1} "
+      if session.phase is :starting(_, _) { "is starting…" } else { "· {kind_label(kind)}" }
+    </h2>
     <dl class="clocks">
-      <div class="looked"><dt>"Looking"</dt><dd>{stopwatch(gaze.looking_time())}</dd></div>
+      <div class="looked"><dt>"Looking"</dt><dd>{stopwatch(@gaze.looking_time())}</dd></div>
       <div class="away">
         <dt>"Away"</dt>
-        <dd>{stopwatch(gaze.time_away())} <small>" of {stopwatch(@allowed)}"</small></dd>
+        <dd>{stopwatch(@gaze.time_away())} <small>" of {stopwatch(@allowed)}"</small></dd>
       </div>
       <div>
         <dt>"Trial"</dt>
-        <dd>{stopwatch(gaze.elapsed)} <small>" of {stopwatch(@longest)}"</small></dd>
+        <dd>{stopwatch(@gaze.elapsed)} <small>" of {stopwatch(@longest)}"</small></dd>
       </div>
     </dl>
-    <LookStrip looks={gaze.looks} elapsed={gaze.elapsed} span={@longest}/>
+    <LookStrip looks={@gaze.looks} elapsed={@gaze.elapsed} span={@longest}/>
   </div>
 }
 

@@ -100,3 +100,13 @@ test "a session that the first version saved still reads the same" {
     "4 Test 1 Checkers (new) 5.000 7.000 Looked away Test",
   ]
 }
+
+test "a session that the first version saved during a trial can be continued" {
+  running = `{"running":[{"test":1},{"looks":[{"start":0,"end":1200}],"elapsed":1200}]}`
+  tab = open_tab("/")
+  tab.store_file("visits/old", first_layout.replace(`{"ended":"ended_early"}`, running))
+  tab.reload()
+  tab.click("Continue P07")
+  expect verdict(tab) == "Trial 5 is excluded. Page was closed during the trial."
+  expect text_of(tab, ".bar") == "8.0 | 1.5 | 2.0 | 5.0 | 1.2"
+}
