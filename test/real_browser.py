@@ -118,9 +118,7 @@ def check_late_keys(browser, site, times, is_pointer=False, is_timer_first=False
     observer.click("Ada")
     observer.find(".guide h2", "Ready for trial 1")
     stamps = observer.run(f"({PLAY_WHILE_BUSY})(...{json.dumps([times, is_pointer, is_timer_first])})")
-    observer.click("End session")
-    observer.click("End it")
-    recorded = 1000 * float(observer.run(f"{observer.find('.trials tbody td:nth-child(5)')}.textContent"))
+    recorded = end_and_read_looking(observer)
     observer.call("Page.close")
 
     looks = list(zip(stamps[::2], stamps[1::2]))
@@ -165,6 +163,82 @@ def check_popup(browser, site):
     screen.find(".picture[aria-label=Bullseye]")
     screen.call("Page.close")
     observer.find(".verdict", "Trial 1 is excluded. Baby's screen was closed or hidden.")
+    observer.call("Page.close")
+
+
+# Notes each heading that the observer is shown, and when. Two windows can compare a time of day.
+NOTE_HEADINGS = """
+window.headings = [];
+new MutationObserver(() => {
+  const text = document.querySelector(".guide h2")?.textContent;
+  if (text != headings.at(-1)?.text) headings.push({ text, at: Date.now() });
+}).observe(document, { subtree: true, childList: true, characterData: true });
+"""
+
+# Freezes the baby's screen between getting a picture and drawing it. Notes when that ends, and the
+# frames that follow.
+FREEZE_AT_PICTURE = """time => new MutationObserver((_, observer) => {
+  if (!document.querySelector(".picture")) return;
+  observer.disconnect();
+  const end = Date.now() + time;
+  while (Date.now() < end);
+  window.frames_at = [];
+  const note_frame = () => frames_at.push(Date.now()) < 6 && requestAnimationFrame(note_frame);
+  requestAnimationFrame(note_frame);
+}).observe(document, { subtree: true, childList: true })"""
+
+# Starts a trial with Space held for this long, and gives when it was let go.
+START_AND_HOLD = """async time => {
+  const send = type => {
+    document.querySelector("#console").dispatchEvent(new KeyboardEvent(type, { key: " ", bubbles: true }));
+    return Date.now();
+  };
+
+  send("keydown");
+  document.querySelector(".guide .primary").click();
+  await new Promise(resume => setTimeout(resume, time));
+  return send("keyup");
+}"""
+
+
+def end_and_read_looking(observer):
+    observer.click("End session")
+    observer.click("End it")
+    return 1000 * float(observer.run(f"{observer.find('.trials tbody td:nth-child(5)')}.textContent"))
+
+
+def check_frozen_screen(browser, site):
+    """A held key counts from when a frozen popup draws its picture, and from no earlier."""
+    observer = browser.open(site)
+    screen = start_with_popup(browser, observer)
+    observer.find(".guide h2", "Ready for trial 1")
+    screen.run(f"({FREEZE_AT_PICTURE})(2000)")
+    let_go = observer.run(f"({START_AND_HOLD})(5000)")
+    observer.find(".verdict", "of looking")
+    frames = screen.run("frames_at")
+    onset = let_go - end_and_read_looking(observer)
+    assert frames[0] <= onset <= frames[-1], f"the clocks began at {onset}, and the frames at {frames}"
+    screen.call("Page.close")
+    observer.call("Page.close")
+
+
+def check_stalled_screen(browser, site):
+    """The observer is told that a trial is lost while the popup is still frozen."""
+    observer = browser.open(site)
+    screen = start_with_popup(browser, observer)
+    observer.find(".guide h2", "Ready for trial 1")
+    observer.run(NOTE_HEADINGS)
+    screen.run(f"({FREEZE_AT_PICTURE})(5000)")
+    observer.run(f"({START_AND_HOLD})(5500)")
+    observer.find(".verdict", "Trial 1 is excluded. Baby's screen")
+    starting, excluded, *_ = observer.run("headings.filter((it, i) => i > 0 || it.text.includes('starting'))")
+    waited = excluded["at"] - starting["at"]
+    assert starting["text"] == "Trial 1 is starting…", starting
+
+    # A page test has the exact time. This leaves a busy machine a second to draw it.
+    assert waited < 4000, f"the observer was told after {waited} ms"
+    assert end_and_read_looking(observer) == 0
+    screen.call("Page.close")
     observer.call("Page.close")
 
 
@@ -270,6 +344,8 @@ def main():
     with serve(os.environ["SITE"]) as site, launch() as browser:
         check_no_menu(browser, site)
         check_popup(browser, site)
+        check_frozen_screen(browser, site)
+        check_stalled_screen(browser, site)
         check_clear_picture(browser, site)
         check_codes_while_loading(browser, site)
         check_late_keys(browser, site, [100, 700, 1200, 1800])
