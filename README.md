@@ -117,6 +117,7 @@ saving and the baby's screen are only tested. The beep's sound isn't tested.
   from it, which is normally at once, and otherwise excludes that trial for good.
   If it had been marked as fussy, the break stands, and may be listed as one that the observer took.
 - The first window that's showing is the baby's screen, and any other copy is told that it's spare.
+  **Open it** always opens a new window, so that a stall there needn't freeze the observer's.
 - No trial starts unless the baby's screen can open both pictures, and losing either one excludes the
   trial for good. Missing a file only when its turn came would give the order away. To go on, add
   the file again under its old name, in another tab.

@@ -112,10 +112,13 @@ PLAY_WHILE_BUSY = """async (times, is_pointer, is_timer_first) => {
 }"""
 
 
-def check_late_keys(browser, site, times, is_pointer=False, is_timer_first=False):
+def check_late_keys(browser, site, times, is_pointer=False, is_timer_first=False, is_real=False):
     """The trial's looking is the time that the key was really down, up to the first long look away."""
     observer = browser.open(site)
-    observer.click("Ada")
+    if is_real:
+        start_with_popup(browser, observer)
+    else:
+        observer.click("Ada")
     observer.find(".guide h2", "Ready for trial 1")
     stamps = observer.run(f"({PLAY_WHILE_BUSY})(...{json.dumps([times, is_pointer, is_timer_first])})")
     recorded = end_and_read_looking(observer)
@@ -352,6 +355,9 @@ def main():
 
         # A look away that's long enough ends the trial, even if the next press is waiting too.
         check_late_keys(browser, site, [100, 400, 2600, 2900], is_timer_first=True)
+
+        # The picture comes up while the page is busy, so these keys are heard before it is.
+        check_late_keys(browser, site, [900, 1200, 1500, 1700], is_real=True)
 
         dice = random.Random(1)
         for is_pointer, is_timer_first in itertools.product([False, True], repeat=2):

@@ -46,12 +46,13 @@ pub live lacking_files = if @status is :showing(files) and runner.pictures is so
 
 pub live is_ready = runner.baby is not none or (@status != :gone and @lacking_files.is_empty())
 
+// Without `noopener` the two windows would share a thread, and a stall in one would stop both.
 pub fn open_screen() {
-  _ = window.open("?screen={@line}", @line, "popup,width=900,height=600")
+  _ = window.open("?screen={@line}", "_blank", "popup,noopener,width=900,height=600")
 }
 
-// The line outlasts a reload, but it's only in storage while the page is away. A popup or a
-// duplicated tab gets a copy of that storage, and would answer the baby's screen too.
+// The line outlasts a reload, but it's only in storage while the page is away. A duplicated tab
+// gets a copy of that storage, and would answer the baby's screen too.
 fn take_line() {
   @line = Storage.get(:tab, "line") else page.uuid()
   _ = Storage.set(:tab, "line", none)
