@@ -245,13 +245,90 @@ def check_stalled_screen(browser, site):
     observer.call("Page.close")
 
 
-ADD_CLEAR_PICTURE = """async field => {
-  const canvas = new OffscreenCanvas(8, 8);
-  canvas.getContext("2d").fillRect(2, 2, 4, 4);
+ADD_PICTURE = """(field, file) => {
   const chosen = new DataTransfer();
-  chosen.items.add(new File([await canvas.convertToBlob()], "ink.png", { type: "image/png" }));
+  chosen.items.add(file);
   field.files = chosen.files;
   field.dispatchEvent(new Event("change", { bubbles: true }));
+}"""
+
+
+def add_picture(observer, role, make_file):
+    field = observer.find(".picker", f"{role} picture") + ".querySelector('input[type=file]')"
+    name = observer.run(f"({make_file})().then(file => (({ADD_PICTURE})({field}, file), file.name))")
+    observer.find(".chosen", name)
+
+
+# Its grain makes it as slow to decode as a camera's.
+MAKE_PHOTO = """async () => {
+  const grain = new ImageData(500, 500);
+  grain.data.forEach((_, i) => grain.data[i] = i % 4 == 3 ? 255 : 64 + Math.random() * 128);
+  const canvas = new OffscreenCanvas(6000, 4000);
+  const pen = canvas.getContext("2d");
+  pen.fillStyle = pen.createPattern(await createImageBitmap(grain), "repeat");
+  pen.fillRect(0, 0, 6000, 4000);
+  return new File([await canvas.convertToBlob({ type: "image/jpeg" })], "photo.jpg", { type: "image/jpeg" });
+}"""
+
+ENTER = """(field, text) => {
+  field.value = text;
+  for (const type of ["input", "change"]) field.dispatchEvent(new Event(type, { bubbles: true }));
+}"""
+
+# Notes when the browser says that it has put each photo on the display.
+NOTE_PAINTS = """
+window.paints = [];
+new MutationObserver(() => {
+  for (const image of document.images) image.elementTiming = "photo";
+}).observe(document, { subtree: true, childList: true });
+new PerformanceObserver(list => {
+  for (const entry of list.getEntries()) paints.push(performance.timeOrigin + entry.renderTime);
+}).observe({ type: "element" });
+"""
+
+
+def check_large_photo(browser, site):
+    """A 24-megapixel photo is up when its clocks start, after the same wait as a drawing."""
+    observer = browser.open(f"{site}?view=study")
+    add_picture(observer, "New", MAKE_PHOTO)
+    for label, text in [
+        ("Least looking", "0.1"), ("Longest trial", "0.5"), ("Window", "1"),
+        ("Most habituation trials", "2"), ("Test pairs", "5"),
+    ]:
+        observer.run(f"({ENTER})({observer.find(f'input[aria-label={json.dumps(label)}]')}, '{text}')")
+
+    observer.click("Run")
+    screen = start_with_popup(browser, observer)
+    observer.find("button:enabled", "Start trial 1")
+    screen.run(NOTE_PAINTS)
+    observer.run(NOTE_HEADINGS)
+    observer.call("Input.dispatchKeyEvent", type="keyDown", key=" ")
+    for number in range(1, 13):
+        observer.click(f"Start trial {number}")
+    observer.click("Finish")
+    observer.find(".trials")
+    pictures = observer.run("[...document.querySelectorAll('.trials tbody td:nth-child(3)')].map(it => it.textContent)")
+    headings = observer.run("headings")
+    waits, photo_starts = {}, []
+    for starting, running in itertools.pairwise(headings):
+        if "· Test" in running.get("text", ""):
+            picture = pictures[int(running["text"].split()[1]) - 1]
+            waits.setdefault(picture, []).append(running["at"] - starting["at"])
+            if picture != "Bullseye":
+                photo_starts.append(running["at"])
+
+    # A busy machine only ever adds to these times, so each is judged by its best trial.
+    lags = [paint - start for paint, start in zip(screen.run("paints"), photo_starts, strict=True)]
+    assert len(lags) == 5 and min(lags) < 50, f"the photo came {lags} ms after its clocks started"
+    assert abs(min(waits["Bullseye"]) - min(waits["photo.jpg (new)"])) < 50, f"the waits were {waits}"
+    screen.call("Page.close")
+    observer.call("Page.close")
+
+
+MAKE_CLEAR_PICTURE = """async () => {
+  const canvas = new OffscreenCanvas(8, 8);
+  canvas.getContext("2d").fillRect(2, 2, 4, 4);
+  return new File([await canvas.convertToBlob()], "ink.png", { type: "image/png" });
 }"""
 
 COLOR_BEHIND = """element => {
@@ -267,7 +344,7 @@ def check_clear_picture(browser, site):
         return window.run(f"({COLOR_BEHIND})({window.find('img.picture')})")
 
     observer = browser.open(f"{site}?view=study")
-    observer.run(f"({ADD_CLEAR_PICTURE})({observer.find('input[type=file]')})")
+    add_picture(observer, "Familiar", MAKE_CLEAR_PICTURE)
     in_study = backdrop(observer)
     observer.click("Run")
     screen = start_with_popup(browser, observer)
@@ -349,6 +426,7 @@ def main():
         check_popup(browser, site)
         check_frozen_screen(browser, site)
         check_stalled_screen(browser, site)
+        check_large_photo(browser, site)
         check_clear_picture(browser, site)
         check_codes_while_loading(browser, site)
         check_late_keys(browser, site, [100, 700, 1200, 1800])
