@@ -14,7 +14,8 @@ with a real baby or a second display, so pilot it before you collect data.
     stet release        # writes the site to site/dist
 
 1. Under **Study**, set the criteria, and choose two pictures or add your own. They're shown on
-   black. Keep yours near the display's size, since a large one is slow to appear.
+   black. A large photo is scaled down to 2,048 pixels before the first trial, which takes a moment.
+   An animation isn't, so keep one near the display's size, or it may lag behind its trial's clocks.
 2. Under **Run**, practice on a made-up baby, which scores your key against what the baby really
    did. Or start a real session, and put its second window on a display that only the baby sees.
 3. Press **Enter** to start a trial, and hold **Space** while the baby looks. The clocks start once
@@ -63,6 +64,9 @@ lag isn't measured.**
 - What's drawn is only tested. Under both orders, the page has the same words, attributes and layout
   before, during and after test trials, and with an exclusion, a break, a reload or a made-up baby.
   It's also tested that a second copy of the baby's screen shows no picture.
+
+The wait for a picture doesn't give it away, since the baby's screen decodes both pictures for every
+trial. That's only tested, with a drawing and a 24-megapixel photo.
 
 An observer can still guess from the baby, so one made-up baby in four secretly prefers the familiar
 picture. The order isn't hidden from the browser's developer tools.

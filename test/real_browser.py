@@ -325,6 +325,29 @@ def check_large_photo(browser, site):
     observer.call("Page.close")
 
 
+# A GIF of 3000 by 2000 pixels, each of whose frames draws just one of them.
+MAKE_GIF = """async frame_count => {
+  const start = [...new TextEncoder().encode("GIF89a"), 184, 11, 208, 7, 128, 0, 0, 0, 0, 0, 255, 255, 255];
+  const frame = [33, 249, 4, 0, 10, 0, 0, 0, 44, 0, 0, 0, 0, 1, 0, 1, 0, 0, 2, 2, 68, 1, 0];
+  const bytes = [...start, ...Array(frame_count).fill(frame).flat(), 59];
+  return new File([new Uint8Array(bytes)], "large.gif", { type: "image/gif" });
+}"""
+
+
+def check_scaling(browser, site, frame_count, expected_size):
+    """A large picture keeps its shape as it's scaled down, and an animation is left as it is."""
+    observer = browser.open(f"{site}?view=study")
+    add_picture(observer, "Familiar", f"() => ({MAKE_GIF})({frame_count})")
+    observer.click("Run")
+    screen = start_with_popup(browser, observer)
+    observer.click("Start trial 1")
+    image = screen.find(".stimulus:not([hidden]) img.picture")
+    size = screen.run(f"[{image}.naturalWidth, {image}.naturalHeight]")
+    assert size == expected_size, f"with {frame_count} frames, the baby is shown {size} pixels"
+    screen.call("Page.close")
+    observer.call("Page.close")
+
+
 MAKE_CLEAR_PICTURE = """async () => {
   const canvas = new OffscreenCanvas(8, 8);
   canvas.getContext("2d").fillRect(2, 2, 4, 4);
@@ -427,6 +450,8 @@ def main():
         check_frozen_screen(browser, site)
         check_stalled_screen(browser, site)
         check_large_photo(browser, site)
+        check_scaling(browser, site, 1, [2048, 1366])
+        check_scaling(browser, site, 2, [3000, 2000])
         check_clear_picture(browser, site)
         check_codes_while_loading(browser, site)
         check_late_keys(browser, site, [100, 700, 1200, 1800])

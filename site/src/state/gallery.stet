@@ -2,11 +2,15 @@
 import browser
 import storage
 import widgets/toasts
+import ../rules/animation { is_animated }
 import ../rules/study { Picture, Role }
 import ./archive
 import ./setup
 
 const folder = "picture/"
+
+// In pixels. It's a little more than a picture's share of a 4K display.
+const longest_side = 2048
 
 pub var files = Map<Text, File>()
 
@@ -57,10 +61,35 @@ fn store(name: Text, file: File) -> Text? {
   none
 }
 
-pub fn is_picture(file: File) -> Bool {
+fn is_picture(file: File) -> Bool {
   bitmap = await window.create_image_bitmap(file) catch _ { return false }
   bitmap.close()
   true
+}
+
+// Gives a file that's quick to draw, or none if this one is damaged. A large photo would take long
+// enough for the observer to notice, so it's scaled down.
+pub fn prepare(file: File) -> File? {
+  bitmap = await window.create_image_bitmap(file) catch _ { return none }
+  is_large = max(bitmap.width, bitmap.height) > longest_side
+
+  // A scaled copy of an animation would stand still.
+  is_scaled = is_large and not is_animated(try await Files.read_bytes(file))
+  prepared = if is_scaled { await scale_down(bitmap) } else { file }
+  bitmap.close()
+  prepared
+}
+
+fn scale_down(bitmap: ImageBitmap) -> File? {
+  side = max(bitmap.width, bitmap.height)
+  width = (bitmap.width * longest_side).ceil_div(side)
+  height = (bitmap.height * longest_side).ceil_div(side)
+  canvas = OffscreenCanvas(width, height)
+  pen = try canvas.get_context("2d")
+  pen.image_smoothing_quality = :high
+  pen.draw_image(bitmap, 0, 0, width, height)
+  scaled = await canvas.convert_to_blob() catch _ { return none }
+  File([scaled], "scaled.png", type: "image/png")
 }
 
 pub action remove_unused() {

@@ -3,6 +3,7 @@
 import browser
 import json { Json }
 import page
+import ../rules/study { Pictures }
 import ../rules/visit { Cue }
 import ./line { Line }
 import ./runner
@@ -15,8 +16,8 @@ pub const patience = 3s
 // What the baby's screen says of itself. `files` names the added pictures that it can draw.
 pub type Status = showing(files: List<Text>) | gone
 
-// What the baby's screen is to show, and for which trial.
-pub data Scene { cue: Cue = :blank, trial_id: Text = "" }
+// What the baby's screen is to show, and for which trial of a session with which pictures.
+pub data Scene { cue: Cue = :blank, trial_id: Text = "", pictures: Pictures? = none }
 
 // When a trial's picture came up. It's a time of day, since each window has its own finer clock.
 pub data Onset { trial_id: Text, at: Moment }
@@ -78,7 +79,9 @@ fn answer(word: Word) {
   send(@screen_id, :show(scene()))
 }
 
-fn scene() -> Scene { Scene { cue: runner.cue(), trial_id: runner.trial_id } }
+fn scene() -> Scene {
+  Scene { cue: runner.cue(), trial_id: runner.trial_id, pictures: runner.pictures }
+}
 
 fn send(window_id: Text, order: Order) {
   Line.send(@line, :screen, json.encode(Reply { window_id, order }))

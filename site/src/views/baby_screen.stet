@@ -2,11 +2,11 @@
 import browser
 import json
 import page
-import ../rules/study { Picture }
+import ../rules/study { Picture, Role }
 import ../state/gallery
 import ../state/line { Line }
 import ../state/screen_link { Onset, Reply, Scene, Status, Word, heartbeat, patience }
-import ./picture { PictureView }
+import ./picture { PictureFrom }
 
 pub view BabyScreen(line: Text) {
   // A spare window leaves the line for good, or it would take over when the real screen failed.
@@ -28,17 +28,17 @@ view Display(line: Text, on.stand_down) {
   var onset: Onset? = none
   var is_in_use = false
 
-  // The added pictures that this window has opened. A stored file can go, or be damaged.
-  var drawable = List<Text>()
+  // The added pictures that this window has prepared. A stored file can go, or be damaged.
+  var drawable = Map<Text, File>()
 
   task check_files {
     restart on gallery.files
 
-    @drawable.retain(name => gallery.files.has(name))
+    @drawable.retain((name, _) => gallery.files.has(name))
     report()
-    var found = List<Text>()
+    var found = Map<Text, File>()
     for name, file in copy gallery.files {
-      if await gallery.is_picture(file) { found.push(name) }
+      if await gallery.prepare(file) is some(prepared) { found[name] = prepared }
     }
 
     @drawable = found
@@ -50,7 +50,7 @@ view Display(line: Text, on.stand_down) {
   }
 
   fn report() {
-    send(if Window.is_visible() { :showing(@drawable) } else { :gone })
+    send(if Window.is_visible() { :showing(@drawable.keys()) } else { :gone })
   }
 
   action show(next: Scene) {
@@ -110,7 +110,8 @@ view Display(line: Text, on.stand_down) {
       ></div>
       :picture(picture) => <Stimulus
         key={@scene.trial_id}
-        trial_id={@scene.trial_id}
+        scene={@scene}
+        files={@drawable}
         picture={picture}
         on.up={note_onset(value)}
       />
@@ -127,7 +128,10 @@ view Display(line: Text, on.stand_down) {
 }
 
 // Draws a trial's picture, and says when it's up. If that never comes, the trial is soon excluded.
-view Stimulus(trial_id: Text, picture: Picture, on.up: Text) {
+// Both of the session's pictures are decoded first, so that the wait is the same for either.
+view Stimulus(scene: Scene, files: Map<Text, File>, picture: Picture, on.up: Text) {
+  var is_decoded = false
+
   fn put_up(stimulus: HTMLElement) {
     for element in stimulus.query_selector_all("img") {
       if element.as<HTMLImageElement>() is some(image) {
@@ -135,10 +139,22 @@ view Stimulus(trial_id: Text, picture: Picture, on.up: Text) {
       }
     }
 
+    @is_decoded = true
+    await next_draw()
+
     // The first frame draws the picture, so it's only up once the second begins.
     for _ in 0..2 { _ = await Window.next_frame() }
-    await on.up(trial_id)
+    await on.up(scene.trial_id)
   }
 
-  <div class="stimulus" on.mount={await put_up(element)}><PictureView picture={picture}/></div>
+  <div class="stimulus" hidden={not @is_decoded} on.mount={await put_up(element)}>
+    for role in Role.all {
+      either = scene.pictures?.with_role(role) else continue
+      if either == picture {
+        <PictureFrom files={files} picture={picture}/>
+      } else if either is :own(name) and files.get(name) is some(file) {
+        <img hidden file={file} alt=""/>
+      }
+    }
+  </div>
 }

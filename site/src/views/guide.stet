@@ -73,7 +73,8 @@ view MissingPicture() {
   <hgroup role="status">
     <h2>"Waiting for a picture"</h2>
     <p class="advice">
-      "The baby's screen can't open {screen_link.lacking_files.join(" or ")}. "
+      "The baby's screen hasn't opened {screen_link.lacking_files.join(" or ")}. "
+      "A large picture takes a few seconds. "
       "If this stays, add it again under Study, in another tab."
     </p>
   </hgroup>

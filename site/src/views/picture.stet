@@ -3,6 +3,10 @@ import ../rules/study { Drawing, Picture }
 import ../state/gallery
 
 pub view PictureView(picture: Picture) {
+  <PictureFrom files={gallery.files} picture={picture}/>
+}
+
+pub view PictureFrom(files: Map<Text, File>, picture: Picture) {
   match picture {
     :drawn(drawing) => <svg
       class="picture"
@@ -13,7 +17,7 @@ pub view PictureView(picture: Picture) {
       <rect width="120" height="120" fill="white"/>
       <Shapes drawing={drawing}/>
     </svg>
-    :own(name) => if gallery.files.get(name) is some(file) {
+    :own(name) => if files.get(name) is some(file) {
       <img class="picture" file={file} alt={name}/>
     }
   }
