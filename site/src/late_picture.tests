@@ -1,4 +1,5 @@
 // Real trials whose picture is slow to come. In a page test, drawing it takes no time.
+import random { Rng }
 import test_tabs { BrowserTab, becomes_true, css, wait }
 import ./fake_line { FakeLine }
 import ./observing { end_session, headline, look, run_trial, start_session, text_of, verdict }
@@ -117,24 +118,24 @@ test "a trial doesn't start on the word that the last one's picture was up" {
   expect verdict(tab) == "Trial 2 is excluded. Baby's screen didn't show the picture in time."
 }
 
-// Whether the key is held, for each stretch of 200 ms. These are too short for a trial to time out.
-type Keys = List<Bool> where it.size <= 9
-
-fn play(tab: BrowserTab, keys: Keys) {
+// Holds the key or leaves it, at random, for up to nine stretches of 200 ms. That's too short for a
+// trial to time out. Gives for how many milliseconds it was held, and how many passed.
+fn play(tab: BrowserTab, edit dice: Rng) -> (Int, Int) {
+  keys = List.filled_by(dice.below(10), _ => dice.chance(0.5))
   for is_held in keys {
     if is_held { look(tab, 200ms) } else { wait(200ms) }
   }
+
+  (200 * keys.count(it => it), 200 * keys.size)
 }
 
-test "whatever the key does before the picture comes, a trial has just the time after it" (
-  before: Keys,
-  after: Keys,
-) {
-  set_time_limit(5m)
+test "whatever the key does before the picture comes, a trial has just the time after it" {
+  set_time_limit(120s)
+  var dice = random.new(each(0..24))
   tab = start_stalled_trial()
-  play(tab, before)
+  _ = play(tab, edit dice)
   wake_screen()
-  play(tab, after)
+  after_picture = play(tab, edit dice)
   tab.press("m")
-  expect recorded(tab) == (200 * after.count(it => it), 200 * after.size)
+  expect recorded(tab) == after_picture
 }
