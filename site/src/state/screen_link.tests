@@ -1,4 +1,4 @@
-import test_tabs { BrowserTab, wait }
+import test_tabs { BrowserTab, css, wait }
 import ../fake_line { FakeLine }
 import ../observing { headline, look, run_trial, start_session, text_of, verdict }
 
@@ -74,4 +74,27 @@ test "a fussy baby still gets a break if that trial is then lost to the screen's
   wait(600ms)
   expect verdict(tab) == "Trial 2 is excluded. Baby's screen was closed or hidden."
   expect headline(tab) == "Time for a break"
+}
+
+test "a fussy trial that's lost to the screen's silence uses up a break, which is listed as its own" {
+  tab = start_session()
+  tab.press("enter")
+  look(tab, 2s)
+  Line.is_cut = true
+  wait(2100ms)
+  tab.press("f")
+  wait(1s)
+  Line.is_cut = false
+  wait(600ms)
+  expect verdict(tab) == "Trial 1 is excluded. Baby's screen was closed or hidden."
+
+  for _ in 0..2 {
+    expect headline(tab) == "Time for a break"
+    for key in ["enter", "enter", "f"] { tab.press(key) }
+  }
+
+  expect headline(tab) == "Time to stop"
+  tab.press("enter")
+  expect text_of(tab, ".about").ends_with("Stopped with no breaks left")
+  expect tab.texts(css("tbody small")) == ["Then a break. Called for fussiness."; 2]
 }
