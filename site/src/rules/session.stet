@@ -143,6 +143,8 @@ pub fn Session.step(self) -> Step {
   :trial(if is_testing { :test(@tests_kept()) } else { :habituation })
 }
 
+spec fn Session.calls_for_break(self) -> Bool { @step() is :rest(_) | :finish(:out_of_breaks) }
+
 // Breaks that the observer chooses to take aren't limited.
 pub fn Session.breaks_left(self) -> Int {
   @criteria.most_breaks - @breaks.count(taken => taken.cause != :asked)
@@ -252,6 +254,11 @@ pub fn Session.stop_trial(edit self, mishap: Mishap) {
     identical(self, old self)
   }
 
+  // The page's own faults never cost a baby a break.
+  claim if mishap is :lost_screen | :lost_picture | :late_picture | :lost_focus | :interrupted {
+    @breaks == old @breaks and (if old @is_running() { not @calls_for_break() })
+  }
+
   kind = @kind_under_way() else return
   gaze = @gaze_so_far()
   exclusion = Exclusion.mishap(mishap)
@@ -284,11 +291,15 @@ pub fn Session.review(edit self, mishap: Mishap?) {
     @trials == old @trials
   }
 
-  // A fault of the screen doesn't calm a baby, so only the observer can take back their break.
-  claim if old @trials.last()?.exclusion is some(:mishap(:fussy))
-      and mishap is some(:lost_screen | :lost_picture)
-      and old @step() is not :trial(_) {
-    @step() is not :trial(_)
+  // A fault of the screen doesn't calm a baby, so a fussy one's break stands, and for that cause.
+  // It never costs any other baby a break.
+  claim if mishap is some(:lost_screen | :lost_picture) and old @open_trial() is some(open) {
+    @breaks == old @breaks
+      and (if open.exclusion is some(:mishap(:fussy)) {
+        @step() == old @step()
+      } else {
+        not @calls_for_break()
+      })
   }
 
   last = @open_trial() else return

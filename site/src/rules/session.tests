@@ -136,3 +136,60 @@ test "the switch comes when a plain model says" (
     if session.step() != :trial(:habituation) { return }
   }
 }
+
+type Fault = screen | picture | late_picture | keyboard | closed_page
+
+type Event =
+  | kept
+  | no_look
+  | caregiver
+  | fussy
+  | fault(Fault)
+  | no_look_then_silence
+  | fussy_then_silence
+
+fn play(edit session: Session, event: Event) {
+  match event {
+    :kept | :caregiver | :fussy | :fussy_then_silence => run_trial(edit session, 8000)
+    :no_look | :no_look_then_silence => run_trial(edit session, 0)
+    :fault(fault) => {
+      session.go_on()
+      match fault {
+        :screen => session.stop_trial(:lost_screen)
+        :picture => session.stop_trial(:lost_picture)
+        :late_picture => session.pass(3000, false)
+        :keyboard => session.stop_trial(:lost_focus)
+        :closed_page => session.stop_trial(:interrupted)
+      }
+    }
+  }
+
+  if event is :caregiver { session.review(:caregiver) }
+  if event is :fussy | :fussy_then_silence { session.review(:fussy) }
+  if event is :no_look_then_silence | :fussy_then_silence { session.review(:lost_screen) }
+}
+
+test "breaks come when a plain model says, which ignores the page's faults" (
+  events: List<Event>,
+  exclusions_for_break: SmallWindow,
+) {
+  var session = Session(Criteria { exclusions_for_break, most_trials: 40, most_breaks: 3 })
+  var in_a_row = 0, breaks = 0
+  for event in events[..min(events.size, 39)] {
+    play(edit session, event)
+    if event is :kept { in_a_row = 0 }
+    if event is :no_look | :caregiver { in_a_row += 1 }
+    is_fussy = event is :fussy | :fussy_then_silence
+    if not is_fussy and in_a_row < exclusions_for_break {
+      expect session.step() == :trial(:habituation)
+    } else if breaks == 3 {
+      expect session.step() == :finish(:out_of_breaks)
+      return
+    } else {
+      expect session.step() == :rest(if is_fussy { :fussy } else { :exclusions })
+      session.go_on()
+      in_a_row = 0
+      breaks += 1
+    }
+  }
+}
