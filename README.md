@@ -75,9 +75,14 @@ picture. The order isn't hidden from the browser's developer tools.
 trial, with its looking time, whether the familiar or the new picture was cued, and a reason exactly
 if it was excluded. The other columns, the table as it's drawn and the CSV are only tested.
 
+**The page's own faults never cost a baby a break.** It's proved that a trial that's lost to one
+neither calls a break nor stops the session for want of one. The exception is a trial that had been
+marked fussy, where it's proved that the same break stays due. That such trials are left out when
+later exclusions are counted is only tested, against a plain count.
+
 It's also proved that a trial excluded for fussiness is never followed by another without a break,
-that a fault of the screen doesn't take that break back, that practice cues nothing for the baby's
-screen, and that a session is only deleted after a question has been answered yes, if Stet's
+that practice cues nothing for the baby's screen,
+and that a session is only deleted after a question has been answered yes, if Stet's
 experimental model of a page is right. The proofs are about calls that return, and don't rule out a
 panic. The criteria's ranges are checked at run time, as they're typed and as they're read from
 storage. Refusing criteria that no baby could meet, other breaks, the chart, the rest of practice,
@@ -88,6 +93,9 @@ saving and the baby's screen are only tested. The beep's sound isn't tested.
 - **A real trial is timed from its picture.** A key that's already held counts from then. Until then
   the observer is told that the trial is starting, and whatever excludes a running trial still does.
   If the picture isn't up 3 s after Enter, the trial is excluded for good, as a fault of the screen.
+- **The page's own faults use up no breaks.** A trial that's excluded for a lost screen, picture or
+  keyboard, a late picture or a closed page neither adds to the exclusions in a row nor resets them.
+  But if a fault of the screen replaces a mark of fussiness, that break is still called, and used up.
 
 ## Open questions
 
@@ -95,8 +103,6 @@ saving and the baby's screen are only tested. The beep's sound isn't tested.
   chooses. By default the baby is tested, and reported as not habituated.
 - **What about a baby whose target is below the least looking?** With the defaults, that's a baseline
   under 2 s. Every trial that's short enough is excluded, so that baby can't habituate.
-- **Should the page's own faults use up breaks?** A lost screen or keyboard counts toward the
-  exclusions in a row, as the baby's do, and so can end a session.
 - **Should a deleted session's code be retired?** It's suggested again, and a typed code may repeat.
 - **Should the CSV list a session with no trials?** It has no rows, so it's left out.
 
@@ -119,7 +125,6 @@ saving and the baby's screen are only tested. The beep's sound isn't tested.
 - During a trial or a look, the focus can't leave the observer's view, and a right click opens no menu.
 - A baby's screen that's silent for 3 s counts as closed. After each trial the session waits to hear
   from it, which is normally at once, and otherwise excludes that trial for good.
-  If it had been marked as fussy, the break stands, and may be listed as one that the observer took.
 - The first window that's showing is the baby's screen, and any other copy is told that it's spare.
   **Open it** always opens a new window, so that a stall there needn't freeze the observer's.
 - No trial starts unless the baby's screen can open both pictures, and losing either one excludes the

@@ -39,7 +39,12 @@ pub type Session {
   pub readonly trials: List<Trial> = [],
   pub readonly breaks: List<Break> = [],
   pub readonly phase: Phase = :between,
+  // The number of the latest trial that was marked fussy, and then lost to a fault of the screen.
+  lost_while_fussy: Size = 0,
 }
+  claim if @lost_while_fussy > 0 {
+    @trials.get(@lost_while_fussy - 1) is some(lost) and lost.is_spoiled()
+  }
   claim every i in 0..@trials.size { @trials[i].number == i + 1 }
   // A trial is a test exactly when the trials before it call for the switch.
   claim every i in 0..@trials.size {
@@ -154,10 +159,12 @@ fn Session.cause_for_break(self) -> BreakCause? {
   last_break = @breaks.last()?.after_trial else 0
   last = try @trials.last()
   if last.number <= last_break { return none }
-  if last.exclusion is some(:mishap(:fussy)) { return :fussy }
+  if last.exclusion is some(:mishap(:fussy)) or last.number == @lost_while_fussy { return :fussy }
+  if last.is_fault_of_page() { return none }
 
   last_kept = @trials.last_where(trial => trial.is_kept())?.number else 0
-  excluded_in_a_row = last.number - max(last_kept, last_break)
+  excluded_in_a_row =
+    @trials[max(last_kept, last_break)..].count(trial => not trial.is_fault_of_page())
   if excluded_in_a_row >= @criteria.exclusions_for_break { :exclusions } else { none }
 }
 
@@ -311,7 +318,7 @@ pub fn Session.review(edit self, mishap: Mishap?) {
 
   @trials[@trials.size - 1] = Trial { ..last, exclusion }
   was_fussy = last.exclusion is some(:mishap(:fussy))
-  if was_fussy and mishap is some(:lost_screen | :lost_picture) { @rest() }
+  if was_fussy and mishap is some(:lost_screen | :lost_picture) { @lost_while_fussy = last.number }
 }
 
 pub fn Session.can_rest(self) -> Bool { @phase is :between and @step() is :trial(_) }

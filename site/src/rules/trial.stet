@@ -40,6 +40,12 @@ pub fn Trial.is_spoiled(self) -> Bool {
   @ending is :stopped or @exclusion is some(:mishap(:lost_screen | :lost_picture))
 }
 
+// Whether the trial was lost through the page, and so says nothing of how the baby is doing.
+pub fn Trial.is_fault_of_page(self) -> Bool {
+  @exclusion
+    is some(:mishap(:lost_screen | :lost_picture | :late_picture | :lost_focus | :interrupted))
+}
+
 // Whether the trial counts toward the switch to the test pictures.
 pub fn Trial.counts(self) -> Bool { @kind is :habituation and @is_kept() }
 

@@ -86,7 +86,7 @@ view BreakCriteria(criteria: Criteria) {
   <Group title="When to call a break">
     <WholeSetting
       label="Exclusions in a row"
-      hint="This many call a break. So does one fussy trial."
+      hint="This many call a break, as does one fussy trial. The page's own faults don't count."
       unit="trials"
       number={criteria.exclusions_for_break}
       on.enter={change(it => it.criteria.exclusions_for_break = value)}
