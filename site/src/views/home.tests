@@ -1,4 +1,4 @@
-import test_tabs { css, open_tab, role }
+import test_tabs { BrowserTab, css, open_tab, role }
 import ../observing { end_session, text_of }
 
 with test_tabs
@@ -43,4 +43,56 @@ test "a saved study that can't be read isn't swapped for the default in silence"
   tab.reload()
   expect text_of(tab, ".unreadable")
     == "Your saved study couldn't be read, so this is the default one. Check it under Study."
+}
+
+fn run_session(tab: BrowserTab, typed: Str) -> Text {
+  tab.click(role(:link, "Run"))
+  tab.type("Participant code", typed)
+  tab.click("Start session")
+  code = text_of(tab, "h1")
+  end_session(tab)
+  code
+}
+
+fn delete_session(tab: BrowserTab, code: Str) {
+  tab.click(role(:link, "Sessions"))
+  tab.click("Delete {code}")
+  tab.click("Delete it")
+}
+
+fn suggested_code(tab: BrowserTab) -> Text? {
+  tab.click(role(:link, "Run"))
+  tab.attribute("Participant code", "placeholder")
+}
+
+// Types a code and presses Enter, and says whether that started a session.
+fn try_code(tab: BrowserTab, typed: Str) -> Bool {
+  tab.click(role(:link, "Run"))
+  tab.type("Participant code", typed)
+  tab.press("enter")
+  tab.count(css(".console")) == 1
+}
+
+test "a code that's in use is refused, until its session is deleted or the study is renamed" {
+  set_time_limit(120s)
+  tab = open_tab("/")
+  expect run_session(tab, "") == "P01" and run_session(tab, "") == "P02"
+  expect not try_code(tab, " p01 ")
+  expect text_of(tab, "form [role=alert]") == "That code is already in use in this study."
+
+  delete_session(tab, "P02")
+  expect run_session(tab, "P02") == "P02"
+  tab.click(role(:link, "Study"))
+  tab.type("Study name", "My second study")
+  expect run_session(tab, "P01") == "P01"
+}
+
+test "a deleted session's code isn't suggested again, even after a reload" {
+  set_time_limit(120s)
+  tab = open_tab("/")
+  expect run_session(tab, "") == "P01" and run_session(tab, "") == "P02"
+  delete_session(tab, "P02")
+  expect suggested_code(tab) == "P03"
+  tab.reload()
+  expect suggested_code(tab) == "P03"
 }
