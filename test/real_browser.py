@@ -389,6 +389,16 @@ new MutationObserver(() => {
 """
 
 
+TYPE_AT_ONCE = f"""
+new MutationObserver((_, observer) => {{
+  const field = document.querySelector("form input");
+  if (!field) return;
+  observer.disconnect();
+  ({ENTER})(field, "P01");
+}}).observe(document, {{ subtree: true, childList: true }});
+"""
+
+
 def check_codes_while_loading(browser, site):
     """No session can be started under a code that's been used, at any moment after a reload."""
     observer = browser.open(site)
@@ -405,6 +415,11 @@ def check_codes_while_loading(browser, site):
     other.find("form:has(button:enabled) [placeholder=P02]")
     offered = other.run("[...offered]")
     assert offered == ["P02"], f"the codes on offer were {offered}"
+
+    other.call("Page.addScriptToEvaluateOnNewDocument", source=TYPE_AT_ONCE)
+    other.call("Page.navigate", url=f"{site}?view=run")
+    wait_for(lambda: other.run("location.search && document.querySelector('[placeholder=P02]')?.value"), "the code")
+    assert other.run("offered.size") == 0, "a session could be started under a typed P01"
 
 
 @contextlib.contextmanager

@@ -1,4 +1,5 @@
-import test_tabs { BrowserTab, css, open_tab, role }
+import random
+import test_tabs { BrowserTab, css, open_tab, role, wait }
 import ../observing { end_session, text_of }
 
 with test_tabs
@@ -95,4 +96,48 @@ test "a deleted session's code isn't suggested again, even after a reload" {
   expect suggested_code(tab) == "P03"
   tab.reload()
   expect suggested_code(tab) == "P03"
+}
+
+data ModelSession { study: Int, number: Int, has_ended: Bool }
+
+// Ways to type the first codes, with the number that each stands for.
+const spellings: [(Str, Int)] = [("P01", 1), (" p01", 1), ("p02 ", 2), ("\u{a0}P02", 2), ("p03", 3)]
+
+test "whatever is run, left, renamed or deleted, no two babies of a study share a code" {
+  set_time_limit(5m)
+  var dice = random.new(each(0..4))
+  tab = open_tab("/")
+  var saved = List<ModelSession>(), ever_used = Set<Int>(), study = 0
+  for _ in 0..14 {
+    var fresh = 1
+    while ever_used.has(fresh) { fresh += 1 }
+    expect suggested_code(tab) == "P{fresh.zero_pad(2)}"
+
+    match dice.below(6) {
+      0 => {
+        study = 1 - study
+        tab.click(role(:link, "Study"))
+        tab.type("Study name", ["My first study", "Another"][study])
+      }
+      1 => if saved.find_last_where(it => it.has_ended) is some(newest) {
+        tab.click(role(:link, "Sessions"))
+        tab.click(css("tbody tr:first-child button"))
+        tab.click("Delete it")
+        _ = saved.remove(newest)
+      }
+      else => {
+        (typed, number) = spellings.get(dice.below(6)) else ("", fresh)
+        is_free = not saved.any(it => it.study == study and it.number == number)
+        expect try_code(tab, typed) == is_free
+        if not is_free { continue }
+
+        has_ended = dice.chance(0.7)
+        if has_ended { end_session(tab) }
+        saved.push(ModelSession { study, number, has_ended })
+        _ = ever_used.add(number)
+        wait(1s)
+        tab.reload()
+      }
+    }
+  }
 }
