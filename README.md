@@ -96,6 +96,9 @@ saving and the baby's screen are only tested. The beep's sound isn't tested.
 - **The page's own faults use up no breaks.** A trial that's excluded for a lost screen, picture or
   keyboard, a late picture or a closed page neither adds to the exclusions in a row nor resets them.
   But if a fault of the screen replaces a mark of fussiness, that break is still called, and used up.
+- **Two babies of a study can't share a code.** A typed code is refused if a saved real session has
+  it, ended or not, under the same study name. A deleted session's code is never suggested again, but
+  may be typed, so that a false start can be redone.
 
 ## Open questions
 
@@ -103,7 +106,6 @@ saving and the baby's screen are only tested. The beep's sound isn't tested.
   chooses. By default the baby is tested, and reported as not habituated.
 - **What about a baby whose target is below the least looking?** With the defaults, that's a baseline
   under 2 s. Every trial that's short enough is excluded, so that baby can't habituate.
-- **Should a deleted session's code be retired?** It's suggested again, and a typed code may repeat.
 - **Should the CSV list a session with no trials?** It has no rows, so it's left out.
 
 ## Decisions where the brief is silent
@@ -111,6 +113,8 @@ saving and the baby's screen are only tested. The beep's sound isn't tested.
 - Looking that's exactly at the target has fallen enough.
 - A study can't be run if no baby could habituate in it, as when the target's share of the longest
   trial is below the least looking.
+- Capitals and spaces at either end are ignored in a study's name, as they are in a code. A suggested
+  code is new to every study. Deleting a real session leaves its code in the browser, and nothing else.
 - Any press of the key is a look. "Least looking" applies to the trial's total.
 - The longest baseline is the run of counted trials with the most looking so far, and the earliest
   wins a tie. If it moves, the comparison waits for a full window after it. Blocks are counted from

@@ -3,6 +3,7 @@
 import json { Json }
 import page
 import storage
+import ../rules/codes { Enrollment, first_unused }
 import ../rules/report { Report, report_on }
 import ../rules/study { Picture }
 import ../rules/visit { Visit }
@@ -18,6 +19,9 @@ var this_page = page.uuid()
 
 live entries = storage.records<Entry>("visits")
 
+// A deleted session's CSV file may still be somewhere, so its code is kept, under the session's id.
+live deleted_codes = storage.records<Text>("deleted_codes")
+
 live visits = @entries.all.values().map(entry => entry.visit)
 
 pub live reports = @visits.filter_map(report_on)
@@ -27,15 +31,13 @@ pub live unfinished = @visits
   .map(visit => Sealed { id: visit.id, participant: visit.participant, started: visit.started })
 
 pub live unreadable_count = @entries.unreadable.size
-pub live is_loading = @entries.is_loading
+pub live is_loading = @entries.is_loading or @deleted_codes.is_loading
 
-pub live unused_code = first_unused_code(@visits.map(visit => visit.participant))
+pub live enrollments = @visits
+  .filter(visit => visit.baby() is none)
+  .map(visit => Enrollment { study_name: visit.study_name, code: visit.participant })
 
-fn first_unused_code(used: [Text]) -> Text {
-  var number = 1
-  while used.has("P{number.zero_pad(2)}") { number += 1 }
-  "P{number.zero_pad(2)}"
-}
+pub live unused_code = first_unused(@enrollments.map(it => it.code) + @deleted_codes.all.values())
 
 // This visit may not have ended, so package.stet lets only the runner ask for it.
 pub fn find(id: Str) -> Visit? { @entries.all.get(id)?.visit }
@@ -52,4 +54,7 @@ pub fn is_taken_over(id: Str) -> Bool {
   @entries.all.get(id) is some(entry) and entry.saved_by != @this_page
 }
 
-pub fn remove(id: Str) { @entries.remove(id) }
+pub fn remove(id: Str) {
+  if find(id) is some(visit) and visit.baby() is none { @deleted_codes.set(id, visit.participant) }
+  @entries.remove(id)
+}

@@ -22,3 +22,4 @@
 form.card { display: flex; flex-direction: column; gap: 0.75rem; max-width: none; }
 form.card > p { margin: 0; }
 .starting { display: grid; grid-template-columns: 1fr auto; align-items: end; gap: 0.75rem; margin-top: auto; }
+.starting small { grid-column: 1 / -1; }

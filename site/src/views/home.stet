@@ -1,5 +1,7 @@
 // The first screen, where a practice or a real session is started.
 import icons { Icon }
+import unicode
+import ../rules/codes { Enrollment }
 import ../rules/practice { Baby, Practice }
 import ../rules/rehearsal { rehearse }
 import ../rules/wording { criteria_summary }
@@ -55,12 +57,15 @@ view Practicing() {
 
 view RealSession() {
   var typed = ""
-  live participant = if @typed.is_blank() { archive.unused_code } else { @typed.trim() }
+  live trimmed = Text(unicode.trim(@typed))
+  live code = if @trimmed.is_empty() { archive.unused_code } else { @trimmed }
+  live is_in_use =
+    codes.is_in_use(Enrollment { study_name: setup.study.name, code: @code }, archive.enrollments)
 
   // Until the saved sessions have been read, every code looks unused.
-  live lacks_code = @typed.is_blank() and archive.is_loading
+  live can_start = @problem is none and not archive.is_loading and not @is_in_use
 
-  <form class="card" on.submit={runner.start(@participant, setup.study)}>
+  <form class="card" on.submit={if @can_start { runner.start(@code, setup.study) }}>
     <h2>"Run a real session"</h2>
     <p class="criteria">
       "{criteria_summary(setup.study.criteria)} " <a href="?view=study">"Change the criteria"</a>
@@ -70,11 +75,13 @@ view RealSession() {
     </p>
     <div class="starting">
       <label>
-        "Participant code" <input value={edit @typed} placeholder={archive.unused_code}/>
+        "Participant code"
+        <input value={edit @typed} placeholder={archive.unused_code} aria-invalid={@is_in_use}/>
       </label>
-      <button class="primary" disabled={@problem is not none or @lacks_code}>
-        "Start session"
-      </button>
+      <button class="primary" disabled={not @can_start}>"Start session"</button>
+      if @is_in_use {
+        <small class="danger" role="alert">"That code is already in use in this study."</small>
+      }
     </div>
   </form>
 }

@@ -1,5 +1,5 @@
 import random
-import test_tabs { BrowserTab, css, open_tab, role, wait }
+import test_tabs { BrowserTab, becomes_true, css, open_tab, role, wait }
 import ../observing { end_session, text_of }
 
 with test_tabs
@@ -140,4 +140,17 @@ test "whatever is run, left, renamed or deleted, no two babies of a study share 
       }
     }
   }
+}
+
+test "a code that another tab takes is refused at once, and practice takes none" {
+  (tab, other) = (open_tab("/"), open_tab("/"))
+  tab.type("Participant code", "p01")
+  expect tab.is_enabled("Start session")
+  other.click("Start session")
+  expect becomes_true(1s, () => tab.is_disabled("Start session"))
+
+  end_session(other)
+  other.click(role(:link, "Run"))
+  other.click("Practice with Ada")
+  expect try_code(tab, "Ada (practice)")
 }
