@@ -99,14 +99,10 @@ saving and the baby's screen are only tested. The beep's sound isn't tested.
 - **Two babies of a study can't share a code.** A typed code is refused if a saved real session has
   it, ended or not, under the same study name. A deleted session's code is never suggested again, but
   may be typed, so that a false start can be redone.
-
-## Open questions
-
-- **What about a baby who reaches the trial limit without habituating?** Labs differ, so the study
-  chooses. By default the baby is tested, and reported as not habituated.
-- **What about a baby whose target is below the least looking?** With the defaults, that's a baseline
-  under 2 s. Every trial that's short enough is excluded, so that baby can't habituate.
-- **Should the CSV list a session with no trials?** It has no rows, so it's left out.
+- **A baby whose target is below the least looking is run as usual,** and can't habituate against that
+  baseline. With the defaults, that's a baseline under 2 s. The observer's view and the results say so.
+- **At the trial limit, the default is "Test anyway",** and the baby is reported as not habituated.
+- **A session with no trials stays out of the trial CSV.**
 
 ## Decisions where the brief is silent
 

@@ -1,4 +1,5 @@
 // Describes how far a session has come. The decisions themselves are made in habituation.stet.
+import ./criteria { Criteria, milliseconds }
 import ./habituation { Windows, counted, has_habituated, is_time_to_switch, total_looking, windows }
 import ./session { Session }
 import ./trial { Trial }
@@ -42,10 +43,20 @@ pub fn standing(session: Session) -> Text {
     return "The baseline is {missing.with_noun("trial", "trials")} short."
   }
 
-  goal = "The baseline ({numbers(baseline)}) is {seconds(baseline_mean)}, so the target is {seconds(target)}."
+  var goal = "The baseline ({numbers(baseline)}) is {seconds(baseline_mean)}, so the target is {seconds(target)}."
+  if is_target_too_low(baseline, criteria) {
+    goal += " That's below the least looking, so no counted trial can meet it."
+  }
+
   recent_mean = mean_seconds(recent) else return "{goal} There's no full window to compare with it."
   verdict = if has_habituated(trials, criteria) { "meets it" } else { "is above it" }
   "{goal} Recent looking ({numbers(recent)}) is {seconds(recent_mean)}, which {verdict}."
+}
+
+// The mean is multiplied out, as it is in the decision, so that nothing is rounded.
+fn is_target_too_low(baseline: [Trial], criteria: Criteria) -> Bool {
+  total_looking(baseline) * criteria.percent
+    < 100 * milliseconds(criteria.least_looking) * baseline.size
 }
 
 fn numbers(trials: [Trial]) -> Text {

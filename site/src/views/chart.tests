@@ -1,5 +1,5 @@
 import test_tabs { BrowserTab, css }
-import ../observing { run_trial, start_session, text_of }
+import ../observing { end_session, run_trial, start_session, text_of }
 
 with test_tabs
 
@@ -37,4 +37,19 @@ test "the chart and its sentence step over excluded trials" {
   ]
   expect tab.attribute(css(".bar.part-tested"), "style") == "height: 70%;"
   expect tab.attribute(css(".target"), "style") == "bottom: 30%;"
+}
+
+test "a target that's below the least looking says so, during the session and in its results" {
+  set_time_limit(120s)
+  too_low = " That's below the least looking, so no counted trial can meet it."
+  (looking, goal) = each(
+    (1500ms, "is 1.50 s, so the target is 0.75 s.{too_low}"),
+    (2s, "is 2.00 s, so the target is 1.00 s."),
+  )
+  expected = "The baseline (trials 1, 2, 3) {goal} There's no full window to compare with it."
+  tab = start_session()
+  for _ in 0..3 { run_trial(tab, looking) }
+  expect text_of(tab, ".standing") == expected and text_of(tab, ".guide h2") == "Ready for trial 4"
+  end_session(tab)
+  expect text_of(tab, ".standing") == expected
 }
