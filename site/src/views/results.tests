@@ -60,6 +60,8 @@ test "a session that's ended before any trial has an empty report" {
     == "Didn't habituate, and has too few test trials to compare the pictures."
   expect text_of(tab, ".figures dd") == "– | – | – | 0 of 0"
   expect tab.is_visible("No trials were run.") and text_of(tab, ".about").ends_with("Ended early")
+  tab.click("Download CSV")
+  expect tab.downloads()[0].text().lines().size == 1
 }
 
 test "a link to a session that isn't here says so" {
