@@ -229,3 +229,27 @@ test "nothing that can't be read is taken to have no use for a picture" {
   expect becomes_true(5s, () => tab.is_visible("New: duck.gif"))
   expect not tab.is_visible("Remove 1 unused picture")
 }
+
+fn enter(tab: BrowserTab, label: Str, text: Str) {
+  tab.type(label, text)
+  tab.press("tab")
+}
+
+fn notices_beside(tab: BrowserTab, label: Str) -> List<Text> {
+  tab.texts(css(".setting:has([aria-label=\"{label}\"]) [role=alert]"))
+}
+
+test "notices of bad entries don't pile up, or follow into a session" {
+  tab = open_tab("/?view=study")
+  for _ in 0..3 { enter(tab, "Window", "7") }
+  add_picture(tab, "notes.gif", "aGVsbG8h")
+  expect becomes_true(5s, () => tab.screen().contains("notes.gif isn't"))
+  expect tab.screen().split_text("Enter 1 to 6 trials.").list().size == 2
+  wait(10m)
+  expect notices_beside(tab, "Window") == ["Enter 1 to 6 trials."]
+
+  tab.type("Target", "100")
+  tab.click(role(:link, "Run"))
+  tab.click("Practice with Ada")
+  for words in ["Enter 1 to", "notes.gif"] { expect not tab.screen().contains(words) }
+}
