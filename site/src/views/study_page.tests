@@ -1,5 +1,6 @@
 import test_tabs { BrowserTab, becomes_true, css, open_blank_tab, open_tab, role, wait }
 import ../observing { add_picture, end_session, headline, look, one_pixel, open_screen, verdict }
+import ../rules/study { Role }
 
 with test_tabs
 
@@ -64,9 +65,15 @@ test "a number that's refused is told its range, and both ends of that are taken
         tab.press("tab")
       }
 
-      expect tab.is_visible("{label}: {message}") and tab.value(label) == taken
-      tab.click("Dismiss")
+      expect notices_beside(tab, label) == [message] and tab.value(label) == taken
     }
+  }
+
+  // Each notice stays until its own field gets a good entry, which may be the one that it has.
+  for i, (label, [_, least, most, _], _) in ranges {
+    expect tab.count(css(".setting [role=alert]")) == ranges.size - i
+    enter(tab, label, if i % 2 == 0 { least } else { most })
+    expect notices_beside(tab, label).is_empty()
   }
 }
 
@@ -79,8 +86,7 @@ test "an entry that can't be read is told what to enter" {
   ] {
     tab.type(label, text)
     tab.press("tab")
-    expect tab.is_visible("{label}: {message}")
-    tab.click("Dismiss")
+    expect notices_beside(tab, label) == [message]
   }
 }
 
@@ -161,6 +167,25 @@ test "a file that isn't a picture is refused" {
   add_picture(tab, "notes.gif", "aGVsbG8h")
   expect becomes_true(5s, () => tab.is_visible("notes.gif isn't a PNG, JPEG, GIF or WebP picture."))
   expect tab.texts(css(".chosen")) == ["Bullseye", "Checkers"]
+}
+
+test "a refused file's notice is beside its own picker, until that's given a picture" {
+  set_time_limit(120s)
+  tab = open_tab("/?view=study")
+  for used_as in [Role.familiar, :familiar, :novel] {
+    add_picture(tab, "notes.gif", "aGVsbG8h", used_as: used_as)
+  }
+
+  expect becomes_true(5s, () => tab.count(css(".picker [role=alert]")) == 2)
+  if each(true, false) {
+    tab.click("Familiar: Star")
+  } else {
+    add_picture(tab, "duck.gif", one_pixel)
+  }
+
+  expect becomes_true(5s, () => tab.count(css(".picker:first-child [role=alert]")) == 0)
+  expect tab.texts(css(".picker [role=alert]"))
+    == ["notes.gif isn't a PNG, JPEG, GIF or WebP picture."]
 }
 
 test "a picture isn't replaced by another of the same name" {
