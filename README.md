@@ -111,6 +111,8 @@ saving and the baby's screen are only tested. The beep's sound isn't tested.
   trial is below the least looking.
 - Capitals and spaces at either end are ignored in a study's name, as they are in a code. A suggested
   code is new to every study. Deleting a real session leaves its code in the browser, and nothing else.
+- A bad entry on Study leaves the setting as it was. Its notice stays beside the field until that gets
+  a good entry, or the page is reloaded. A file that's refused as a picture is treated the same way.
 - Any press of the key is a look. "Least looking" applies to the trial's total.
 - The longest baseline is the run of counted trials with the most looking so far, and the earliest
   wins a tie. If it moves, the comparison waits for a full window after it. Blocks are counted from

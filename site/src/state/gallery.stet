@@ -1,7 +1,6 @@
 // The experimenter's own pictures, which are kept in this browser under their file names.
 import browser
 import storage
-import widgets/toasts
 import ../rules/animation { is_animated }
 import ../rules/study { Picture, Role }
 import ./archive
@@ -13,6 +12,9 @@ const folder = "picture/"
 const longest_side = 2048
 
 pub var files = Map<Text, File>()
+
+// Why the last file that was offered for each role was refused.
+pub var refusals = Map<Role, Text>()
 
 live other_tabs = storage.watch(folder, on.outside_change: load())
 
@@ -41,9 +43,18 @@ pub action add(file: File, role: Role) {
   queue if running
 
   name = Files.name(file)
-  if await store(name, file) is some(problem) { return toasts.show(problem, kind: :error) }
+  if await store(name, file) is some(problem) {
+    @refusals[role] = problem
+    return
+  }
+
   @files[name] = file
-  setup.change(it => it.pictures.choose(role, :own(name)))
+  choose(role, :own(name))
+}
+
+pub fn choose(role: Role, picture: Picture) {
+  _ = @refusals.swap_remove(role)
+  setup.change(it => it.pictures.choose(role, picture))
 }
 
 // Says what went wrong, if anything did.

@@ -2,4 +2,5 @@
 .setting > * { grid-column: auto; }
 .setting small { display: block; font-weight: 400; }
 .setting input { min-width: 0; }
-.setting:has(:invalid) .input { border-color: var(--destructive); }
+.setting .refusal { grid-column: 1 / -1; justify-self: end; margin-top: -0.75rem; }
+.setting:has(:invalid, .refusal) .input { border-color: var(--destructive); }

@@ -1,9 +1,12 @@
 // The study's criteria. Each one is saved as soon as it has been entered.
 import browser
 import fields
-import widgets/toasts
 import ../rules/criteria { Criteria, Seconds, Tenths }
 import ../state/setup { change }
+
+// Why each field's last entry was refused, by its label. An entry can be refused just as Study is
+// left, so these outlast the form.
+var refusals = Map<Text, Text>()
 
 pub view CriteriaForm(criteria: Criteria) {
   <div class="card-grid">
@@ -142,6 +145,9 @@ view Setting(label: Str, hint: Str, unit: Str = "", children: view()) {
     } else {
       <span class="input">children() <span class="muted">{unit}</span></span>
     }
+    if @refusals.get(label) is some(refusal) {
+      <small class="danger refusal" role="alert">"Left as it was. {refusal}"</small>
+    }
   </label>
 }
 
@@ -152,11 +158,19 @@ view SecondsSetting(label: Str, hint: Str, seconds: Seconds, on.enter: Seconds) 
 
   fn enter(entry: Tenths?) {
     new = entry else return refuse(label, "Enter a number, with at most one decimal place.")
-    if in_range<Seconds>(label, "{new}") is some(entered) { on.enter(entered) }
+    entered = in_range<Seconds>(label, "{new}") else return
+    accept(label)
+    on.enter(entered)
   }
 
   <Setting label={label} hint={hint} unit="seconds">
-    <input aria-label={label} inputmode="decimal" value={edit @typed} on.change={@draft.enter()}/>
+    <input
+      aria-label={label}
+      inputmode="decimal"
+      value={edit @typed}
+      on.input={if @typed == @saved { accept(label) }}
+      on.change={@draft.enter()}
+    />
   </Setting>
 }
 
@@ -173,11 +187,19 @@ view WholeSetting<T: Shown + Plain + fields.Fields>(
 
   fn enter(entry: Int?) {
     new = entry else return refuse(label, "Enter a whole number.")
-    if in_range<T>(label, "{new}") is some(entered) { on.enter(entered) }
+    entered = in_range<T>(label, "{new}") else return
+    accept(label)
+    on.enter(entered)
   }
 
   <Setting label={label} hint={hint} unit={unit}>
-    <input aria-label={label} inputmode="numeric" value={edit @typed} on.change={@draft.enter()}/>
+    <input
+      aria-label={label}
+      inputmode="numeric"
+      value={edit @typed}
+      on.input={if @typed == @saved { accept(label) }}
+      on.change={@draft.enter()}
+    />
   </Setting>
 }
 
@@ -206,7 +228,10 @@ helper draft_of<T: Plain + Equal>(typed: T?, saved: T, on.reset, on.enter: T?) {
   }
 }
 
-fn refuse(label: Str, problem: Str) { toasts.show("{label}: {problem}", kind: :error) }
+fn refuse(label: Str, problem: Str) { @refusals[label] = problem }
+
+// Typing the saved value again is a good entry too, though the field gets no `on.change` for it.
+fn accept(label: Str) { _ = @refusals.swap_remove(label) }
 
 data Entry<T> { number: T }
 

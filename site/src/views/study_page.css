@@ -1,5 +1,5 @@
 .problem { position: sticky; top: 4.5rem; z-index: 2; }
-.chosen { overflow-wrap: anywhere; }
+.chosen, .refusal { overflow-wrap: anywhere; }
 
 .choices { display: grid; grid-template-columns: repeat(7, minmax(0, 1fr)); gap: 0.625rem; }
 .choices button { overflow: hidden; padding: 0; border: 1px solid var(--border); border-radius: 8px; opacity: 0.55; }

@@ -47,7 +47,7 @@ view PicturePicker(role: Role) {
           class="plain"
           aria-label="{role.label}: {picture.label()}"
           aria-pressed={picture == @chosen}
-          on.click={setup.change(it => it.pictures.choose(role, picture))}
+          on.click={gallery.choose(role, picture)}
         >
           <PictureView picture={picture}/>
         </button>
@@ -63,5 +63,8 @@ view PicturePicker(role: Role) {
         <small class="wide-only">"Yours"</small>
       </uploads.FileButton>
     </div>
+    if gallery.refusals.get(role) is some(refusal) {
+      <small class="danger refusal" role="alert">{refusal}</small>
+    }
   </div>
 }

@@ -65,7 +65,8 @@ test "a number that's refused is told its range, and both ends of that are taken
         tab.press("tab")
       }
 
-      expect notices_beside(tab, label) == [message] and tab.value(label) == taken
+      expect notices_beside(tab, label) == ["Left as it was. {message}"]
+        and tab.value(label) == taken
     }
   }
 
@@ -86,7 +87,7 @@ test "an entry that can't be read is told what to enter" {
   ] {
     tab.type(label, text)
     tab.press("tab")
-    expect notices_beside(tab, label) == [message]
+    expect notices_beside(tab, label) == ["Left as it was. {message}"]
   }
 }
 
@@ -271,7 +272,7 @@ test "notices of bad entries don't pile up, or follow into a session" {
   expect becomes_true(5s, () => tab.screen().contains("notes.gif isn't"))
   expect tab.screen().split_text("Enter 1 to 6 trials.").list().size == 2
   wait(10m)
-  expect notices_beside(tab, "Window") == ["Enter 1 to 6 trials."]
+  expect notices_beside(tab, "Window") == ["Left as it was. Enter 1 to 6 trials."]
 
   tab.type("Target", "100")
   tab.click(role(:link, "Run"))
