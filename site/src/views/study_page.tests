@@ -279,3 +279,24 @@ test "notices of bad entries don't pile up, or follow into a session" {
   tab.click("Practice with Ada")
   for words in ["Enter 1 to", "notes.gif"] { expect not tab.screen().contains(words) }
 }
+
+test "however Study is scrolled, a banner about it hides no control" {
+  set_time_limit(120s)
+  tab = open_tab("/?view=study")
+  tab.resize(each(1280, 390), 600)
+  if each(true, false) {
+    enter(tab, "Most habituation trials", "5")
+  } else {
+    tab.click("New: Bullseye")
+  }
+
+  tab.scroll_by(css("h1"), 0.0, -5000.0)
+  for _ in 0..16 {
+    banner = tab.bounding_box(css(".problem"))
+    expect not tab.bounding_boxes(css("main :is(input, select, button)"))
+      .any(box => box.overlaps(banner))
+    tab.scroll_by(css(".shell > header"), 0.0, 100.0)
+  }
+
+  expect tab.bounding_box(css("h1")).y < 0.0
+}
