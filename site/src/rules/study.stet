@@ -45,6 +45,10 @@ pub fn Pictures.lacking(self, files: [Text]) -> List<Text> {
   names
 }
 
+pub fn Pictures.conflict(self) -> Text? {
+  if @familiar == @novel { "The new picture has to differ from the familiar one." } else { none }
+}
+
 pub fn Pictures.choose(edit self, role: Role, picture: Picture) {
   if role is :familiar { @familiar = picture } else { @novel = picture }
 }
@@ -58,13 +62,7 @@ pub data Study {
 pub Study is Json
 
 // Says why the study can't be run as it is.
-pub fn Study.problem(self) -> Text? {
-  if @pictures.familiar == @pictures.novel {
-    return "The new picture has to differ from the familiar one."
-  }
-
-  @criteria.conflict()
-}
+pub fn Study.problem(self) -> Text? { @pictures.conflict() else @criteria.conflict() }
 
 expect Study {}.problem() is none
 expect Study { pictures: Pictures { novel: :drawn(:bullseye) } }.problem() is not none

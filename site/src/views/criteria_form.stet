@@ -12,6 +12,10 @@ pub view CriteriaForm(criteria: Criteria) {
   <div class="card-grid">
     <TrialCriteria criteria={criteria}/>
     <SwitchCriteria criteria={criteria}/>
+    // The criteria that can clash are on both sides of this, so it's near whichever was changed.
+    if criteria.conflict() is some(conflict) {
+      <p class="alert danger problem" role="alert">{conflict}</p>
+    }
     <BreakCriteria criteria={criteria}/>
     <LengthCriteria criteria={criteria}/>
   </div>

@@ -1,4 +1,3 @@
-.problem { position: sticky; top: 4.5rem; z-index: 2; }
 .chosen, .refusal { overflow-wrap: anywhere; }
 
 .choices { display: grid; grid-template-columns: repeat(7, minmax(0, 1fr)); gap: 0.625rem; }

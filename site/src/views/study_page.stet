@@ -17,7 +17,7 @@ pub view StudyPage() {
       <input value={setup.study.name} on.input={setup.change(it => it.name = copy value)}/>
     </label>
   </header>
-  if setup.study.problem() is some(problem) {
+  if setup.study.pictures.conflict() is some(problem) {
     <p class="alert danger problem" role="alert">{problem}</p>
   }
   <div class="card-grid">
