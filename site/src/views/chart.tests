@@ -1,5 +1,10 @@
-import test_tabs { BrowserTab, css }
+import json
+import test_tabs { BrowserTab, css, open_tab }
 import ../observing { end_session, run_trial, start_session, text_of }
+import ../rules/criteria { Criteria }
+import ../rules/playing
+import ../rules/study { Study }
+import ../rules/visit { Visit }
 
 with test_tabs
 
@@ -52,4 +57,38 @@ test "a target that's below the least looking says so, during the session and in
   expect text_of(tab, ".standing") == expected and text_of(tab, ".guide h2") == "Ready for trial 4"
   end_session(tab)
   expect text_of(tab, ".standing") == expected
+}
+
+fn expect_clear_numbers(tab: BrowserTab) {
+  (line, frame) = (tab.bounding_box(css(".target")), tab.bounding_box(css(".scroller")))
+  (numbers, bars) = (tab.bounding_boxes(css(".value")), tab.bounding_boxes(css(".bar")))
+  expect numbers.size == 14
+  for i, number in numbers {
+    expect not number.overlaps(line) and number.y >= frame.y
+
+    // It's above its bar, and never far from it.
+    expect 0.0 <= bars[i].y - (number.y + number.height) <= 2.0 * number.height
+  }
+}
+
+test "the target's line never touches a bar's number, whatever their heights" {
+  set_time_limit(120s)
+  percent = each(50, 99)
+  study = Study { criteria: Criteria { window: 1, percent, test_pairs: 6 } }
+  var visit = Visit("id", "P1", Moment.epoch(), study, true)
+  playing.run_trial(edit visit.session, 8000)
+  for step in 0..13 {
+    playing.run_trial(edit visit.session, 80 * percent - 200 * step)
+  }
+
+  tab = open_tab("/")
+  tab.store_file("visits/id", "\{\"visit\":{json.encode(visit)},\"saved_by\":\"\"}")
+  tab.reload()
+  tab.click("Continue P1")
+  expect_clear_numbers(tab)
+  tab.resize(390, 500)
+  expect_clear_numbers(tab)
+  tab.press("enter")
+  expect tab.is_visible("Download CSV")
+  expect_clear_numbers(tab)
 }
