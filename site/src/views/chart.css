@@ -10,10 +10,18 @@
 }
 
 .place { position: relative; display: flex; flex: 1; align-items: end; justify-content: center; min-width: 1.75rem; }
-.bar { position: relative; width: min(72%, 4rem); border-radius: 5px 5px 0 0; }
+.bar { width: min(72%, 4rem); border-radius: 5px 5px 0 0; }
 .value, .tick { position: absolute; left: 50%; translate: -50%; }
-.value { z-index: 1; bottom: calc(100% + 2px); padding-inline: 2px; background: var(--card); line-height: 1.1; }
 .tick { top: calc(100% + 0.25rem); color: var(--muted-foreground); }
+
+/* A number that doesn't fit between its bar and the target's line goes just above that line. Any
+   shortfall of room is multiplied up, so that the number is lifted either all the way or not at all. */
+.value {
+  --room: calc(var(--target) - var(--bar));
+  --shortfall: calc(1lh + 4px - var(--room));
+  bottom: calc(var(--bar) + 2px + max(0px, min(var(--room) + 2px, var(--shortfall) * 10000)));
+  line-height: 1.1;
+}
 
 .target, .dashes { border-top: 2px dashed var(--recent); }
 .target { position: absolute; inset-inline: 0; }

@@ -13,21 +13,24 @@ const least_places = 10
 pub view Chart(session: Session, roles: [Role] = []) {
   live bars = bars_of(session, roles)
   live tallest = max(1.0, @bars.map(bar => bar.seconds).max() else 0.0)
+  live target_height = target_seconds(session).map(target => 100.0 * target / @tallest)
   live places = if session.outcome() is none { max(least_places, @bars.size) } else { @bars.size }
 
   <figure class="chart">
     <div class="scroller">
-      <div class="plot">
+      <div class="plot" style.--target="{@target_height else 0.0}%">
         for bar in @bars {
+          height = 100.0 * bar.seconds / @tallest
           <div
             class="place"
             role="img"
             aria-label="Trial {bar.number}, {bar.part.label}, {bar.label} s"
+            style.--bar="{height}%"
           >
             <div
               class="bar part-{bar.part.name}"
               class.novel={bar.is_novel}
-              style.height="{100.0 * bar.seconds / @tallest}%"
+              style.height="{height}%"
             >
               <span class="value">{bar.label}</span>
             </div>
@@ -37,8 +40,8 @@ pub view Chart(session: Session, roles: [Role] = []) {
         for number in @bars.size + 1..=@places {
           <div class="place" aria-hidden="true"><span class="tick">{number}</span></div>
         }
-        if target_seconds(session) is some(target) {
-          <div class="target" style.bottom="{100.0 * target / @tallest}%"></div>
+        if @target_height is some(height) {
+          <div class="target" style.bottom="{height}%"></div>
         }
       </div>
     </div>
