@@ -157,9 +157,11 @@ def start_with_popup(browser, observer):
 
 
 def check_popup(browser, site):
-    """The popup can fill its display, shows the picture, and excludes the trial if it's closed."""
+    """The popup is a window, can fill its display, shows the picture, and excludes the trial if it's closed."""
     observer = browser.open(site)
     screen = start_with_popup(browser, observer)
+    windows = {browser.call("Browser.getWindowForTarget", targetId=it.target)["windowId"] for it in [observer, screen]}
+    assert len(windows) == 2, "the baby's screen opened as a tab of the observer's window"
     screen.click("Fill this display")
     screen.find(":fullscreen .attention-getter")
     observer.click("Start trial 1")

@@ -1,12 +1,14 @@
 // Plays the same scene under both orders of the test pictures, and compares what the observer sees.
 import json
 import test_tabs { BrowserTab, css, open_tab, wait }
+import ./fake_line { FakeLine }
 import ./observing { headline, look, open_screen, run_trial, verdict }
 import ./rules/criteria { Criteria }
 import ./rules/playing
 import ./rules/practice { Practice }
 import ./rules/study { Study }
 import ./rules/visit { Visit }
+import ./state/line { Line }
 
 with test_tabs
 
@@ -128,6 +130,25 @@ test "the order makes no difference during a test trial, or after one" {
 
     expect headline(tab) == "All trials are done"
     seen
+  })
+}
+
+test "the order makes no difference while a test picture is awaited, or if it never comes"
+    with Line = FakeLine {} {
+  set_time_limit(5m)
+  expect_alike(is_novel_first => {
+    Line.is_screen_deaf = false
+    tab = open_saved(is_novel_first, [8000, 2000])
+    tab.click("Continue P1")
+    _ = open_screen(tab, browser: "{is_novel_first}")
+    Line.is_screen_deaf = true
+    tab.press("enter")
+    look(tab, 1s)
+    expect headline(tab) == "Trial 3 is starting…"
+    seen = sight(tab)
+    wait(2100ms)
+    expect verdict(tab) == "Trial 3 is excluded. Baby's screen didn't show the picture in time."
+    seen + sight(tab)
   })
 }
 
