@@ -62,8 +62,9 @@ lag isn't measured.**
   reads storage or asks what's showing. Only the baby's screen may listen on its line. Those limits
   are in package.stet, and wouldn't stop a file that they name from handing the order out.
 - What's drawn is only tested. Under both orders, the page has the same words, attributes and layout
-  before, during and after test trials, and with an exclusion, a break, a reload or a made-up baby.
-  It's also tested that a second copy of the baby's screen shows no picture.
+  before, during and after test trials, while one waits for its picture, and with an exclusion, a
+  break, a reload or a made-up baby. It's also tested that a second copy of the baby's screen shows
+  no picture.
 
 The wait for a picture doesn't give it away, since the baby's screen decodes both pictures for every
 trial. That's only tested, with a drawing and a 24-megapixel photo.
@@ -81,12 +82,13 @@ marked fussy, where it's proved that the same break stays due. That such trials 
 later exclusions are counted is only tested, against a plain count.
 
 It's also proved that a trial excluded for fussiness is never followed by another without a break,
-that practice cues nothing for the baby's screen,
-and that a session is only deleted after a question has been answered yes, if Stet's
-experimental model of a page is right. The proofs are about calls that return, and don't rule out a
-panic. The criteria's ranges are checked at run time, as they're typed and as they're read from
-storage. Refusing criteria that no baby could meet, other breaks, the chart, the rest of practice,
-saving and the baby's screen are only tested. The beep's sound isn't tested.
+that practice cues nothing for the baby's screen, and that a session is only deleted after a question
+has been answered yes, if Stet's experimental model of a page is right. It's proved that a suggested
+code differs from each code that it's told of, but gathering those and refusing a typed one are only
+tested. The proofs are about calls that return, and don't rule out a panic. The criteria's ranges are
+checked at run time, as they're typed and as they're read from storage. Refusing criteria that no
+baby could meet, the warning of a low target, other breaks, the chart, the rest of practice, saving
+and the baby's screen are only tested. The beep's sound isn't tested.
 
 ## The owner's decisions
 
@@ -110,7 +112,7 @@ saving and the baby's screen are only tested. The beep's sound isn't tested.
 - A study can't be run if no baby could habituate in it, as when the target's share of the longest
   trial is below the least looking.
 - Capitals and spaces at either end are ignored in a study's name, as they are in a code. A suggested
-  code is new to every study. Deleting a real session leaves its code in the browser, and nothing else.
+  code is new to every study. Deleting a real session leaves just its code in the browser.
 - A bad entry on Study leaves the setting as it was. Its notice stays beside the field until that gets
   a good entry, or the page is reloaded. A file that's refused as a picture is treated the same way.
 - Any press of the key is a look. "Least looking" applies to the trial's total.

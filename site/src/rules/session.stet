@@ -199,12 +199,14 @@ pub fn Session.start_clocks(edit self) {
 pub fn Session.pass(edit self, time: Size, is_looking: Bool) {
   claim if not old @is_running() { identical(self, old self) }
 
-  // A trial waits 3 s for its picture, and is then excluded as the screen's fault.
+  // A trial waits 3 s for its picture, and is then the screen's fault, which costs no break.
   claim if old @phase is :starting(_, waited) {
     if waited + time < 3000 {
       @phase is :starting(_, so_far) and so_far == waited + time and @trials == old @trials
     } else {
-      not @is_running() and @trials.last()?.exclusion == :mishap(:late_picture)
+      not @is_running()
+        and @trials.last()?.exclusion == :mishap(:late_picture)
+        and not @calls_for_break()
     }
   }
 
