@@ -7,11 +7,10 @@ fn shown(screen: BrowserTab) -> Text {
   if screen.count(css("[role=img]")) == 0 { "nothing" } else { screen.name_of(css("[role=img]")) }
 }
 
-fn start_both() -> (BrowserTab, BrowserTab) {
-  tab = open_tab("/")
-  tab.type("Participant code", "P01")
+fn start_both(browser: Str = "tab") -> (BrowserTab, BrowserTab) {
+  tab = open_tab("/", browser: browser)
   tab.click("Start session")
-  (tab, open_screen(tab))
+  (tab, open_screen(tab, browser: browser))
 }
 
 test "no trial starts until the baby's screen is open" {
@@ -69,8 +68,9 @@ test "a window that inherits the observer's storage doesn't blank the baby's scr
 }
 
 // Gives the first test picture, and all that the observer saw during and after each test trial.
-fn watch_tests() -> (Text, List<Text>) {
-  (tab, screen) = start_both()
+// Each session has a browser of its own, so that they can all have the same code.
+fn watch_tests(browser: Str) -> (Text, List<Text>) {
+  (tab, screen) = start_both(browser: browser)
   for looking in [3s, 3s, 3s, 1s, 1s, 1s] { run_trial(tab, looking) }
   var pictures = List<Text>(), seen = List<Text>()
   for _ in 0..4 {
@@ -90,9 +90,9 @@ fn watch_tests() -> (Text, List<Text>) {
 
 test "the observer sees exactly the same, whichever test picture comes first" {
   set_time_limit(5m)
-  (first_picture, first_view) = watch_tests()
-  for _ in 0..12 {
-    (picture, seen) = watch_tests()
+  (first_picture, first_view) = watch_tests("first")
+  for attempt in 0..12 {
+    (picture, seen) = watch_tests("{attempt}")
     expect seen == first_view
     if picture != first_picture { return }
   }
