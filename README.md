@@ -62,9 +62,9 @@ lag isn't measured.**
   reads storage or asks what's showing. Only the baby's screen may listen on its line. Those limits
   are in package.stet, and wouldn't stop a file that they name from handing the order out.
 - What's drawn is only tested. Under both orders, the page has the same words, attributes and layout
-  before, during and after test trials, while one waits for its picture, and with an exclusion, a
-  break, a reload or a made-up baby. It's also tested that a second copy of the baby's screen shows
-  no picture.
+  before, during and after test trials, and with an exclusion, a break, a reload or a made-up baby.
+  It has the same words while a trial waits for its picture. It's also tested that a second copy of
+  the baby's screen shows no picture.
 
 The wait for a picture doesn't give it away, since the baby's screen decodes both pictures for every
 trial. That's only tested, with a drawing and a 24-megapixel photo.

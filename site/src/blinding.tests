@@ -133,6 +133,7 @@ test "the order makes no difference during a test trial, or after one" {
   })
 }
 
+// This compares just the words, since a whole sight takes minutes over the fake line.
 test "the order makes no difference while a test picture is awaited, or if it never comes"
     with Line = FakeLine {} {
   set_time_limit(5m)
@@ -145,10 +146,10 @@ test "the order makes no difference while a test picture is awaited, or if it ne
     tab.press("enter")
     look(tab, 1s)
     expect headline(tab) == "Trial 3 is starting…"
-    seen = sight(tab)
+    waiting = tab.screen()
     wait(2100ms)
     expect verdict(tab) == "Trial 3 is excluded. Baby's screen didn't show the picture in time."
-    seen + sight(tab)
+    [waiting, tab.screen()]
   })
 }
 
