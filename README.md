@@ -24,6 +24,23 @@ with a real baby or a second display, so pilot it before you collect data.
    **B** takes a break, and **E** ends early.
 4. Finish, to learn which picture was which. **Sessions** keeps the results, to download as CSV.
 
+## Running a whole sample
+
+1. Under **Study**, open a sample of 4 to 96 babies, in multiples of 4. One is open at a time. Until
+   it's closed, the study can't change, though a lost picture file can be added again.
+2. Each real session then takes a free place at random, and holds it even while unfinished. A place's
+   condition is which picture is familiar, and which one the test begins with. The four conditions
+   have equal numbers of places, or the two do if you turned off the swapping of pictures.
+3. A baby whose session is completed is kept, habituated or not. Any other outcome excludes the baby.
+   On the sample's page, under **Sessions**, you can also exclude a kept baby for good, with a reason.
+   Either frees the place. So does deleting a session, which leaves only a count in its sample.
+4. Close the sample on its page, for good, once none of its sessions is unfinished. That unseals its
+   sessions and gives its result, and nobody can be excluded afterwards.
+
+**Until a sample is closed, its babies' conditions are only in this browser.** The page says "Sealed"
+and downloads leave those cells empty, so a download is no backup. If the browser's data is cleared
+before then, nobody can tell which picture was which.
+
 ## The rules that it keeps
 
 **The baseline and the trials compared with it never overlap.** It's proved that in every session,
@@ -104,7 +121,8 @@ and the baby's screen are only tested. The beep's sound isn't tested.
 - **A baby whose target is below the least looking is run as usual,** and can't habituate against that
   baseline. With the defaults, that's a baseline under 2 s. The observer's view and the results say so.
 - **At the trial limit, the default is "Test anyway",** and the baby is reported as not habituated.
-- **A session with no trials stays out of the trial CSV.**
+- **A session with no trials stays out of the trial CSV.** It has a row in its sample's CSV of babies.
+- **A session's chart marks an excluded trial that has no looking,** with a cross in place of "0.0".
 
 ## Decisions where the brief is silent
 
@@ -123,7 +141,7 @@ and the baby's screen are only tested. The beep's sound isn't tested.
   switch that it caused. A trial that was stopped partway can't be restored.
 - An excluded test trial is run again with the same picture, so the table may show that the baby
   had already seen the new one.
-- The first test picture is a coin toss for each session, and isn't balanced across babies.
+- Outside a sample, the first test picture is a coin toss for each session, and isn't balanced.
 - A trial is excluded if the observer's window loses the keyboard, the baby's screen is closed or
   hidden, or the page is reloaded. The session can then be continued, in one tab at a time.
 - During a trial or a look, the focus can't leave the observer's view, and a right click opens no menu.
