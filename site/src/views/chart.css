@@ -23,6 +23,8 @@
   line-height: 1.1;
 }
 
+.cross { font-size: 1.25rem; font-weight: 700; line-height: 0.9; }
+
 .target, .dashes { border-top: 2px dashed var(--recent); }
 .target { position: absolute; inset-inline: 0; }
 

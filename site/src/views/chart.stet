@@ -6,6 +6,9 @@ import ../rules/wording { in_seconds, tenths }
 
 data Bar { key number: Int, seconds: F64, label: Text, part: Part, is_novel: Bool }
 
+// An excluded bar is hatched, but this one has no height to show that.
+fn Bar.is_crossed_out(self) -> Bool { @part is :excluded and @label == tenths(0) }
+
 // Empty places are drawn up to this many, so that the first bars don't change width.
 const least_places = 10
 
@@ -32,7 +35,11 @@ pub view Chart(session: Session, roles: [Role] = []) {
               class.novel={bar.is_novel}
               style.height="{height}%"
             >
-              <span class="value">{bar.label}</span>
+              if bar.is_crossed_out() {
+                <span class="value cross warning">"×"</span>
+              } else {
+                <span class="value">{bar.label}</span>
+              }
             </div>
             <span class="tick">{bar.number}</span>
           </div>
@@ -45,7 +52,7 @@ pub view Chart(session: Session, roles: [Role] = []) {
         }
       </div>
     </div>
-    <Legend is_blind={roles.is_empty()}/>
+    <Legend is_blind={roles.is_empty()} has_cross={@bars.any(bar => bar.is_crossed_out())}/>
   </figure>
 }
 
@@ -60,11 +67,14 @@ fn bars_of(session: Session, roles: [Role]) -> List<Bar> {
   })
 }
 
-view Legend(is_blind: Bool) {
+view Legend(is_blind: Bool, has_cross: Bool) {
   <figcaption>
     <span class="axes">"Seconds of looking, by trial"</span>
     for part in Part.all if part is not :tested {
       <span><i class="part-{part.name}"></i>{part.label}</span>
+    }
+    if has_cross {
+      <span><span class="cross warning">"×"</span>"Excluded, at 0.0 s"</span>
     }
     <span>
       <i class="part-tested"></i>if is_blind { "Test" } else { "Familiar test" }

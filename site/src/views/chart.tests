@@ -1,5 +1,5 @@
 import json
-import test_tabs { BrowserTab, css, open_tab }
+import test_tabs { BrowserTab, css, open_tab, wait }
 import ../observing { end_session, run_trial, start_session, text_of }
 import ../rules/criteria { Criteria }
 import ../rules/playing
@@ -57,6 +57,22 @@ test "a target that's below the least looking says so, during the session and in
   expect text_of(tab, ".standing") == expected and text_of(tab, ".guide h2") == "Ready for trial 4"
   end_session(tab)
   expect text_of(tab, ".standing") == expected
+}
+
+test "an excluded trial with no looking is crossed out, during the session and in its results" {
+  set_time_limit(120s)
+  tab = start_session()
+  run_trial(tab, 500ms)
+  run_trial(tab, 2s)
+  expect not tab.has_text(css("figcaption"), "Excluded, at 0.0 s")
+  tab.press("enter")
+  wait(8200ms)
+  for has_ended in [false, true] {
+    if has_ended { end_session(tab) }
+    expect text_of(tab, ".bar") == "0.5 | 2.0 | ×"
+      and bar_names(tab)[2] == "Trial 3, Excluded, 0.0 s"
+    expect tab.has_text(css("figcaption"), "Excluded, at 0.0 s")
+  }
 }
 
 fn expect_clear_numbers(tab: BrowserTab) {
