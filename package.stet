@@ -8,6 +8,7 @@ limits site
   only site/src/state/runner may use site/src/rules/visit.Visit.cue
   only site/src/state/screen_link may use site/src/state/runner.cue
   only site/src/rules/report may use site/src/rules/visit.Visit.unblind
+  only site/src/rules/report, site/src/rules/sample may use site/src/rules/visit.Visit.condition
 
   // No view can get hold of a visit that hasn't ended, from the archive or from storage.
   only site/src/state/runner may use site/src/state/archive.find
@@ -17,6 +18,7 @@ limits site
   only site/src/state/, site/src/views/baby_screen may use json.encode
   only site/src/state/archive, site/src/rules/rehearsal may use site/src/rules/report.report_on
   only site/src/state/runner, site/src/rules/rehearsal may use site/src/rules/visit.Visit.new
+  only site/src/state/runner may use site/src/rules/visit.Visit.in_sample
 
   // Nor can it listen in on the line to the baby's screen, or draw that screen itself.
   only site/src/state/line may use Messages

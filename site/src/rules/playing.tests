@@ -1,6 +1,8 @@
 // Helpers that play sessions, for the other tests.
 import ./criteria { Criteria }
-import ./session { Session }
+import ./session { Outcome, Session }
+import ./study { Condition, Study }
+import ./visit { Visit }
 
 // Runs one trial, in which the baby looks for this many milliseconds and then turns away.
 pub fn run_trial(edit session: Session, looking: Size) {
@@ -14,4 +16,21 @@ pub fn session_with(criteria: Criteria, times: [Size]) -> Session {
   var session = Session(criteria)
   for looking in times { run_trial(edit session, looking) }
   session
+}
+
+// These looking times habituate, under the default criteria.
+pub const habituating: List<Size> = [4000, 4000, 4000, 2000, 2000, 2000]
+
+// A visit of a sample, whose id is its code. It has this outcome, or with none is unfinished.
+pub fn visit_in(sample: Int, code: Str, condition: Condition, outcome: Outcome?) -> Visit {
+  var visit = Visit.in_sample(code, code, Moment.epoch(), Study {}, sample, condition)
+  visit.session = match outcome {
+    some(:completed) => session_with(Criteria {}, habituating + [6000, 2000, 6000, 2000])
+    some(:never_habituated) => session_with(Criteria { at_limit: :stop }, [4000; 14])
+    some(:out_of_breaks) => session_with(Criteria { most_breaks: 0 }, [0, 0])
+    else => Session(Criteria {})
+  }
+
+  if outcome is not none { visit.session.end() }
+  visit
 }

@@ -54,7 +54,7 @@ fn row_for(visit: Visit, index: Size, role: Role, part: Part) -> Row {
     trial: trial.number,
     stage: kind_label(trial.kind),
     role,
-    picture: visit.pictures.with_role(role).label(),
+    picture: visit.pictures.under(visit.condition()).with_role(role).label(),
     looking: ExactSeconds.units(trial.gaze.looking_time()),
     length: ExactSeconds.units(trial.gaze.elapsed),
     ending: ending_label(trial.ending),

@@ -53,6 +53,18 @@ pub fn Pictures.choose(edit self, role: Role, picture: Picture) {
   if role is :familiar { @familiar = picture } else { @novel = picture }
 }
 
+// What a baby is given. Swapping makes the study's new picture the familiar one.
+pub table Condition      | is_swapped: Bool | is_novel_first: Bool {
+  familiar_first         | false            | false
+  novel_first            | false            | true
+  swapped_familiar_first | true             | false
+  swapped_novel_first    | true             | true
+}
+
+pub fn Pictures.under(self, condition: Condition) -> Pictures {
+  if condition.is_swapped { Pictures { familiar: @novel, novel: @familiar } } else { self }
+}
+
 pub data Study {
   name: Text = "My first study",
   criteria: Criteria = Criteria {},

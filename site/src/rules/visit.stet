@@ -1,9 +1,9 @@
-// A visit is a session together with what the observer mustn't know, which is the order of the test
-// pictures. That's private to this file.
+// A visit is a session together with what the observer mustn't know, which is its condition: the
+// order of the test pictures, and whether the two are swapped. That's private to this file.
 import json { Json }
 import ./practice { Baby, Pose, Practice, Script }
 import ./session { Session }
-import ./study { Picture, Pictures, Role, Study }
+import ./study { Condition, Picture, Pictures, Role, Study }
 import ./trial { Kind, Trial }
 
 pub type Visit {
@@ -11,13 +11,20 @@ pub type Visit {
   pub readonly participant: Text,
   pub readonly started: Moment,
   pub readonly study_name: Text,
+  // These are as the study has them, even if they're swapped for this baby.
   pub readonly pictures: Pictures,
+  // The number of the sample that it belongs to.
+  pub readonly sample: Int? = none,
   pub session: Session,
   practice: Practice? = none,
   is_novel_first: Bool,
+  is_swapped: Bool = false,
 }
   claim every method {
-    @is_novel_first == old @is_novel_first and @pictures == old @pictures
+    @is_novel_first == old @is_novel_first
+      and @is_swapped == old @is_swapped
+      and @pictures == old @pictures
+      and @sample == old @sample
   }
 
 pub Visit is Json
@@ -39,6 +46,32 @@ pub fn Visit.new(
     session: Session(study.criteria),
     practice,
     is_novel_first,
+  }
+}
+
+pub fn Visit.in_sample(
+  id: Str,
+  participant: Str,
+  started: Moment,
+  study: Study,
+  sample: Int,
+  condition: Condition,
+) -> Visit {
+  claim result.sample == sample and result.condition() == condition
+
+  visit = Visit(id, participant, started, study, condition.is_novel_first)
+  Visit { ..visit, sample, is_swapped: condition.is_swapped }
+}
+
+// This is the secret, so package.stet says who may ask.
+pub fn Visit.condition(self) -> Condition {
+  claim result.is_swapped == @is_swapped and result.is_novel_first == @is_novel_first
+
+  match (@is_swapped, @is_novel_first) {
+    (false, false) => :familiar_first
+    (false, true) => :novel_first
+    (true, false) => :swapped_familiar_first
+    (true, true) => :swapped_novel_first
   }
 }
 
@@ -106,14 +139,15 @@ pub fn Visit.cue(self) -> Cue {
   // A picture is cued just while a real trial is under way, and it's the one that `unblind` will
   // name.
   claim if @practice is none and @session.phase is :starting(kind, _) | :running(kind, _) {
-    result == :picture(if @role_in(kind) is :novel { @pictures.novel } else { @pictures.familiar })
+    is_second = (@role_in(kind) is :novel) != @is_swapped
+    result == :picture(if is_second { @pictures.novel } else { @pictures.familiar })
   } else {
     result is not :picture(_)
   }
 
   if @practice is not none { return :blank }
   if @session.kind_under_way() is some(kind) {
-    return :picture(@pictures.with_role(@role_in(kind)))
+    return :picture(@pictures.under(@condition()).with_role(@role_in(kind)))
   }
 
   if @session.step() is :trial(_) { :attention_getter } else { :blank }
@@ -135,15 +169,20 @@ pub proof fn pictures_take_turns(visit: Visit, slot: Size, next: Size) {
   claim visit.role_in(:test(slot)) != visit.role_in(:test(next))
 }
 
-// The order never seeps into the session, which is what the observer's view is drawn from. Nothing
-// calls this, and it's here to be proved.
-pub fn order_leaves_no_trace(take visit: Visit) -> Bool fails nothing {
+// The condition never seeps into the session, which is what the observer's view is drawn from.
+// Nothing calls this, and it's here to be proved.
+pub fn condition_leaves_no_trace(take visit: Visit, condition: Condition) -> Bool fails nothing {
   claim result
 
-  var reversed = Visit { ..visit, is_novel_first: not visit.is_novel_first }
+  var other = Visit {
+    ..visit,
+    is_novel_first: condition.is_novel_first,
+    is_swapped: condition.is_swapped,
+  }
+
   visit.go_on()
-  reversed.go_on()
-  visit.session == reversed.session
+  other.go_on()
+  visit.session == other.session
 }
 
 // Any test trial shows the other picture if the order is reversed, so its place gives nothing away.

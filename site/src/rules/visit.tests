@@ -28,6 +28,19 @@ test "the tests alternate, and the order is only told at the end" {
   expect visit.unblind() == some([:familiar, :familiar, :novel, :familiar, :novel, :familiar])
 }
 
+test "a condition sets the familiar picture, and the one that the test begins with" {
+  (condition, expected) = each(
+    (Condition.familiar_first, ["Bullseye", "Bullseye", "Bullseye", "Checkers"]),
+    (Condition.novel_first, ["Bullseye", "Bullseye", "Checkers", "Bullseye"]),
+    (Condition.swapped_familiar_first, ["Checkers", "Checkers", "Checkers", "Bullseye"]),
+    (Condition.swapped_novel_first, ["Checkers", "Checkers", "Bullseye", "Checkers"]),
+  )
+  study = Study { criteria: Criteria { window: 1 } }
+  var visit = Visit.in_sample("id", "P1", Clock.now(), study, 1, condition)
+  expect show(edit visit, [8000, 2000, 3000, 3000]) == expected.map(name => Text(name))
+    and visit.pictures == study.pictures
+}
+
 test "a test trial that's run again shows the same picture" {
   var visit = short_visit(false)
   _ = show(edit visit, [8000, 2000])

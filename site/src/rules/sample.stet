@@ -1,0 +1,121 @@
+// A sample is a set number of places for babies, split evenly among its conditions. Who holds them
+// is worked out from the visits each time, so the two can never disagree.
+import json { Json }
+import unicode
+import ./study { Condition, Study }
+import ./visit { Visit }
+
+pub type SampleSize = Int where 4 <= it <= 96 and it % 4 == 0
+
+// Why a baby is excluded.
+pub type Reason = Text where not it.is_blank()
+
+pub fn read_reason(typed: Str) -> Reason? { Reason.of(Text(unicode.trim(typed))) }
+
+pub type Sample {
+  pub readonly number: Int,
+  pub readonly study: Study,
+  pub readonly size: SampleSize,
+  pub readonly swaps_pictures: Bool,
+  pub readonly is_closed: Bool = false,
+  pub readonly deleted_count: Size = 0,
+  // The reasons that the experimenter typed, by their visits' ids.
+  typed_reasons: Map<Text, Reason> = Map(),
+}
+  claim every method {
+    @number == old @number
+      and @study == old @study
+      and @size == old @size
+      and @swaps_pictures == old @swaps_pictures
+      and (if old @is_closed { @is_closed })
+  }
+
+pub Sample is Json
+
+pub fn Sample.new(number: Int, study: Study, size: SampleSize, swaps_pictures: Bool) -> Sample {
+  Sample { number, study, size, swaps_pictures }
+}
+
+pub fn Sample.places_in(self, condition: Condition) -> Int {
+  if @swaps_pictures { @size / 4 } else if condition.is_swapped { 0 } else { @size / 2 }
+}
+
+pub fn Sample.has(self, visit: Visit) -> Bool { visit.sample == @number }
+
+// Why one of this sample's babies is excluded, if they are.
+pub fn Sample.exclusion_of(self, visit: Visit) -> Text? {
+  claim if result is some(reason) { not reason.is_blank() }
+  claim match visit.session.outcome() {
+    none => result is none
+    some(:completed) => (result is none) == not @typed_reasons.has(visit.id)
+    some(outcome) => result == outcome.label
+  }
+
+  outcome = try visit.session.outcome()
+  if outcome is not :completed { return outcome.label }
+  Text(try @typed_reasons.get(visit.id))
+}
+
+// A session holds its place from when it starts, until its baby is excluded.
+pub fn Sample.is_held_by(self, visit: Visit) -> Bool {
+  @has(visit) and @exclusion_of(visit) is none
+}
+
+pub fn Sample.keeps(self, visit: Visit) -> Bool {
+  @is_held_by(visit) and visit.session.outcome() is not none
+}
+
+fn Sample.held_in(self, condition: Condition, visits: [Visit]) -> Int {
+  visits.count(visit => @is_held_by(visit) and visit.condition() == condition)
+}
+
+// The condition of each place that a new session could take.
+pub fn Sample.free_places(self, visits: [Visit]) -> List<Condition> {
+  claim every condition: Condition {
+    result.count(place => place == condition)
+      == (if @is_closed { 0 } else { max(0, @places_in(condition) - @held_in(condition, visits)) })
+  }
+
+  if @is_closed { return [] }
+  var free = List<Condition>()
+  for condition in Condition.all {
+    free.grow_by(max(0, @places_in(condition) - @held_in(condition, visits)), condition)
+  }
+
+  free
+}
+
+// Excludes a kept baby for good. Says whether it could.
+pub fn Sample.exclude(edit self, visit: Visit, reason: Reason) -> Bool {
+  claim result == (not old @is_closed and old @keeps(visit))
+  claim if result { @exclusion_of(visit) == Text(reason) } else { identical(self, old self) }
+  claim every other: Visit {
+    if other.id != visit.id { @exclusion_of(other) == old @exclusion_of(other) }
+  }
+
+  if @is_closed or not @keeps(visit) { return false }
+  @typed_reasons[visit.id] = reason
+  true
+}
+
+// All that stays of a session that's being deleted is a count.
+pub fn Sample.forget(edit self, id: Str) {
+  claim @deleted_count == old @deleted_count + 1 and not @typed_reasons.has(id)
+  claim every other: Visit {
+    if other.id != id { @exclusion_of(other) == old @exclusion_of(other) }
+  }
+
+  _ = @typed_reasons.swap_remove(id)
+  @deleted_count += 1
+}
+
+// Closes the sample for good, unless one of its sessions is unfinished.
+pub fn Sample.close(edit self, visits: [Visit]) {
+  spec have_all_ended = every visit in visits {
+    if visit.sample == (old @number) { visit.session.phase is :ended(_) }
+  }
+
+  claim identical(self, Sample { ..old self, is_closed: old @is_closed or have_all_ended })
+
+  if not visits.any(visit => @has(visit) and visit.session.outcome() is none) { @is_closed = true }
+}
