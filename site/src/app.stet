@@ -7,6 +7,7 @@ import ./state/archive
 import ./state/line { BrowserLine, Line }
 import ./views/sessions { Sessions, Unfinished }
 import ./state/runner
+import ./state/samples
 import ./state/setup
 import ./views/home { Home }
 import ./views/baby_screen { BabyScreen }
@@ -62,6 +63,12 @@ view Desk() {
       if setup.is_unreadable {
         <p class="alert danger unreadable">
           "Your saved study couldn't be read, so this is the default one. Check it under Study."
+        </p>
+      }
+      if samples.unreadable_count > 0 {
+        <p class="alert danger">
+          "{samples.unreadable_count.with_noun("saved sample", "saved samples")} couldn't be read, "
+          if samples.unreadable_count == 1 { "and stays sealed." } else { "and stay sealed." }
         </p>
       }
       match @place {

@@ -1,6 +1,6 @@
 // What an observer does at the page, for the page tests.
 import codec
-import test_tabs { BrowserTab, css, open_tab, wait }
+import test_tabs { BrowserTab, becomes_true, css, open_tab, role, wait }
 import ./rules/study { Role }
 
 pub fn start_session() -> BrowserTab {
@@ -81,4 +81,12 @@ pub const one_pixel = "R0lGODlhAQABAIAAAAAAAP///yH5BAEAAAAALAAAAAABAAEAAAIBRAA7"
 pub fn add_picture(tab: BrowserTab, name: Str, base64: Str, used_as: Role = :familiar) {
   tab.add_file(name, "image/gif", codec.from_base64(base64) else panic("that's base64"))
   tab.type(css(".picker:nth-child({Int(used_as) + 1}) input[type=file]"), name)
+}
+
+pub fn open_sample(tab: BrowserTab, size: Int, swaps_pictures: Bool = true) {
+  tab.click(role(:link, "Study"))
+  tab.type("Babies", "{size}")
+  if not swaps_pictures { tab.click("Swap the pictures for half of them") }
+  tab.click("Open a sample")
+  expect becomes_true(5s, () => tab.is_disabled("Target"))
 }

@@ -7,6 +7,7 @@ import ../rules/codes { Enrollment, first_unused }
 import ../rules/report { Report, report_on }
 import ../rules/study { Picture }
 import ../rules/visit { Visit }
+import ./samples
 
 // A visit belongs to the page that saved it last, so that two tabs never run the same one.
 data Entry { visit: Visit, saved_by: Text }
@@ -31,7 +32,8 @@ pub live unfinished = @visits
   .map(visit => Sealed { id: visit.id, participant: visit.participant, started: visit.started })
 
 pub live unreadable_count = @entries.unreadable.size
-pub live is_loading = @entries.is_loading or @deleted_codes.is_loading
+pub live is_loading = @entries.is_loading or @deleted_codes.is_loading or samples.is_loading
+pub live is_done_saving = @entries.is_saved or @entries.has_failed
 
 pub live enrollments = @visits
   .filter(visit => visit.baby() is none)
@@ -57,4 +59,11 @@ pub fn is_taken_over(id: Str) -> Bool {
 pub fn remove(id: Str) {
   if find(id) is some(visit) and visit.baby() is none { @deleted_codes.set(id, visit.participant) }
   @entries.remove(id)
+}
+
+// Whether this tab has heard of every visit that another has started or deleted.
+pub fn has_caught_up() -> Bool {
+  stored = await Storage.files("visits/") else return true
+  known = Set.of((@entries.all.keys() + @entries.unreadable).map(id => "visits/{id}"))
+  known == Set.of(stored.map(((key, _)) => key)) or @entries.has_failed
 }

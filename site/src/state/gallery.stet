@@ -25,10 +25,12 @@ live is_every_use_known =
 
 // A picture that a saved session showed has to stay, or that session's record would be incomplete.
 pub live unused = @files.keys().filter(
-  name => @is_every_use_known
-    and not setup.study.pictures.has(:own(name))
-    and not archive.has_shown(:own(name))
+  name => @is_every_use_known and not is_used(name)
 )
+
+fn is_used(name: Text) -> Bool {
+  setup.study.pictures.has(:own(name)) or archive.has_shown(:own(name))
+}
 
 task load_at_start { load() }
 
@@ -59,6 +61,10 @@ pub fn choose(role: Role, picture: Picture) {
 
 // Says what went wrong, if anything did.
 fn store(name: Text, file: File) -> Text? {
+  if setup.is_fixed and not is_used(name) {
+    return "While a sample is open, only a lost picture can be added, under its old name."
+  }
+
   // Only a damaged file may be replaced, since saved sessions know their pictures by name.
   if @files.get(name) is some(held) and await is_picture(held) {
     return "You already have a picture called {name}."

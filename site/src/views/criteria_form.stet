@@ -129,7 +129,7 @@ view LengthCriteria(criteria: Criteria) {
     </Setting>
     <WholeSetting
       label="Test pairs"
-      hint="The two pictures take turns. A secret coin toss picks the first."
+      hint="The two pictures take turns. A secret draw picks the first."
       unit="pairs"
       number={criteria.test_pairs}
       on.enter={change(it => it.criteria.test_pairs = value)}

@@ -3,9 +3,11 @@ import icons { Icon }
 import uploads
 import ../state/gallery
 import ../rules/study { Drawing, Picture, Role }
+import ../state/samples
 import ../state/setup
 import ./criteria_form { CriteriaForm }
 import ./picture { PictureView }
+import ./sample_form { SampleForm }
 
 pub view StudyPage() {
   <header>
@@ -14,9 +16,23 @@ pub view StudyPage() {
     </hgroup>
     <label>
       "Study name"
-      <input value={setup.study.name} on.input={setup.change(it => it.name = copy value)}/>
+      <input
+        value={setup.study.name}
+        disabled={setup.is_fixed}
+        on.input={setup.change(it => it.name = copy value)}
+      />
     </label>
   </header>
+  if samples.open is some(sample) {
+    <p class="alert fixed" role="status">
+      <span>
+        "Sample {sample.number} is open, so the study can't change until you close it."
+        if sample.swaps_pictures { " The pictures are swapped for half of its babies." }
+      </span>
+    </p>
+  } else {
+    <SampleForm/>
+  }
   if setup.study.pictures.conflict() is some(problem) {
     <p class="alert danger problem" role="alert">{problem}</p>
   }
@@ -30,7 +46,11 @@ pub view StudyPage() {
       </button>
     </p>
   }
-  <CriteriaForm criteria={setup.study.criteria}/>
+
+  // The key drops an entry that was still being typed as a sample opened.
+  <fieldset class="criteria-form" disabled={setup.is_fixed}>
+    <CriteriaForm key={setup.is_fixed} criteria={setup.study.criteria}/>
+  </fieldset>
 }
 
 view PicturePicker(role: Role) {
@@ -47,6 +67,7 @@ view PicturePicker(role: Role) {
           class="plain"
           aria-label="{role.label}: {picture.label()}"
           aria-pressed={picture == @chosen}
+          disabled={setup.is_fixed}
           on.click={gallery.choose(role, picture)}
         >
           <PictureView picture={picture}/>

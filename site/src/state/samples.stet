@@ -1,0 +1,51 @@
+// The samples that this browser has saved. Tabs take turns to change one, or to take a place in it.
+import browser
+import json
+import storage
+import ../rules/sample { Sample, SampleSize }
+import ./archive
+import ./setup
+
+// Each is kept under its number.
+live saved = storage.records<Sample>("samples")
+
+pub live all = @saved.all.values().sorted_by(sample => sample.number)
+pub live open = @all.first_where(sample => not sample.is_closed)
+pub live is_loading = @saved.is_loading
+pub live unreadable_count = @saved.unreadable.size
+
+pub action open_new(size: SampleSize, swaps_pictures: Bool) {
+  skip if running
+
+  await in_turn(() => {
+    if @open is not none or setup.study.problem() is not none { return }
+    numbers = (@saved.all.keys() + @saved.unreadable).filter_map(key => key.to_int())
+    number = (numbers.max() else 0) + 1
+    @saved.set("{number}", Sample(number, setup.study, size, swaps_pictures))
+  })
+}
+
+// Makes a change with every other tab's in view, and saves it before the next tab has its turn.
+// Otherwise two tabs could take the last place, or one take it as another closes the sample.
+pub fn in_turn(make_change: fn()) {
+  // A browser only has locks on https and on localhost.
+  if not navigator.supports("locks") { return await catch_up_and_make(make_change) }
+  _ = await navigator.locks.request("samples", _ => await catch_up_and_make(make_change))
+}
+
+fn catch_up_and_make(make_change: fn()) {
+  while not (await has_caught_up() and await archive.has_caught_up()) { await sleep(20ms) }
+  make_change()
+  await until (@saved.is_saved or @saved.has_failed) and archive.is_done_saving
+}
+
+// Whether this tab has each sample as it is on disk. It hears of another tab's save a moment late.
+fn has_caught_up() -> Bool {
+  stored = await Storage.files("samples/") else return true
+  for (key, file) in stored {
+    on_disk = json.try_decode<Sample>(await Files.read_text(file) else "")
+    if on_disk != @saved.all.get(key["samples/".size..]) { return @saved.has_failed }
+  }
+
+  true
+}

@@ -1,0 +1,4 @@
+.sample-form { display: flex; flex-direction: column; gap: 0.75rem; max-width: none; }
+.row { --gap: 0.75rem 1.5rem; }
+.size { display: flex; align-items: center; gap: 0.75rem; }
+.size input { width: 5rem; }
