@@ -2,11 +2,12 @@
 import json
 import test_tabs { BrowserTab, css, open_tab, wait }
 import ./fake_line { FakeLine }
-import ./observing { headline, look, open_screen, run_trial, verdict }
+import ./observing { headline, look, open_screen, open_with, run_trial, text_of, verdict }
 import ./rules/criteria { Criteria }
 import ./rules/playing
 import ./rules/practice { Practice }
-import ./rules/study { Study }
+import ./rules/sample { Sample }
+import ./rules/study { Condition, Study }
 import ./rules/visit { Visit }
 import ./state/line { Line }
 
@@ -203,5 +204,69 @@ test "the order makes no difference in practice, beyond what the baby does" {
     wait(2100ms)
     expect tab.has_text(css(".coaching"), "your key matched")
     seen + sight(tab)
+  })
+}
+
+// Opens a browser whose open sample has a kept baby, and one who was ended during the test.
+fn open_sample_in(condition: Condition, address: Str) -> BrowserTab {
+  study = Study { criteria: Criteria { window: 1, test_pairs: 1 } }
+  visits = [("P01", [8000, 2000, 6000, 2000]), ("P02", [8000, 2000, 3000, 0])].map(
+    ((code, times)) => {
+      var visit = Visit.in_sample(code, code, Moment.epoch(), study, 1, condition)
+      for looking in times { playing.run_trial(edit visit.session, Size(looking)) }
+      visit.session.end()
+      visit
+    }
+  )
+
+  open_with(Sample(1, study, 8, true), visits, address, browser: condition.name)
+}
+
+// A data table gives its parts random ids, which differ each time that it's drawn.
+fn without_uuids(line: Str) -> Text {
+  for at in 0..line.size - 35 {
+    if [8, 13, 18, 23].all(dash => line[at + dash] == '-') and line[at + 14] == '4' {
+      return line[..at] + without_uuids(line[at + 36..])
+    }
+  }
+
+  line
+}
+
+// A page's attributes, words and downloads.
+fn sight_of_tables(tab: BrowserTab) -> List<Text> {
+  named = attributes(tab, "main", attribute_names()).map(line => without_uuids(line))
+  named + [tab.title(), tab.screen()] + tab.downloads().map(file => "{file.name} {file.text()}")
+}
+
+fn expect_alike_in_each_condition(address: Str, scene: fn(BrowserTab)) {
+  seen = Condition.all.map(condition => {
+    tab = open_sample_in(condition, address)
+    scene(tab)
+    sight_of_tables(tab)
+  })
+
+  for other in seen[1..] {
+    for i in 0..min(seen[0].size, other.size) { expect seen[0][i] == other[i] }
+    expect seen[0].size == other.size
+  }
+}
+
+test "while a sample is open, a session's results and download are the same in each condition" {
+  set_time_limit(5m)
+  expect_alike_in_each_condition("/?session={each("P01", "P02")}", tab => {
+    expect text_of(tab, ".finding") == "Habituated after 2 counted trials."
+    expect text_of(tab, ".figures dd").starts_with("Sealed | Sealed | Sealed | ")
+    tab.click("Download CSV")
+    expect tab.downloads()[0].text().contains(",3,Test 1,,,")
+  })
+}
+
+test "while a sample is open, Sessions and its download are the same in each condition" {
+  set_time_limit(5m)
+  expect_alike_in_each_condition("/?view=sessions", tab => {
+    tab.click(css("th button", text: "Share for new"))
+    expect tab.count(css("td", text: "Sealed")) == 2
+    tab.click("Download all but practice")
   })
 }

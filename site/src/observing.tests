@@ -1,7 +1,10 @@
 // What an observer does at the page, for the page tests.
 import codec
+import json
 import test_tabs { BrowserTab, becomes_true, css, open_tab, role, wait }
+import ./rules/sample { Sample }
 import ./rules/study { Role }
+import ./rules/visit { Visit }
 
 pub fn start_session() -> BrowserTab {
   tab = open_tab("/")
@@ -89,4 +92,16 @@ pub fn open_sample(tab: BrowserTab, size: Int, swaps_pictures: Bool = true) {
   if not swaps_pictures { tab.click("Swap the pictures for half of them") }
   tab.click("Open a sample")
   expect becomes_true(5s, () => tab.is_disabled("Target"))
+}
+
+// Opens a browser in which this sample and these visits have been saved.
+pub fn open_with(sample: Sample, visits: [Visit], address: Str, browser: Str = "tab") -> BrowserTab {
+  tab = open_tab(address, browser: browser)
+  tab.store_file("samples/{sample.number}", json.encode(sample))
+  for visit in visits {
+    tab.store_file("visits/{visit.id}", "\{\"visit\":{json.encode(visit)},\"saved_by\":\"\"}")
+  }
+
+  tab.reload()
+  tab
 }

@@ -44,8 +44,17 @@ fn visit_cells(report: Report) -> List<Text> {
 fn trial_cells(report: Report, row: Row) -> List<Text> {
   looks = report.visit.session.trials[row.trial - 1].gaze.looks
   [
-    "{row.trial}", row.stage, row.picture, row.role.name, "{row.looking}", "{row.length}",
-    looks.map(span_of).join("; "), row.ending, row.part.name, row.reason, row.break_after,
+    "{row.trial}",
+    row.stage,
+    row.picture else "",
+    row.role?.name else "",
+    "{row.looking}",
+    "{row.length}",
+    looks.map(span_of).join("; "),
+    row.ending,
+    row.part.name,
+    row.reason,
+    row.break_after,
   ]
 }
 

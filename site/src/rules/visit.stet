@@ -75,6 +75,18 @@ pub fn Visit.condition(self) -> Condition {
   }
 }
 
+// A copy that has nothing left of its condition, since every such copy is given the same one.
+pub fn Visit.masked(self) -> Visit { @given(:familiar_first) }
+
+fn Visit.given(self, condition: Condition) -> Visit {
+  Visit { ..self, is_novel_first: condition.is_novel_first, is_swapped: condition.is_swapped }
+}
+
+// Whether these are the same in all but their conditions.
+pub spec fn are_alike(one: Visit, other: Visit) -> Bool {
+  identical(other, one.given(other.condition()))
+}
+
 // The test trials alternate between the two pictures.
 fn Visit.role_in(self, kind: Kind) -> Role {
   :test(slot) = kind else return :familiar
@@ -174,11 +186,7 @@ pub proof fn pictures_take_turns(visit: Visit, slot: Size, next: Size) {
 pub fn condition_leaves_no_trace(take visit: Visit, condition: Condition) -> Bool fails nothing {
   claim result
 
-  var other = Visit {
-    ..visit,
-    is_novel_first: condition.is_novel_first,
-    is_swapped: condition.is_swapped,
-  }
+  var other = visit.given(condition)
 
   visit.go_on()
   other.go_on()

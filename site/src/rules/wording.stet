@@ -3,6 +3,9 @@ import ./criteria { Criteria }
 import ./gaze { Ending }
 import ./trial { Kind }
 
+// This stands for whatever would give away a condition, while its sample is open.
+pub const sealed = "Sealed"
+
 pub fn in_seconds(milliseconds: Int) -> F64 { F64(milliseconds) / 1000.0 }
 
 pub fn seconds(amount: F64) -> Text { "{amount.to_fixed(2)} s" }

@@ -1,5 +1,6 @@
 // Every visit that this browser has saved, whether or not it has ended. Whoever holds a Visit can
-// work out its order, by encoding it or by ending a copy, so a view only gets one that has ended.
+// work out its order, by encoding it or by ending a copy, so a view only gets one in a report. That has
+// ended, and is masked if its sample is open.
 import json { Json }
 import page
 import storage
@@ -25,7 +26,7 @@ live deleted_codes = storage.records<Text>("deleted_codes")
 
 live visits = @entries.all.values().map(entry => entry.visit)
 
-pub live reports = @visits.filter_map(report_on)
+pub live reports = @visits.filter_map(visit => report_on(visit, samples: samples.all))
 
 pub live unfinished = @visits
   .filter(visit => visit.session.outcome() is none)
@@ -44,7 +45,7 @@ pub live unused_code = first_unused(@enrollments.map(it => it.code) + @deleted_c
 // This visit may not have ended, so package.stet lets only the runner ask for it.
 pub fn find(id: Str) -> Visit? { @entries.all.get(id)?.visit }
 
-pub fn report(id: Str) -> Report? { report_on(try find(id)) }
+pub fn report(id: Str) -> Report? { report_on(try find(id), samples: samples.all) }
 
 pub fn has_shown(picture: Picture) -> Bool { @visits.any(visit => visit.pictures.has(picture)) }
 

@@ -102,6 +102,6 @@ view Rehearsal() {
         <Icon name={icons.dices}/>"Another baby"
       </button>
     </div>
-    <Chart session={@report.visit.session} roles={@report.rows.map(row => row.role)}/>
+    <Chart session={@report.visit.session} roles={@report.roles()}/>
   </div>
 }

@@ -6,7 +6,7 @@ import ../rules/spreadsheet { to_csv }
 import ../rules/progress { standing }
 import ../rules/report { Report }
 import ../rules/study { Role }
-import ../rules/wording { criteria_summary, percentage, seconds }
+import ../rules/wording { criteria_summary, percentage, sealed, seconds }
 import ../state/archive
 import ./chart { Chart }
 import ./picture { PictureView }
@@ -44,7 +44,7 @@ view FullReport(report: Report) {
     <h2 class="finding">{report.finding()}</h2>
     <Figures report={report}/>
     if not report.rows.is_empty() {
-      <Chart session={visit.session} roles={report.rows.map(row => row.role)}/>
+      <Chart session={visit.session} roles={report.roles()}/>
       <p class="standing">{standing(visit.session)}</p>
     }
   </div>
@@ -53,21 +53,23 @@ view FullReport(report: Report) {
 }
 
 view Figures(report: Report) {
+  unknown = if report.is_sealed() { sealed } else { "–" }
+
   <dl class="figures">
     for role in Role.all {
-      <div class="with-picture">
+      <div class.with-picture={not report.is_sealed()}>
         <dt>
-          <span class="thumbnail">
-            <PictureView picture={report.visit.pictures.with_role(role)}/>
-          </span>
+          if report.picture(role) is some(picture) {
+            <span class="thumbnail"><PictureView picture={picture}/></span>
+          }
           "{role.label}, test mean"
         </dt>
-        <dd>{report.test_mean(role).map(seconds) else "–"}</dd>
+        <dd>{report.test_mean(role).map(seconds) else unknown}</dd>
       </div>
     }
     <div>
       <dt>"Share for the new picture"</dt>
-      <dd>{report.novelty_preference().map(percentage) else "–"}</dd>
+      <dd>{report.novelty_preference().map(percentage) else unknown}</dd>
     </div>
     <div>
       <dt>"Trials excluded"</dt>

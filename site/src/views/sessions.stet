@@ -5,7 +5,7 @@ import locale
 import extra/data_table { DataTable, column }
 import widgets/dialog
 import ../rules/report { Report }
-import ../rules/wording { percentage }
+import ../rules/wording { percentage, sealed }
 import ../state/archive
 import ../state/runner
 import ./results { download }
@@ -18,6 +18,7 @@ data Listing {
   outcome: Text,
   habituated: Int?,
   novelty: F64?,
+  is_sealed: Bool,
 }
 
 Listing is fields.Fields
@@ -42,6 +43,7 @@ fn listing(report: Report) -> Listing {
     outcome: visit.session.outcome()?.label else "",
     habituated: report.trials_to_habituate(),
     novelty: report.novelty_preference(),
+    is_sealed: report.is_sealed(),
   }
 }
 
@@ -74,6 +76,7 @@ pub view Sessions() {
         "participant" => <a href="?session={row.id}">{row.participant}</a>
         "started" => "{locale.date_time(row.started)}"
         "habituated" if row.habituated is none => "Didn't"
+        "novelty" if row.is_sealed => <span class="muted">{sealed}</span>
         "novelty" => "{row.novelty.map(percentage) else "–"}"
         "actions" => <button
           class="ghost icon small"

@@ -1,5 +1,6 @@
 import extra/data_table { Query, column }
 import ../rules/report { Report, Row }
+import ../rules/wording { sealed }
 import ./look_strip { LookStrip }
 
 const rows_per_page = 100
@@ -36,10 +37,10 @@ pub view TrialTable(report: Report) {
   >
     view cell(row, field) {
       match field {
-        "picture" => if row.role is :novel {
-          <strong class="new">"{row.picture} (new)"</strong>
-        } else {
-          {row.picture}
+        "picture" => match row.picture {
+          none => <span class="muted">{sealed}</span>
+          some(picture) if row.role == :novel => <strong class="new">"{picture} (new)"</strong>
+          some(picture) => "{picture}"
         }
         "looks" => <Looks report={report} row={row} span={max(1, @longest)}/>
         "part" => <UsedAs row={row}/>
@@ -59,7 +60,7 @@ view Looks(report: Report, row: Row, span: Int) {
   trial = report.visit.session.trials[row.trial - 1]
   gaze = trial.gaze
 
-  <div class="looks part-{row.part.name}" class.novel={row.part is :tested and row.role is :novel}>
+  <div class="looks part-{row.part.name}" class.novel={row.part is :tested and row.role == :novel}>
     <LookStrip looks={gaze.looks} elapsed={gaze.elapsed} span={span}/>
     if report.visit.script_for(trial) is some(script) {
       <LookStrip class="real" looks={script.looks_until(gaze.elapsed)} elapsed={0} span={span}/>
