@@ -12,6 +12,7 @@ limits site
 
   // No view can get hold of a visit that hasn't ended, from the archive or from storage.
   only site/src/state/runner may use site/src/state/archive.find
+  only site/src/state/runner, site/src/state/samples may use site/src/state/archive.visits_in
   only site/src/state/archive, site/src/state/gallery, site/src/state/samples, site/src/state/screen_link, site/src/state/setup may use Storage
 
   // If one were ever handed to it, it couldn't encode it, report on a copy or compare it with a guess.

@@ -95,7 +95,12 @@ pub fn open_sample(tab: BrowserTab, size: Int, swaps_pictures: Bool = true) {
 }
 
 // Opens a browser in which this sample and these visits have been saved.
-pub fn open_with(sample: Sample, visits: [Visit], address: Str, browser: Str = "tab") -> BrowserTab {
+pub fn open_with(
+  sample: Sample,
+  visits: [Visit],
+  address: Str,
+  browser: Str = "tab",
+) -> BrowserTab {
   tab = open_tab(address, browser: browser)
   tab.store_file("samples/{sample.number}", json.encode(sample))
   for visit in visits {
@@ -104,4 +109,11 @@ pub fn open_with(sample: Sample, visits: [Visit], address: Str, browser: Str = "
 
   tab.reload()
   tab
+}
+
+// A session of a sample waits for its tab's turn before it starts.
+pub fn start_in_sample(tab: BrowserTab) {
+  tab.click(role(:link, "Run"))
+  tab.click("Start session")
+  expect becomes_true(5s, () => tab.count(css(".console")) == 1)
 }

@@ -1,11 +1,12 @@
 // Every visit that this browser has saved, whether or not it has ended. Whoever holds a Visit can
-// work out its order, by encoding it or by ending a copy, so a view only gets one in a report. That has
-// ended, and is masked if its sample is open.
+// work out its order, by encoding it or by ending a copy, so a view only gets one in a report. That
+// has ended, and is masked if its sample is open.
 import json { Json }
 import page
 import storage
 import ../rules/codes { Enrollment, first_unused }
 import ../rules/report { Report, report_on }
+import ../rules/sample { Sample }
 import ../rules/study { Picture }
 import ../rules/visit { Visit }
 import ./samples
@@ -15,7 +16,7 @@ data Entry { visit: Visit, saved_by: Text }
 
 Entry is Json
 
-pub data Sealed { key id: Text, participant: Text, started: Moment }
+pub data Sealed { key id: Text, participant: Text, started: Moment, sample: Int? }
 
 var this_page = page.uuid()
 
@@ -28,9 +29,12 @@ live visits = @entries.all.values().map(entry => entry.visit)
 
 pub live reports = @visits.filter_map(visit => report_on(visit, samples: samples.all))
 
-pub live unfinished = @visits
-  .filter(visit => visit.session.outcome() is none)
-  .map(visit => Sealed { id: visit.id, participant: visit.participant, started: visit.started })
+pub live unfinished = @visits.filter(visit => visit.session.outcome() is none).map(visit => Sealed {
+  id: visit.id,
+  participant: visit.participant,
+  started: visit.started,
+  sample: visit.sample,
+})
 
 pub live unreadable_count = @entries.unreadable.size
 pub live is_loading = @entries.is_loading or @deleted_codes.is_loading or samples.is_loading
@@ -45,6 +49,9 @@ pub live unused_code = first_unused(@enrollments.map(it => it.code) + @deleted_c
 // This visit may not have ended, so package.stet lets only the runner ask for it.
 pub fn find(id: Str) -> Visit? { @entries.all.get(id)?.visit }
 
+// Nor may these, or they may be sealed, so only the runner and the samples can ask.
+pub fn visits_in(sample: Sample) -> List<Visit> { @visits.filter(visit => sample.has(visit)) }
+
 pub fn report(id: Str) -> Report? { report_on(try find(id), samples: samples.all) }
 
 pub fn has_shown(picture: Picture) -> Bool { @visits.any(visit => visit.pictures.has(picture)) }
@@ -53,8 +60,10 @@ pub fn save(visit: Visit) {
   @entries.set(visit.id, Entry { visit, saved_by: @this_page })
 }
 
+// A tab that was asleep may only hear of it once the other has deleted the session too.
 pub fn is_taken_over(id: Str) -> Bool {
-  @entries.all.get(id) is some(entry) and entry.saved_by != @this_page
+  entry = @entries.all.get(id) else return @deleted_codes.all.has(id)
+  entry.saved_by != @this_page
 }
 
 pub fn remove(id: Str) {

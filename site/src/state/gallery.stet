@@ -24,9 +24,7 @@ live is_every_use_known =
   not archive.is_loading and archive.unreadable_count == 0 and not setup.is_unreadable
 
 // A picture that a saved session showed has to stay, or that session's record would be incomplete.
-pub live unused = @files.keys().filter(
-  name => @is_every_use_known and not is_used(name)
-)
+pub live unused = @files.keys().filter(name => @is_every_use_known and not is_used(name))
 
 fn is_used(name: Text) -> Bool {
   setup.study.pictures.has(:own(name)) or archive.has_shown(:own(name))

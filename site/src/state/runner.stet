@@ -5,6 +5,7 @@ import page
 import router
 import widgets/toasts
 import ./archive
+import ./samples
 import ../rules/practice { Baby, Practice }
 import ../rules/session { Session }
 import ../rules/study { Study }
@@ -37,6 +38,7 @@ pub var is_in_doubt = false
 pub live session = @visit?.session
 pub live participant = @visit?.participant else ""
 pub live pictures = @visit?.pictures
+pub live is_in_sample = @visit?.sample is not none
 pub live is_running = @session?.is_running() == true
 live is_starting = @session?.phase is some(:starting(_, _))
 pub live baby = @visit?.baby()
@@ -55,7 +57,17 @@ pub fn last_trial_agreement() -> F64? {
   current.agreement([try current.session.trials.last()])
 }
 
+// While a sample is open, a real session has to be started in this tab's turn.
 pub fn start(name: Str, study: Study, baby: Baby? = none) {
+  if baby is none and samples.open is some(sample) {
+    free = sample.free_places(archive.visits_in(sample))
+    if free.is_empty() { return }
+    place = free[Random.below(free.size)]
+    return take_up(
+      Visit.in_sample(page.uuid(), name, Clock.now(), sample.study, sample.number, place)
+    )
+  }
+
   practice = baby.map(chosen => Practice(chosen, Random.below(1 << 30)))
   take_up(Visit(page.uuid(), name, Clock.now(), study, Random.below(2) == 0, practice: practice))
 }

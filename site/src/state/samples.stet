@@ -2,6 +2,7 @@
 import browser
 import json
 import storage
+import ../rules/roster { Roster, roster_of }
 import ../rules/sample { Sample, SampleSize }
 import ./archive
 import ./setup
@@ -13,6 +14,11 @@ pub live all = @saved.all.values().sorted_by(sample => sample.number)
 pub live open = @all.first_where(sample => not sample.is_closed)
 pub live is_loading = @saved.is_loading
 pub live unreadable_count = @saved.unreadable.size
+
+pub fn roster(sample: Sample) -> Roster {
+  unfinished = archive.unfinished.filter(visit => visit.sample == sample.number)
+  roster_of(sample, archive.reports, unfinished.map(visit => visit.participant))
+}
 
 pub action open_new(size: SampleSize, swaps_pictures: Bool) {
   skip if running

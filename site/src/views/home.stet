@@ -7,6 +7,7 @@ import ../rules/rehearsal { rehearse }
 import ../rules/wording { criteria_summary }
 import ../state/archive
 import ../state/runner
+import ../state/samples
 import ../state/setup
 import ./baby_face { BabyFace }
 import ./chart { Chart }
@@ -62,11 +63,26 @@ view RealSession() {
   live is_in_use =
     codes.is_in_use(Enrollment { study_name: setup.study.name, code: @code }, archive.enrollments)
 
-  // Until the saved sessions have been read, every code looks unused.
-  live can_start = @problem is none and not archive.is_loading and not @is_in_use
+  live roster = samples.open.map(sample => samples.roster(sample))
+  live is_full = @roster is some(roster) and roster.free_count() <= 0
 
-  <form class="card" on.submit={if @can_start { runner.start(@code, setup.study) }}>
-    <h2>"Run a real session"</h2>
+  // Until the saved sessions have been read, every code looks unused.
+  live can_start = @problem is none and not archive.is_loading and not @is_in_use and not @is_full
+
+  fn start() {
+    if @can_start { runner.start(@code, setup.study) }
+  }
+
+  <form
+    class="card"
+    on.submit={if @roster is none { start() } else { await samples.in_turn(() => start()) }}
+  >
+    <div class="row">
+      <h2>"Run a real session"</h2>
+      if @roster is some(roster) and not archive.is_loading {
+        <span class="kept badge primary end">{roster.progress()}</span>
+      }
+    </div>
     <p class="criteria">
       "{criteria_summary(setup.study.criteria)} " <a href="?view=study">"Change the criteria"</a>
     </p>
@@ -79,7 +95,11 @@ view RealSession() {
         <input value={edit @typed} placeholder={archive.unused_code} aria-invalid={@is_in_use}/>
       </label>
       <button class="primary" disabled={not @can_start}>"Start session"</button>
-      if @is_in_use {
+      if @is_full {
+        <small class="full warning" role="status">
+          "Every place in the sample is taken, so no real session can start."
+        </small>
+      } else if @is_in_use {
         <small class="danger" role="alert">"That code is already in use in this study."</small>
       }
     </div>

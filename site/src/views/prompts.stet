@@ -1,6 +1,7 @@
 // What the observer is told between trials.
 import ../rules/habituation { has_habituated }
 import ../rules/session { BreakCause, Outcome, Session }
+import ../state/runner
 
 pub data Prompt { title: Text, advice: Text, button: Text }
 
@@ -24,7 +25,7 @@ pub fn prompt_for(session: Session) -> Prompt {
     }
     :finish(outcome) => Prompt {
       title: if outcome is :completed { "All trials are done" } else { "Time to stop" },
-      advice: why_finishing(outcome),
+      advice: why_finishing(outcome, runner.is_in_sample),
       button: "Finish and see results",
     }
   }
@@ -41,8 +42,9 @@ table why_resting(cause: BreakCause) -> Str {
   :exclusions => "Too many trials in a row were excluded."
 }
 
-table why_finishing(outcome: Outcome) -> Str {
-  :completed or :ended_early => "Finishing makes the trials final, and tells you which picture was which."
-  :never_habituated          => "Looking didn't fall enough in the trials allowed, so this study skips the test."
-  :out_of_breaks             => "The baby needs another break, and this study allows no more."
+table why_finishing(outcome: Outcome, is_in_sample: Bool) -> Str {
+  :completed or :ended_early | false => "Finishing makes the trials final, and tells you which picture was which."
+  :completed or :ended_early | true  => "Finishing makes the trials final. Which picture was which stays sealed until you close the sample."
+  :never_habituated          | _     => "Looking didn't fall enough in the trials allowed, so this study skips the test."
+  :out_of_breaks             | _     => "The baby needs another break, and this study allows no more."
 }

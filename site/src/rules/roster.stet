@@ -1,0 +1,25 @@
+// What may be told of a sample. It holds only reports, so it's sealed for as long as they are.
+import ./report { Report }
+import ./sample { Sample }
+
+// A baby whose session has ended. One who has no exclusion is kept.
+pub data Member { report: Report, exclusion: Text? }
+
+// The members are in the order that they started. `unfinished` has the other sessions' codes.
+pub data Roster { sample: Sample, members: List<Member>, unfinished: List<Text> }
+
+pub fn roster_of(sample: Sample, reports: [Report], unfinished: [Text]) -> Roster {
+  members = reports
+    .filter(report => sample.has(report.visit))
+    .sorted_by(report => report.visit.started)
+    .map(report => Member { report, exclusion: sample.exclusion_of(report.visit) })
+  Roster { sample, members, unfinished }
+}
+
+pub fn Roster.kept(self) -> List<Report> {
+  @members.filter(member => member.exclusion is none).map(member => member.report)
+}
+
+pub fn Roster.free_count(self) -> Int { @sample.size - @kept().size - @unfinished.size }
+
+pub fn Roster.progress(self) -> Text { "{@kept().size} of {@sample.size} babies kept" }
