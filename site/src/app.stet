@@ -13,6 +13,7 @@ import ./views/home { Home }
 import ./views/baby_screen { BabyScreen }
 import ./views/console { ObserverConsole }
 import ./views/results { Results }
+import ./views/sample_page { SamplePage }
 import ./views/study_page { StudyPage }
 
 // Every screen is at one path and differs by its query, so any folder of any host can serve this.
@@ -22,6 +23,9 @@ with Line = BrowserLine {}
 
 // A session is never deleted without asking.
 claim before archive.remove(_) { dialog.confirm returned true }
+
+// Nor is a sample closed.
+claim before samples.close(_) { dialog.confirm returned true }
 
 view Page() {
   if router.query("screen") is some(line) {
@@ -43,7 +47,7 @@ table Place | label: Str {
 
 // What the experimenter sees when no session is under way.
 view Desk() {
-  live place = if router.query("session") is none {
+  live place = if router.query("session") is none and router.query("sample") is none {
     Place.from_name(router.query("view") else "") else Place.run
   } else {
     Place.sessions
@@ -76,6 +80,8 @@ view Desk() {
         :study => <StudyPage/>
         :sessions => if router.query("session") is some(id) {
           <Results id={id}/>
+        } else if router.query("sample") is some(number) {
+          <SamplePage number={number}/>
         } else {
           <Sessions/>
         }

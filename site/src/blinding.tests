@@ -270,3 +270,11 @@ test "while a sample is open, Sessions and its download are the same in each con
     tab.click("Download all but practice")
   })
 }
+
+test "while a sample is open, its page and downloads are the same in each condition" {
+  set_time_limit(5m)
+  expect_alike_in_each_condition("/?sample=1", tab => {
+    tab.click(css("th button", text: "Familiar picture"))
+    expect tab.count(css("td", text: "Sealed")) == 6
+  })
+}

@@ -117,3 +117,19 @@ pub fn start_in_sample(tab: BrowserTab) {
   tab.click("Start session")
   expect becomes_true(5s, () => tab.count(css(".console")) == 1)
 }
+
+pub fn exclude_baby(tab: BrowserTab, code: Str, reason: Str) {
+  tab.click("Exclude {code}")
+  tab.type("Reason", reason)
+  tab.click("Exclude for good")
+  expect becomes_true(5s, () => tab.count(css("dialog")) == 0)
+}
+
+// Closes the sample whose page is showing, and gives the question that was asked.
+pub fn close_sample(tab: BrowserTab) -> Text {
+  tab.click("Close the sample")
+  question = text_of(tab, "dialog")
+  tab.click("Close it")
+  expect becomes_true(5s, () => tab.has_text(css(".about"), "Closed"))
+  question
+}

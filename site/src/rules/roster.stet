@@ -5,6 +5,12 @@ import ./sample { Sample }
 // A baby whose session has ended. One who has no exclusion is kept.
 pub data Member { report: Report, exclusion: Text? }
 
+pub fn member_of(sample: Sample, report: Report) -> Member {
+  Member { report, exclusion: sample.exclusion_of(report.visit) }
+}
+
+pub fn Member.status(self) -> Text { @exclusion.map(reason => "Excluded: {reason}") else "Kept" }
+
 // The members are in the order that they started. `unfinished` has the other sessions' codes.
 pub data Roster { sample: Sample, members: List<Member>, unfinished: List<Text> }
 
@@ -12,7 +18,7 @@ pub fn roster_of(sample: Sample, reports: [Report], unfinished: [Text]) -> Roste
   members = reports
     .filter(report => sample.has(report.visit))
     .sorted_by(report => report.visit.started)
-    .map(report => Member { report, exclusion: sample.exclusion_of(report.visit) })
+    .map(report => member_of(sample, report))
   Roster { sample, members, unfinished }
 }
 
@@ -23,3 +29,9 @@ pub fn Roster.kept(self) -> List<Report> {
 pub fn Roster.free_count(self) -> Int { @sample.size - @kept().size - @unfinished.size }
 
 pub fn Roster.progress(self) -> Text { "{@kept().size} of {@sample.size} babies kept" }
+
+pub fn Roster.summary(self) -> Text {
+  state = if @sample.is_closed { "Closed" } else { "Open" }
+  deleted = if @sample.deleted_count == 0 { "" } else { " · {@sample.deleted_count} deleted" }
+  "{state} · {@progress()}{deleted}"
+}

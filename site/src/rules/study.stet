@@ -61,6 +61,10 @@ pub table Condition      | is_swapped: Bool | is_novel_first: Bool {
   swapped_novel_first    | true             | true
 }
 
+pub fn Condition.first_test(self) -> Role {
+  if @is_novel_first { :novel } else { :familiar }
+}
+
 pub fn Pictures.under(self, condition: Condition) -> Pictures {
   if condition.is_swapped { Pictures { familiar: @novel, novel: @familiar } } else { self }
 }

@@ -12,6 +12,9 @@ pub fn seconds(amount: F64) -> Text { "{amount.to_fixed(2)} s" }
 
 pub fn percentage(share: F64) -> Text { "{share.to_fixed(0)}%" }
 
+// A sample's figures have one decimal place.
+pub fn share_label(share: F64?) -> Text { share.map(it => "{it.to_fixed(1)}%") else "–" }
+
 // This rounds down as a stopwatch does, so a limit never seems to be reached before it is.
 pub fn tenths(milliseconds: Int) -> Text { "{milliseconds / 1000}.{milliseconds % 1000 / 100}" }
 

@@ -2,8 +2,9 @@
 import browser
 import json
 import storage
+import widgets/toasts
 import ../rules/roster { Roster, roster_of }
-import ../rules/sample { Sample, SampleSize }
+import ../rules/sample { Reason, Sample, SampleSize }
 import ./archive
 import ./setup
 
@@ -14,6 +15,8 @@ pub live all = @saved.all.values().sorted_by(sample => sample.number)
 pub live open = @all.first_where(sample => not sample.is_closed)
 pub live is_loading = @saved.is_loading
 pub live unreadable_count = @saved.unreadable.size
+
+pub fn find(number: Int?) -> Sample? { @saved.all.get("{try number}") }
 
 pub fn roster(sample: Sample) -> Roster {
   unfinished = archive.unfinished.filter(visit => visit.sample == sample.number)
@@ -27,9 +30,46 @@ pub action open_new(size: SampleSize, swaps_pictures: Bool) {
     if @open is not none or setup.study.problem() is not none { return }
     numbers = (@saved.all.keys() + @saved.unreadable).filter_map(key => key.to_int())
     number = (numbers.max() else 0) + 1
-    @saved.set("{number}", Sample(number, setup.study, size, swaps_pictures))
+    save(Sample(number, setup.study, size, swaps_pictures))
   })
 }
+
+pub fn exclude(id: Str, reason: Reason) {
+  await in_turn(() => if not try_to_exclude(id, reason) {
+    toasts.show("That baby can no longer be excluded.", kind: :warning)
+  })
+}
+
+// Another tab may have excluded or deleted the baby meanwhile, or closed the sample.
+fn try_to_exclude(id: Str, reason: Reason) -> Bool {
+  visit = archive.report(id)?.visit else return false
+  var sample = find(visit.sample) else return false
+  if not sample.exclude(visit, reason) { return false }
+  save(sample)
+  true
+}
+
+pub fn close(number: Int) {
+  await in_turn(() => {
+    var sample = find(number) else return
+    sample.close(archive.visits_in(sample))
+    save(sample)
+  })
+}
+
+// Deletes a session that has ended, and counts that in its sample if it has one.
+pub fn delete_session(id: Str) {
+  number = archive.report(id)?.visit.sample else return archive.remove(id)
+  await in_turn(() => {
+    if archive.report(id) is none { return }
+    archive.remove(id)
+    var sample = find(number) else return
+    sample.forget(id)
+    save(sample)
+  })
+}
+
+fn save(sample: Sample) { @saved.set("{sample.number}", sample) }
 
 // Makes a change with every other tab's in view, and saves it before the next tab has its turn.
 // Otherwise two tabs could take the last place, or one take it as another closes the sample.

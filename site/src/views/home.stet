@@ -80,7 +80,7 @@ view RealSession() {
     <div class="row">
       <h2>"Run a real session"</h2>
       if @roster is some(roster) and not archive.is_loading {
-        <span class="kept badge primary end">{roster.progress()}</span>
+        <a class="kept end" href="?sample={roster.sample.number}">{roster.progress()}</a>
       }
     </div>
     <p class="criteria">

@@ -1,4 +1,4 @@
-h1, .about { overflow-wrap: anywhere; }
+h1, .about, .membership { overflow-wrap: anywhere; }
 .summary { --gap: 1.25rem; padding: clamp(1rem, 3vw, 2rem); }
 .standing { max-width: none; }
 .finding { font-size: clamp(1.25rem, 3vw, 1.625rem); }

@@ -5,9 +5,11 @@ import locale
 import ../rules/spreadsheet { to_csv }
 import ../rules/progress { standing }
 import ../rules/report { Report }
+import ../rules/roster { member_of }
 import ../rules/study { Role }
 import ../rules/wording { criteria_summary, percentage, sealed, seconds }
 import ../state/archive
+import ../state/samples
 import ./chart { Chart }
 import ./picture { PictureView }
 import ./trial_table { TrialTable }
@@ -34,6 +36,12 @@ view FullReport(report: Report) {
     <hgroup>
       <h1>{visit.participant}</h1>
       <p class="about">"{visit.study_name} · {locale.date_time(visit.started)} · {outcome}"</p>
+      if samples.find(visit.sample) is some(sample) {
+        <p class="membership">
+          <a href="?sample={sample.number}">"Sample {sample.number}"</a>
+          " · {member_of(sample, report).status()}"
+        </p>
+      }
     </hgroup>
     <button class="primary" on.click={download([report], "{visit.participant} trials")}>
       <Icon name={icons.download}/>

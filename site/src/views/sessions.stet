@@ -8,6 +8,7 @@ import ../rules/report { Report }
 import ../rules/wording { percentage, sealed }
 import ../state/archive
 import ../state/runner
+import ../state/samples
 import ./results { download }
 
 data Listing {
@@ -66,6 +67,7 @@ pub view Sessions() {
       "{archive.unreadable_count.with_noun("saved session", "saved sessions")} couldn't be read."
     </p>
   }
+  if not samples.all.is_empty() and not archive.is_loading { <SampleList/> }
   <DataTable
     table={@table}
     label="Sessions"
@@ -91,6 +93,20 @@ pub view Sessions() {
   </DataTable>
 }
 
+view SampleList() {
+  <ul class="list samples" aria-label="Samples">
+    for sample in samples.all.reversed() key sample.number {
+      <li>
+        <div>
+          <a href="?sample={sample.number}">"Sample {sample.number}"</a>
+          <small>{sample.study.name}</small>
+        </div>
+        {samples.roster(sample).summary()}
+      </li>
+    }
+  </ul>
+}
+
 action ask_to_delete(row: Listing) {
   skip if running
 
@@ -101,7 +117,7 @@ action ask_to_delete(row: Listing) {
     accept: "Delete it",
     is_destructive: true,
   ) {
-    archive.remove(row.id)
+    await samples.delete_session(row.id)
   }
 }
 

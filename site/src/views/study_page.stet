@@ -26,7 +26,8 @@ pub view StudyPage() {
   if samples.open is some(sample) {
     <p class="alert fixed" role="status">
       <span>
-        "Sample {sample.number} is open, so the study can't change until you close it."
+        <a href="?sample={sample.number}">"Sample {sample.number}"</a>
+        " is open, so the study can't change until you close it."
         if sample.swaps_pictures { " The pictures are swapped for half of its babies." }
       </span>
     </p>
