@@ -34,3 +34,18 @@ pub fn visit_in(sample: Int, code: Str, condition: Condition, outcome: Outcome?)
   if outcome is not none { visit.session.end() }
   visit
 }
+
+// A visit of sample 1, in which each test trial gets this much looking for its picture.
+pub fn completed_visit(
+  code: Str,
+  condition: Condition,
+  before_test: [Size],
+  novel: Size = 2000,
+  familiar: Size = 2000,
+) -> Visit {
+  pair: List<Size> = if condition.is_novel_first { [novel, familiar] } else { [familiar, novel] }
+  var visit = visit_in(1, code, condition, none)
+  for looking in before_test + pair + pair { run_trial(edit visit.session, looking) }
+  visit.session.end()
+  visit
+}

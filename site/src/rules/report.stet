@@ -124,6 +124,12 @@ pub fn Report.novelty_preference(self) -> F64? {
   100.0 * novel / (novel + familiar)
 }
 
+// The picture that had the greater test mean, if either did.
+pub fn Report.favorite(self) -> Role? {
+  (novel, familiar) = (try @test_mean(:novel), try @test_mean(:familiar))
+  if novel == familiar { none } else if novel > familiar { :novel } else { :familiar }
+}
+
 pub fn Report.finding(self) -> Text {
   habituation = if @trials_to_habituate() is some(count) {
     "Habituated after {count} counted trials"
@@ -132,10 +138,10 @@ pub fn Report.finding(self) -> Text {
   }
 
   if @is_sealed() { return "{habituation}." }
-  (some(novel), some(familiar)) = (@test_mean(:novel), @test_mean(:familiar))
-    else return "{habituation}, and has too few test trials to compare the pictures."
+  if @novelty_preference() is none {
+    return "{habituation}, and has too few test trials to compare the pictures."
+  }
 
-  if novel == familiar { return "{habituation}, and looked equally at both pictures." }
-  favorite = if novel > familiar { "new" } else { "familiar" }
-  "{habituation}, and looked longer at the {favorite} picture."
+  favorite = @favorite() else return "{habituation}, and looked equally at both pictures."
+  "{habituation}, and looked longer at the {favorite.label.lower_ascii()} picture."
 }

@@ -65,6 +65,10 @@ pub fn Condition.first_test(self) -> Role {
   if @is_novel_first { :novel } else { :familiar }
 }
 
+pub fn Condition.label(self, pictures: Pictures) -> Text {
+  "{pictures.under(self).familiar.label()} familiar, {@first_test().label.lower_ascii()} first"
+}
+
 pub fn Pictures.under(self, condition: Condition) -> Pictures {
   if condition.is_swapped { Pictures { familiar: @novel, novel: @familiar } } else { self }
 }

@@ -13,7 +13,9 @@ pub fn seconds(amount: F64) -> Text { "{amount.to_fixed(2)} s" }
 pub fn percentage(share: F64) -> Text { "{share.to_fixed(0)}%" }
 
 // A sample's figures have one decimal place.
-pub fn share_label(share: F64?) -> Text { share.map(it => "{it.to_fixed(1)}%") else "–" }
+pub fn share_label(share: F64?) -> Text {
+  share.map(it => "{it.round_to(1).to_fixed(1)}%") else "–"
+}
 
 // This rounds down as a stopwatch does, so a limit never seems to be reached before it is.
 pub fn tenths(milliseconds: Int) -> Text { "{milliseconds / 1000}.{milliseconds % 1000 / 100}" }
@@ -40,3 +42,4 @@ pub fn criteria_summary(criteria: Criteria) -> Text {
 }
 
 expect stopwatch(999) == "0.9 s" and stopwatch(12_000) == "12.0 s"
+expect share_label(-0.04) == "0.0%" and share_label(61.25) == "61.3%"

@@ -8,6 +8,7 @@ import ../rules/sample { read_reason }
 import ../rules/wording { sealed, share_label }
 import ../state/archive
 import ../state/samples
+import ./sample_result { SampleResults }
 
 pub view SamplePage(number: Text) {
   if archive.is_loading { return }
@@ -27,7 +28,7 @@ view FullSample(roster: Roster) {
       <p class="about">"{sample.study.name} · {roster.summary()}"</p>
     </hgroup>
   </header>
-  if not sample.is_closed { <Closing roster={roster}/> }
+  if sample.is_closed { <SampleResults roster={roster}/> } else { <Closing roster={roster}/> }
   <h2>"Babies"</h2>
   <Babies roster={roster}/>
 }

@@ -51,6 +51,8 @@ test "an excluded baby needs a reason, and is replaced in the same condition" {
   expect cells(tab, 5) == "Bullseye | Bullseye | Checkers | Checkers | Bullseye | Bullseye"
   expect cells(tab, 6) == "Familiar | New | Familiar | New | New | New"
   expect cells(tab, 7) == "25.0% | 75.0% | 25.0% | 75.0% | – | 60.0%"
+  expect tab.texts(css(".list li")).map(line => Text(line.cut_last(' ').1 else "")) == ["1"; 6]
+  expect text_of(tab, ".list li").ends_with("Born early 1 | Ended early 1")
 }
 
 test "a sample can't be closed while one of its sessions is unfinished" {
