@@ -276,5 +276,8 @@ test "while a sample is open, its page and downloads are the same in each condit
   expect_alike_in_each_condition("/?sample=1", tab => {
     tab.click(css("th button", text: "Familiar picture"))
     expect tab.count(css("td", text: "Sealed")) == 6
+    tab.click("Download trials")
+    tab.click("Download babies")
+    expect tab.downloads().map(file => file.text().lines().size) == [9, 3]
   })
 }

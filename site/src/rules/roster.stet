@@ -17,7 +17,7 @@ pub data Roster { sample: Sample, members: List<Member>, unfinished: List<Text> 
 pub fn roster_of(sample: Sample, reports: [Report], unfinished: [Text]) -> Roster {
   members = reports
     .filter(report => sample.has(report.visit))
-    .sorted_by(report => report.visit.started)
+    .sorted_by(report => (report.visit.started, report.visit.participant[..]))
     .map(report => member_of(sample, report))
   Roster { sample, members, unfinished }
 }

@@ -1,9 +1,11 @@
-// The trial table as CSV. Every line repeats its session's details, so that files can be stacked.
+// The trial table and a sample's babies as CSV. Every line repeats its session's details, so that
+// files can be stacked. A cell that's sealed is empty.
 import csv
 import fields
 import ./criteria { Criteria }
 import ./gaze { Look }
 import ./report { ExactSeconds, Report, Row }
+import ./roster { Member, Roster }
 
 const visit_columns: List<Text> = [
   "study", "participant", "started", "practice", "outcome", "habituated",
@@ -13,6 +15,15 @@ const trial_columns: List<Text> = [
   "trial", "stage", "picture", "role", "looking_s", "length_s", "looks_s", "ended_by", "used_as",
   "exclusion_reason", "break_after",
 ]
+
+const baby_columns: List<Text> = [
+  "study", "participant", "started", "outcome", "kept", "reason", "habituated",
+  "trials_to_habituate", "familiar_picture", "first_test", "familiar_mean_s", "new_mean_s",
+  "new_share_percent",
+]
+
+// Without this mark, Excel misreads accents.
+const byte_order_mark = "\u{feff}"
 
 pub fn to_csv(reports: [Report]) -> Text {
   var out = csv.Writer.for_people(',')
@@ -25,9 +36,36 @@ pub fn to_csv(reports: [Report]) -> Text {
     }
   }
 
-  // Without this mark, Excel misreads accents.
-  "\u{feff}{out.take_text()}"
+  "{byte_order_mark}{out.take_text()}"
 }
+
+pub fn babies_to_csv(roster: Roster) -> Text {
+  var out = csv.Writer.for_people(',')
+  out.write_row(baby_columns)
+  for member in roster.members { out.write_row(baby_cells(member)) }
+  "{byte_order_mark}{out.take_text()}"
+}
+
+fn baby_cells(member: Member) -> List<Text> {
+  (report, visit) = (member.report, member.report.visit)
+  [
+    visit.study_name,
+    visit.participant,
+    "{visit.started}",
+    visit.session.outcome()?.name else "",
+    "{member.exclusion is none}",
+    member.exclusion else "",
+    "{report.trials_to_habituate() is not none}",
+    report.trials_to_habituate().map(count => "{count}") else "",
+    report.picture(:familiar)?.label() else "",
+    report.condition?.first_test().label.lower_ascii() else "",
+    decimal(report.test_mean(:familiar)),
+    decimal(report.test_mean(:novel)),
+    decimal(report.novelty_preference()),
+  ]
+}
+
+fn decimal(figure: F64?) -> Text { figure?.to_fixed(4) else "" }
 
 fn visit_cells(report: Report) -> List<Text> {
   visit = report.visit

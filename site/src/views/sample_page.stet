@@ -1,13 +1,17 @@
 // One sample's babies, and where it's closed.
+import browser
 import fields
+import icons { Icon }
 import locale
 import extra/data_table { DataTable, column }
 import widgets/dialog
 import ../rules/roster { Member, Roster }
 import ../rules/sample { read_reason }
+import ../rules/spreadsheet { babies_to_csv }
 import ../rules/wording { sealed, share_label }
 import ../state/archive
 import ../state/samples
+import ./results { download }
 import ./sample_result { SampleResults }
 
 pub view SamplePage(number: Text) {
@@ -21,12 +25,26 @@ pub view SamplePage(number: Text) {
 
 view FullSample(roster: Roster) {
   sample = roster.sample
+  name = "Sample {sample.number}"
 
   <header>
     <hgroup>
-      <h1>"Sample {sample.number}"</h1>
+      <h1>{name}</h1>
       <p class="about">"{sample.study.name} · {roster.summary()}"</p>
     </hgroup>
+    <div class="row">
+      <button on.click={download(roster.members.map(it => it.report), "{name} trials")}>
+        <Icon name={icons.download}/>
+        "Download trials"
+      </button>
+      <button
+        class="primary"
+        on.click={Files.download(File([babies_to_csv(roster)], "{name} babies.csv"))}
+      >
+        <Icon name={icons.download}/>
+        "Download babies"
+      </button>
+    </div>
   </header>
   if sample.is_closed { <SampleResults roster={roster}/> } else { <Closing roster={roster}/> }
   <h2>"Babies"</h2>

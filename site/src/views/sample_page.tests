@@ -53,6 +53,13 @@ test "an excluded baby needs a reason, and is replaced in the same condition" {
   expect cells(tab, 7) == "25.0% | 75.0% | 25.0% | 75.0% | – | 60.0%"
   expect tab.texts(css(".list li")).map(line => Text(line.cut_last(' ').1 else "")) == ["1"; 6]
   expect text_of(tab, ".list li").ends_with("Born early 1 | Ended early 1")
+
+  tab.click("Download babies")
+  tab.click("Download trials")
+  [babies, trials] = tab.downloads() else panic("two files were offered")
+  expect babies.name == "Sample 1 babies.csv" and babies.text().lines().size == 7
+  expect trials.name == "Sample 1 trials.csv" and trials.text().lines().size == 51
+  expect babies.text().contains("P05") and not trials.text().contains("P05")
 }
 
 test "a sample can't be closed while one of its sessions is unfinished" {

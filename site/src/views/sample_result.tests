@@ -52,6 +52,10 @@ test "a closed sample gives its result, and works it out again if a baby is dele
     "Bullseye familiar, familiar first 1", "Bullseye familiar, new first 0",
     "Checkers familiar, familiar first 1", "Checkers familiar, new first 1",
   ]
+
+  tab.click("Download babies")
+  expect tab.downloads()[0].text().lines()[1..].map(line => Text(line.split(',').list()[1]))
+    == ["P02", "P03", "P04"]
 }
 
 test "excluded babies are counted by reason, and one kept baby has a mean but no spread" {
