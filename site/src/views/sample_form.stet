@@ -34,6 +34,9 @@ pub view SampleForm() {
           aria-invalid={@is_refused}
           on.input={@is_refused = false}
         />
+        if @is_refused {
+          <small class="danger" role="alert">"Enter 4 to 96 babies, in multiples of 4."</small>
+        }
       </label>
       <label>
         <input type="checkbox" checked={edit @swaps_pictures}/>
@@ -43,9 +46,6 @@ pub view SampleForm() {
         "Open a sample"
       </button>
     </div>
-    if @is_refused {
-      <small class="danger" role="alert">"Enter 4 to 96 babies, in multiples of 4."</small>
-    }
     if not @can_be_run {
       <small class="muted">"The study can't be run as it is, so no sample can be opened."</small>
     }

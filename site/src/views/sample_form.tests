@@ -9,7 +9,7 @@ test "a size that isn't 4 to 96 in multiples of 4 is refused beside its field" {
     tab.type("Babies", size)
     expect tab.count(css("[role=alert]")) == 0
     tab.click("Open a sample")
-    expect text_of(tab, ".sample-form [role=alert]") == "Enter 4 to 96 babies, in multiples of 4."
+    expect text_of(tab, ".size [role=alert]") == "Enter 4 to 96 babies, in multiples of 4."
     expect tab.is_enabled("Target")
   }
 

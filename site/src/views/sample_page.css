@@ -1,2 +1,3 @@
-.about, .excluding h2 { overflow-wrap: anywhere; }
+.about, .warning, .excluding h2 { overflow-wrap: anywhere; }
 .closing p { max-width: none; }
+.exclude { margin-inline-start: 0.75rem; }

@@ -108,7 +108,6 @@ const columns = [
   column("familiar", "Familiar picture"),
   column("first_test", "First test"),
   column("novelty", "Share for new"),
-  data_table.actions_column("Exclude"),
 ]
 
 fn listing(member: Member) -> Listing {
@@ -137,19 +136,21 @@ view Babies(roster: Roster) {
       match field {
         "participant" => <a href="?session={row.id}">{row.participant}</a>
         "started" => "{locale.date_time(row.started)}"
-        "status" => <span class.warning={not row.is_kept}>{row.status}</span>
+        "status" => {
+          <span class.warning={not row.is_kept}>{row.status}</span>
+          if @is_open and row.is_kept {
+            <button
+              class="link exclude"
+              aria-label="Exclude {row.participant}"
+              on.click={@excluding = row}
+            >
+              "Exclude"
+            </button>
+          }
+        }
         "habituated" if row.habituated is none => "Didn't"
         "familiar" | "first_test" | "novelty" if @is_open => <span class="muted">{sealed}</span>
         "novelty" => "{share_label(row.novelty)}"
-        "actions" => if @is_open and row.is_kept {
-          <button
-            class="ghost small"
-            aria-label="Exclude {row.participant}"
-            on.click={@excluding = row}
-          >
-            "Exclude"
-          </button>
-        }
         else => "{@table.cell_text(row, field)}"
       }
     }

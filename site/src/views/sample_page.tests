@@ -44,7 +44,8 @@ test "an excluded baby needs a reason, and is replaced in the same condition" {
   tab.click("Finish and see results")
   tab.click(role(:link, "Sample 1"))
   expect cells(tab, 1) == "P01 | P02 | P03 | P04 | P05 | P06"
-  expect cells(tab, 3) == "Kept | Excluded: Born early | Kept | Kept | Excluded: Ended early | Kept"
+  expect text_of(tab, "tbody td:nth-child(3) span")
+    == "Kept | Excluded: Born early | Kept | Kept | Excluded: Ended early | Kept"
   expect tab.count(css("td", text: "Sealed")) == 18 and not tab.is_visible("Exclude P02")
 
   expect close_sample(tab).contains("0 places are still free.")

@@ -94,17 +94,20 @@ pub view Sessions() {
 }
 
 view SampleList() {
-  <ul class="list samples" aria-label="Samples">
-    for sample in samples.all.reversed() key sample.number {
-      <li>
-        <div>
-          <a href="?sample={sample.number}">"Sample {sample.number}"</a>
-          <small>{sample.study.name}</small>
-        </div>
-        {samples.roster(sample).summary()}
-      </li>
-    }
-  </ul>
+  <div class="card samples">
+    <h2>"Samples"</h2>
+    <ul class="list">
+      for sample in samples.all.reversed() key sample.number {
+        <li>
+          <div>
+            <a href="?sample={sample.number}">"Sample {sample.number}"</a>
+            <small>{sample.study.name}</small>
+          </div>
+          {samples.roster(sample).summary()}
+        </li>
+      }
+    </ul>
+  </div>
 }
 
 action ask_to_delete(row: Listing) {

@@ -7,4 +7,4 @@
 .choices button[aria-pressed="true"] { box-shadow: 0 0 0 3px var(--looking); opacity: 1; }
 
 .fixed { max-width: none; }
-.criteria-form { display: block; min-width: 0; padding: 0; border: 0; }
+.criteria-form { display: block; width: 100%; min-width: 0; max-width: none; padding: 0; border: 0; }

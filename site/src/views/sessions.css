@@ -1,0 +1,1 @@
+.samples li { flex-wrap: wrap; overflow-wrap: anywhere; }
