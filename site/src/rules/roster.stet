@@ -15,6 +15,14 @@ pub fn Member.status(self) -> Text { @exclusion.map(reason => "Excluded: {reason
 pub data Roster { sample: Sample, members: List<Member>, unfinished: List<Text> }
 
 pub fn roster_of(sample: Sample, reports: [Report], unfinished: [Text]) -> Roster {
+  // It has the sample's own babies, each excluded just if the sample says so.
+  claim every member in result.members {
+    visit = member.report.visit
+    visit.sample == sample.number and member.exclusion == sample.exclusion_of(visit)
+  }
+
+  claim result.members.size == reports.count(report => report.visit.sample == sample.number)
+
   members = reports
     .filter(report => sample.has(report.visit))
     .sorted_by(report => (report.visit.started, report.visit.participant[..]))

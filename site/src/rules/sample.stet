@@ -37,6 +37,11 @@ pub fn Sample.new(number: Int, study: Study, size: SampleSize, swaps_pictures: B
 }
 
 pub fn Sample.places_in(self, condition: Condition) -> Int {
+  claim (result > 0) == (@swaps_pictures or not condition.is_swapped)
+  claim if result > 0 {
+    result * (if @swaps_pictures { 4 } else { 2 }) == @size
+  }
+
   if @swaps_pictures { @size / 4 } else if condition.is_swapped { 0 } else { @size / 2 }
 }
 
@@ -65,7 +70,7 @@ pub fn Sample.keeps(self, visit: Visit) -> Bool {
   @is_held_by(visit) and visit.session.outcome() is not none
 }
 
-fn Sample.held_in(self, condition: Condition, visits: [Visit]) -> Int {
+spec fn Sample.held_in(self, condition: Condition, visits: [Visit]) -> Int {
   visits.count(visit => @is_held_by(visit) and visit.condition() == condition)
 }
 
@@ -79,7 +84,8 @@ pub fn Sample.free_places(self, visits: [Visit]) -> List<Condition> {
   if @is_closed { return [] }
   var free = List<Condition>()
   for condition in Condition.all {
-    free.grow_by(max(0, @places_in(condition) - @held_in(condition, visits)), condition)
+    held = visits.count(visit => @is_held_by(visit) and visit.condition() == condition)
+    free.grow_by(max(0, @places_in(condition) - held), condition)
   }
 
   free
@@ -89,6 +95,10 @@ pub fn Sample.free_places(self, visits: [Visit]) -> List<Condition> {
 pub fn Sample.exclude(edit self, visit: Visit, reason: Reason) -> Bool {
   claim result == (not old @is_closed and old @keeps(visit))
   claim if result { @exclusion_of(visit) == Text(reason) } else { identical(self, old self) }
+  claim every other: Visit {
+    if @is_held_by(other) { old @is_held_by(other) }
+  }
+
   claim every other: Visit {
     if other.id != visit.id { @exclusion_of(other) == old @exclusion_of(other) }
   }
@@ -118,4 +128,61 @@ pub fn Sample.close(edit self, visits: [Visit]) {
   claim identical(self, Sample { ..old self, is_closed: old @is_closed or have_all_ended })
 
   if not visits.any(visit => @has(visit) and visit.session.outcome() is none) { @is_closed = true }
+}
+
+spec fn Sample.fits(self, visits: [Visit]) -> Bool {
+  every condition: Condition { @held_in(condition, visits) <= @places_in(condition) }
+}
+
+// A session that starts in a free place never overfills its condition.
+pub proof fn starting_never_overfills(sample: Sample, visits: [Visit], new: Visit) {
+  require sample.fits(visits) and sample.free_places(visits).has(new.condition())
+  claim sample.fits(visits + [new])
+}
+
+// Nor does anything that leaves each place with its holder or frees it, as excluding does.
+pub proof fn freeing_never_overfills(before: Sample, after: Sample, visits: [Visit]) {
+  require before.fits(visits) and after.size == before.size
+  require after.swaps_pictures == before.swaps_pictures
+  require every visit in visits {
+    if after.is_held_by(visit) { before.is_held_by(visit) }
+  }
+
+  claim after.fits(visits)
+}
+
+// Nor does deleting a session, or whatever happens in one that's unfinished.
+pub proof fn sessions_never_overfill(
+  sample: Sample,
+  earlier: [Visit],
+  visit: Visit,
+  later: [Visit],
+  changed: Visit,
+) {
+  require sample.fits(earlier + [visit] + later)
+  require changed.sample == visit.sample and changed.condition() == visit.condition()
+  claim sample.fits(earlier + later)
+  claim if visit.session.outcome() is none { sample.fits(earlier + [changed] + later) }
+}
+
+// With all of its places held, every condition has exactly its share of the babies.
+pub proof fn full_sample_is_balanced(sample: Sample, visits: [Visit]) {
+  require sample.fits(visits) and visits.count(visit => sample.is_held_by(visit)) == sample.size
+  claim every condition: Condition {
+    sample.held_in(condition, visits) == sample.places_in(condition)
+  }
+
+  each_holder_has_one_condition(sample, visits)
+}
+
+proof fn each_holder_has_one_condition(sample: Sample, visits: [Visit]) {
+  claim visits.count(visit => sample.is_held_by(visit))
+    == sample.held_in(:familiar_first, visits)
+      + sample.held_in(:novel_first, visits)
+      + sample.held_in(:swapped_familiar_first, visits)
+      + sample.held_in(:swapped_novel_first, visits)
+
+  if visits.size > 0 {
+    each_holder_has_one_condition(sample, visits[..visits.size - 1])
+  }
 }

@@ -2,6 +2,7 @@
 import unicode { name_key }
 import ./report { Report }
 import ./roster { Roster }
+import ./sample { Sample }
 import ./statistics { Estimate, estimate }
 import ./study { Condition }
 
@@ -22,8 +23,14 @@ pub data SampleResult {
 pub fn result_of(roster: Roster) -> SampleResult? {
   claim (result is none) == not roster.sample.is_closed
 
-  if not roster.sample.is_closed { return none }
-  (sample, kept) = (roster.sample, roster.kept())
+  // It's worked out from the babies who aren't excluded, and no others.
+  spec kept = roster.members.filter(member => member.exclusion is none).map(member => member.report)
+  claim if result is some(found) { identical(found, result_for(roster.sample, kept)) }
+
+  if roster.sample.is_closed { result_for(roster.sample, roster.kept()) } else { none }
+}
+
+fn result_for(sample: Sample, kept: [Report]) -> SampleResult {
   SampleResult {
     by_condition: Condition.all.filter(it => sample.places_in(it) > 0).map(condition => Tally {
       label: condition.label(sample.study.pictures),

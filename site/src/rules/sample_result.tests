@@ -1,7 +1,6 @@
 import ./playing { completed_visit, habituating }
 import ./report { report_on }
 import ./roster { roster_of }
-import ./sample { Sample }
 import ./study { Study }
 
 // In floats, equal looking can come to a share that's just over 50%.
