@@ -1,0 +1,104 @@
+#!/usr/bin/env python3
+"""Presses buttons in several windows at the same moment, which a page test can't do."""
+import os
+import sys
+import time
+
+sys.dont_write_bytecode = True
+from real_browser import ENTER, launch, serve, wait_for
+
+
+def press_at_once(*presses):
+    buttons = [(window, window.find("button:enabled", words)) for window, words in presses]
+    moment = 1000 * time.time() + 500
+    for window, button in buttons:
+        window.run(f"window.pressed = new Promise(resume => setTimeout(resume, {moment} - Date.now()))"
+                   f".then((button => () => button.click())({button})), 0")
+    for window, _ in buttons:
+        window.run("pressed")
+    first, _ = buttons[0]
+    wait_for(lambda: first.run("navigator.locks.query().then(it => !it.held.length && !it.pending.length)"), "the turns")
+
+
+def texts(window, selector):
+    return window.run(f"[...document.querySelectorAll('{selector}')].map(it => it.textContent)")
+
+
+def open_sample_of_four(*windows):
+    for window in windows:
+        window.run(f"({ENTER})({window.find('input[aria-label=Babies]')}, '4')")
+    press_at_once(*[(window, "Open a sample") for window in windows])
+    for window in windows:
+        window.find(".fixed", "Sample 1 is open")
+
+
+def check_more_starts_than_places(browser, site):
+    """Three windows open one sample. Then six start a session, and four get a place and a code each."""
+    desk = browser.open(f"{site}?view=study")
+    open_sample_of_four(desk, *[browser.open(f"{site}?view=study", beside=desk) for _ in range(2)])
+    observers = [browser.open(site, beside=desk) for _ in range(6)]
+    for observer in observers:
+        observer.find(".kept")
+    press_at_once(*[(observer, "Start session") for observer in observers])
+    for observer in observers:
+        observer.find(".console, .full")
+    running = [observer for observer in observers if texts(observer, ".console")]
+    codes = sorted(code for observer in running for code in texts(observer, "h1"))
+    assert codes == ["P01", "P02", "P03", "P04"], f"the sessions that started were {codes}"
+
+    for observer in running:
+        observer.click("End session")
+        observer.click("End it")
+    desk.click("Sample 1")
+    desk.click("Close the sample")
+    desk.click("Close it")
+    desk.find(".about", "Closed")
+    conditions = set(zip(texts(desk, "tbody td:nth-child(5)"), texts(desk, "tbody td:nth-child(6)")))
+    assert len(conditions) == 4, f"the conditions were {conditions}"
+    desk.click("Sessions")
+    desk.find(".samples")
+    assert texts(desk, ".samples a") == ["Sample 1"]
+    browser.call("Target.disposeBrowserContext", browserContextId=desk.context)
+
+
+def check_start_against_close(browser, site, is_start_first):
+    """Either the session is in the sample, which stays open, or it's closed without that session."""
+    desk = browser.open(f"{site}?view=study")
+    open_sample_of_four(desk)
+    observer = browser.open(site, beside=desk)
+    observer.find(".kept")
+    desk.click("Sample 1")
+    desk.click("Close the sample")
+    presses = [(observer, "Start session"), (desk, "Close it")]
+    press_at_once(*(presses if is_start_first else reversed(presses)))
+    observer.click("End session")
+    observer.click("End it")
+    observer.find(".finding")
+    is_in_sample = bool(texts(observer, ".membership"))
+    [about] = texts(desk, ".about")
+    assert is_in_sample == ("Open" in about), f"in the sample: {is_in_sample}, which says {about}"
+    browser.call("Target.disposeBrowserContext", browserContextId=desk.context)
+
+
+def check_without_locks(browser, site):
+    """A sample can be run from a plain http address too, where a browser has no locks."""
+    desk = browser.open(f"{site}?view=study")
+    desk.find(".sample-form")
+    desk.run("delete Navigator.prototype.locks")
+    desk.click("Open a sample")
+    desk.find(".fixed")
+    for words in ["Run", "Start session", "End session", "End it"]:
+        desk.click(words)
+    desk.find(".membership", "Sample 1")
+
+
+def main():
+    with serve(os.environ["SITE"]) as site, launch() as browser:
+        check_more_starts_than_places(browser, site)
+        for is_start_first in [True, False]:
+            check_start_against_close(browser, site, is_start_first)
+        check_without_locks(browser, site)
+
+
+if __name__ == "__main__":
+    main()
