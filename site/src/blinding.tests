@@ -7,7 +7,7 @@ import ./rules/criteria { Criteria }
 import ./rules/playing
 import ./rules/practice { Practice }
 import ./rules/sample { Sample }
-import ./rules/study { Condition, Study }
+import ./rules/study { Condition, Pictures, Study }
 import ./rules/visit { Visit }
 import ./state/line { Line }
 
@@ -280,4 +280,26 @@ test "while a sample is open, its page and downloads are the same in each condit
     tab.click("Download babies")
     expect tab.downloads().map(file => file.text().lines().size) == [9, 3]
   })
+}
+
+// Naming the familiar picture's file first would give the swap away.
+test "the observer is told the same in each condition, during a trial or when files are missing" {
+  set_time_limit(5m)
+  (pictures, told) = each(
+    (Pictures {}, "Trial 1 · Habituation"),
+    (Pictures { familiar: :own("b.gif"), novel: :own("a.gif") }, "Waiting for a picture"),
+  )
+  study = Study { pictures }
+  seen = Condition.all.map(condition => {
+    visit = Visit.in_sample("id", "P01", Moment.epoch(), study, 1, condition)
+    tab = open_with(Sample(1, study, 4, true), [visit], "/", browser: condition.name)
+    tab.click("Continue P01")
+    _ = open_screen(tab, browser: condition.name)
+    tab.press("enter")
+    look(tab, 1s)
+    expect headline(tab) == told
+    tab.screen()
+  })
+
+  for other in seen { expect other == seen[0] }
 }

@@ -96,6 +96,11 @@ test "a question that's left waiting can't close past another tab's session, or 
 test "closing unseals the sessions and frees the study, and the next session is in no sample" {
   set_time_limit(5m)
   tab = open_page([visit_in(1, "P01", :swapped_novel_first, :completed)])
+  tab.click(role(:link, "P01"))
+  expect text_of(tab, ".finding") == "Habituated after 6 counted trials."
+  expect cells(tab, 5).ends_with("6.000 | 2.000 | 6.000 | 2.000")
+  expect tab.texts(css("tbody td:nth-child(3)")) == ["Sealed"; 10]
+  tab.click(role(:link, "Sample 1"))
   tab.click("Close the sample")
   tab.click("Cancel")
   expect tab.is_visible("Exclude P01")
