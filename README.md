@@ -22,7 +22,8 @@ with a real baby or a second display, so pilot it before you collect data.
    the picture is up. **F**, **C**, **D** or **M** excludes the trial for fussiness, the caregiver, a
    distraction or your own mistake. Between trials, **U** undoes an exclusion that you've just made,
    **B** takes a break, and **E** ends early.
-4. Finish, to learn which picture was which. **Sessions** keeps the results, to download as CSV.
+4. Finish, to learn which picture was which, unless the baby is in a sample. **Sessions** keeps the
+   results, to download as CSV.
 
 ## Running a whole sample
 
@@ -40,6 +41,9 @@ with a real baby or a second display, so pilot it before you collect data.
 **Until a sample is closed, its babies' conditions are only in this browser.** The page says "Sealed"
 and downloads leave those cells empty, so a download is no backup. If the browser's data is cleared
 before then, nobody can tell which picture was which.
+
+Don't go back to a version of the page from before samples. It would unseal their sessions, and name
+the wrong pictures for the babies who had them swapped.
 
 ## The rules that it keeps
 
@@ -74,7 +78,7 @@ lag isn't measured.**
 
 - It's proved that a visit gives out neither its list of pictures shown nor its report until it has
   ended, that an ended session never changes or cues a picture, and that starting a trial leaves the
-  same `Session` under either order. The observer's view is drawn from that `Session`.
+  same `Session` in every condition. The observer's view is drawn from that `Session`.
 - No view is handed a real visit that hasn't ended, and the compiler refuses one that fetches it,
   reads storage or asks what's showing. Only the baby's screen may listen on its line. Those limits
   are in package.stet, and wouldn't stop a file that they name from handing the order out.
@@ -90,8 +94,31 @@ An observer can still guess from the baby, so one made-up baby in four secretly 
 picture. The order isn't hidden from the browser's developer tools.
 
 **The trial table gives a reason for each exclusion.** It's proved that the report has a row for each
-trial, with its looking time, whether the familiar or the new picture was cued, and a reason exactly
-if it was excluded. The other columns, the table as it's drawn and the CSV are only tested.
+trial, with its looking time, a reason exactly if it was excluded, and, unless it's sealed, whether
+the familiar or the new picture was cued. The other columns, the table as it's drawn and the CSV are
+only tested.
+
+**No condition holds more babies than it has places.** It's proved that the conditions in use have
+equal numbers of places, that the free ones are exactly those that aren't held, and that starting in
+one, running or deleting a session and excluding a baby never overfill a condition. It's also proved
+that a full sample is then exactly balanced. Drawing a free place and saving it are only tested. So is
+the turn that tabs take, with six windows that start at the same moment. That needs https or
+localhost. At a plain http address, two tabs that act within a moment of each other could clash.
+
+**Until a sample is closed, nothing reveals its babies' conditions.** It's proved that a session's
+report is sealed exactly when it belongs to a sample that isn't known to be closed, and that a sealed
+report is identical in every condition. Results, Sessions, the sample's page and every download are
+made from those reports, and the compiler refuses a view that asks a visit for its condition. What's
+drawn is only tested: those pages have the same words, attributes and downloads in all four
+conditions, and the observer's view has the same words. It's proved that a sample closes exactly when
+none of its sessions is unfinished, and never opens again. Giving it the sessions is only tested.
+
+**An excluded baby always has a reason, and never counts in the result.** It's proved that a baby is
+excluded exactly when the session ended without being completed or a reason was typed, that no reason
+is blank, and that only a kept baby of an open sample can be excluded by hand. It's also proved that
+there's no result until the sample is closed, and that it's worked out from the kept babies alone. The
+figures themselves, the counts by reason, the chart and the CSV of babies are only tested. Student's t
+is tested against printed tables, and against the area under its curve at every size of sample.
 
 **The page's own faults never cost a baby a break.** It's proved that a trial that's lost to one
 neither calls a break nor stops the session for want of one. The exception is a trial that had been
@@ -99,9 +126,10 @@ marked fussy, where it's proved that the same break stays due. That such trials 
 later exclusions are counted is only tested, against a plain count.
 
 It's also proved that a trial excluded for fussiness is never followed by another without a break,
-that practice cues nothing for the baby's screen, and that a session is only deleted after a question
-has been answered yes, if Stet's experimental model of a page is right. It's proved that a suggested
-code differs from each code that it's told of, but gathering those and refusing a typed one are only
+that practice cues nothing for the baby's screen, and that a session is only deleted, or a sample
+closed, after a question has been answered yes, if Stet's experimental model of a page is right.
+Keeping the study fixed while a sample is open is only tested. It's proved that a suggested code
+differs from each code that it's told of, but gathering those and refusing a typed one are only
 tested. The proofs are about calls that return, and don't rule out a panic. The criteria's ranges are
 checked at run time, as they're typed and as they're read from storage. Refusing criteria that no
 baby could meet, the warning of a low target, other breaks, the chart, the rest of practice, saving
@@ -152,14 +180,26 @@ and the baby's screen are only tested. The beep's sound isn't tested.
 - No trial starts unless the baby's screen can open both pictures, and losing either one excludes the
   trial for good. Missing a file only when its turn came would give the order away. To go on, add
   the file again under its old name, in another tab.
+- Samples are numbered from 1, and can't be deleted. One that can't be read stays sealed. A session
+  that began before a sample opened isn't in it, and doesn't hold up its closing.
+- Every free place is equally likely, so a condition with more of them is drawn more often.
+- A sealed session hides the picture and role of every trial, even with swapping off.
+- While a sample is open, a file can only be added under the name of a picture that the study or a
+  saved session uses, and that doesn't change which pictures are chosen.
+- Reasons for excluding a baby are counted together if they differ only in capitals or outer spaces.
+- A sample's mean needs one baby, and its deviation and interval need two. A tie isn't "longer".
+- A sample's trial CSV has its excluded babies' trials too. The CSV of babies says who was kept, and
+  has the same `study`, `participant` and `started` to match them by. Its figures have four decimals.
+- The chart's cross stands for any excluded trial that would read "0.0", so for under 0.1 s of looking.
 
 ## The code
 
 site/src/rules has the rules and their claims, with no vars or views. site/src/state has the vars,
 and site/src/views draws them. To check it all, run `stet prove --thorough` and then
 `stet test --thorough --scripts`, which needs Chromium and Python 3.10. test/real_browser.py covers
-what needs a real clock or a real popup.
+what needs a real clock or a real popup, and test/tabs_at_once.py has windows that act together.
 
 The page uses Stet's look, data_table, dialog, toasts, shortcuts, uploads and icons. It leaves out
 tabs, since its screens are links that Back should follow, and tooltips, since every hint is written
-beside its control. Space has its own handlers, since shortcuts doesn't report a key's release.
+beside its control. A sample's counts are plain lists, with nothing for data_table to sort. Space has
+its own handlers, since shortcuts doesn't report a key's release.

@@ -4,13 +4,13 @@ stet 56 sha384:658c0ceddce032c2ec93ad0d6c2df790ca35b82e3f3ce2910de0543e517042ed5
 limits site
   may connect to self
 
-  // The observer's view can't ask which picture is showing.
+  // The observer's view can't ask which picture is showing, or for a baby's condition.
   only site/src/state/runner may use site/src/rules/visit.Visit.cue
   only site/src/state/screen_link may use site/src/state/runner.cue
   only site/src/rules/report may use site/src/rules/visit.Visit.unblind
   only site/src/rules/report, site/src/rules/sample may use site/src/rules/visit.Visit.condition
 
-  // No view can get hold of a visit that hasn't ended, from the archive or from storage.
+  // No view can get hold of a visit that's unfinished or sealed, from the archive or from storage.
   only site/src/state/runner may use site/src/state/archive.find
   only site/src/state/runner, site/src/state/samples may use site/src/state/archive.visits_in
   only site/src/state/archive, site/src/state/gallery, site/src/state/samples, site/src/state/screen_link, site/src/state/setup may use Storage

@@ -49,7 +49,7 @@ pub live unused_code = first_unused(@enrollments.map(it => it.code) + @deleted_c
 // This visit may not have ended, so package.stet lets only the runner ask for it.
 pub fn find(id: Str) -> Visit? { @entries.all.get(id)?.visit }
 
-// Nor may these, or they may be sealed, so only the runner and the samples can ask.
+// These aren't masked either, so only the runner and the samples can ask for them.
 pub fn visits_in(sample: Sample) -> List<Visit> { @visits.filter(visit => sample.has(visit)) }
 
 pub fn report(id: Str) -> Report? { report_on(try find(id), samples: samples.all) }
