@@ -196,8 +196,8 @@ and the baby's screen are only tested. The beep's sound isn't tested.
 
 site/src/rules has the rules and their claims, with no vars or views. site/src/state has the vars,
 and site/src/views draws them. To check it all, run `stet prove --thorough` and then
-`stet test --thorough --scripts`, which needs Chromium and Python 3.10. test/real_browser.py covers
-what needs a real clock or a real popup, and test/tabs_at_once.py has windows that act together.
+`stet test --thorough --scripts`, which needs Chromium and Python 3.10. The scripts in test/
+cover what needs a real clock, a real popup or windows that act at the same moment.
 
 The page uses Stet's look, data_table, dialog, toasts, shortcuts, uploads and icons. It leaves out
 tabs, since its screens are links that Back should follow, and tooltips, since every hint is written
