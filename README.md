@@ -8,6 +8,16 @@ for each exclusion. It has no server, and keeps everything in your browser.
 It's written in Stet, whose pages are experimental. It has only been tried in Chromium, and never
 with a real baby or a second display, so pilot it before you collect data.
 
+## An open question for the owner
+
+**What should happen to a baby whose place was taken after the exclusion?** For now, putting them back
+is refused, and the page says why. Allowing it would overfill their condition, or else push out
+another baby. It works again once a place in that condition is free.
+
+The answer never tells which condition a baby has, but it can tell whether babies share one, as a
+replacement in a full sample already does. So it's only given after a yes, and names no other baby.
+Hiding even that would mean refusing after almost any later session, and losing those visits.
+
 ## Using it
 
     stet run --watch    # serves it at http://127.0.0.1:8080, and needs Node 22.15 or later
@@ -33,10 +43,13 @@ with a real baby or a second display, so pilot it before you collect data.
    condition is which picture is familiar, and which one the test begins with. The four conditions
    have equal numbers of places, or the two do if you turned off the swapping of pictures.
 3. A baby whose session is completed is kept, habituated or not. Any other outcome excludes the baby.
-   On the sample's page, under **Sessions**, you can also exclude a kept baby for good, with a reason.
+   On the sample's page, under **Sessions**, you can also exclude a kept baby, with a reason.
    Either frees the place. So does deleting a session, which leaves only a count in its sample.
-4. Close the sample on its page, for good, once none of its sessions is unfinished. That unseals its
-   sessions and gives its result, and nobody can be excluded afterwards.
+4. **Put back**, beside a reason that you typed, takes that exclusion back. The baby then counts as if
+   never excluded, and nobody else changes. **It needs a free place in the baby's condition,** so do it
+   before the next session if you can, since that may take the place.
+5. Close the sample on its page, for good, once none of its sessions is unfinished. That unseals its
+   sessions and gives its result, and nobody can be excluded or put back afterwards.
 
 **Until a sample is closed, its babies' conditions are only in this browser.** The page says "Sealed"
 and downloads leave those cells empty, so a download is no backup. If the browser's data is cleared
@@ -187,6 +200,9 @@ and the baby's screen are only tested. The beep's sound isn't tested.
 - While a sample is open, a file can only be added under the name of a picture that the study or a
   saved session uses, and that doesn't change which pictures are chosen.
 - Reasons for excluding a baby are counted together if they differ only in capitals or outer spaces.
+- A yes to "Put back" is for the reason that the question gave. It's refused if another tab has put the
+  baby back meanwhile, or excluded them again for a different reason.
+- Sessions says "Completed, excluded" of a baby whom you excluded. The downloads' outcome is `completed`.
 - A sample's mean needs one baby, and its deviation and interval need two. A tie isn't "longer".
 - A sample's trial CSV has its excluded babies' trials too. The CSV of babies says who was kept, and
   has the same `study`, `participant` and `started` to match them by. Its figures have four decimals.
