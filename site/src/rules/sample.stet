@@ -12,6 +12,15 @@ pub type Reason = Text where not it.is_blank()
 
 pub fn read_reason(typed: Str) -> Reason? { Reason.of(Text(unicode.trim(typed))) }
 
+// Why a baby can't be put back. None of these names a condition, or another baby.
+pub table Refusal | why: Str {
+  deleted         | "Their session has been deleted."
+  closed          | "The sample has been closed."
+  not_excluded    | "They're no longer excluded."
+  other_reason    | "They're now excluded for a different reason."
+  place_taken     | "Another baby has taken their place, and one more would unbalance the sample."
+}
+
 pub type Sample {
   pub readonly number: Int,
   pub readonly study: Study,
@@ -61,6 +70,11 @@ pub fn Sample.exclusion_of(self, visit: Visit) -> Text? {
   Text(try @typed_reasons.get(visit.id))
 }
 
+// Whether the experimenter excluded this baby, and not the session's own outcome.
+pub fn Sample.is_excluded_by_hand(self, visit: Visit) -> Bool {
+  @has(visit) and visit.session.outcome() == :completed and @typed_reasons.has(visit.id)
+}
+
 // A session holds its place from when it starts, until its baby is excluded.
 pub fn Sample.is_held_by(self, visit: Visit) -> Bool {
   @has(visit) and @exclusion_of(visit) is none
@@ -91,7 +105,7 @@ pub fn Sample.free_places(self, visits: [Visit]) -> List<Condition> {
   free
 }
 
-// Excludes a kept baby for good. Says whether it could.
+// Excludes a kept baby. Says whether it could.
 pub fn Sample.exclude(edit self, visit: Visit, reason: Reason) -> Bool {
   claim result == (not old @is_closed and old @keeps(visit))
   claim if result { @exclusion_of(visit) == Text(reason) } else { identical(self, old self) }
@@ -106,6 +120,18 @@ pub fn Sample.exclude(edit self, visit: Visit, reason: Reason) -> Bool {
   if @is_closed or not @keeps(visit) { return false }
   @typed_reasons[visit.id] = reason
   true
+}
+
+// Takes back the exclusion that was typed with this reason, or else says why it can't.
+// The visits mustn't be masked, since the baby needs a free place in their own condition.
+pub fn Sample.put_back(edit self, id: Str, reason: Str, visits: [Visit]) -> Refusal? {
+  visit = visits.first_where(it => it.id == id) else return :deleted
+  if @is_closed { return :closed }
+  if not @is_excluded_by_hand(visit) { return :not_excluded }
+  if @exclusion_of(visit) != reason { return :other_reason }
+  if not @free_places(visits).has(visit.condition()) { return :place_taken }
+  _ = @typed_reasons.swap_remove(id)
+  none
 }
 
 // All that stays of a session that's being deleted is a count.

@@ -40,10 +40,41 @@ test "another sample's session takes no place, can't be excluded and doesn't hol
   expect sample.is_closed
 }
 
+test "a baby is put back unless their own condition is full, even of unfinished sessions" {
+  (first, second) = (each(Condition.all), each(Condition.all))
+  (size, outcome) = (each<SampleSize>(4, 8), each<Outcome?>(none, :completed, :ended_early))
+  visits = [visit_in(1, "P01", first, :completed), visit_in(1, "P02", second, outcome)]
+  var sample = sample_of(size)
+  expect sample.exclude(visits[0], "Born early")
+  excluded = copy sample
+  if size == 4 and first == second and outcome != :ended_early {
+    expect sample.put_back("P01", "Born early", visits) == :place_taken and sample == excluded
+  } else {
+    expect sample.put_back("P01", "Born early", visits) is none and sample == sample_of(size)
+  }
+}
+
+test "only a typed exclusion is taken back, and each refusal has its own cause" {
+  visits = [
+    visit_in(1, "P01", :novel_first, :completed),
+    visit_in(1, "P02", :familiar_first, :ended_early),
+  ]
+  var sample = sample_of(4)
+  expect sample.put_back("P01", "Ended early", visits) == :not_excluded
+  expect sample.exclude(visits[0], "Ended early")
+  expect visits.map(visit => sample.is_excluded_by_hand(visit)) == [true, false]
+  expect sample.put_back("P02", "Ended early", visits) == :not_excluded
+  expect sample.put_back("P01", "Born early", visits) == :other_reason
+  expect sample.put_back("P03", "Ended early", visits) == :deleted
+  sample.close(visits)
+  expect sample.put_back("P01", "Ended early", visits) == :closed
+}
+
 type Event =
   | start(draw: u8)
   | end(which: u8, Outcome)
   | exclude(which: u8)
+  | put_back(which: u8)
   | delete(which: u8)
   | close
 
@@ -58,9 +89,14 @@ test "whatever happens, the places match a plain list of babies" (
   events: List<Event>,
   swaps_pictures: Bool,
 ) {
+  // Random events seldom get as far as a typed exclusion, so they also go on from two of those.
+  two_excluded: List<Event> = [
+    :start(0), :start(0), :end(0, :completed), :end(1, :completed), :exclude(0), :exclude(1),
+  ]
+  opening: List<Event> = if each(true, false) { two_excluded } else { [] }
   var sample = sample_of(4, swaps_pictures: swaps_pictures)
   var babies = List<ModelBaby>(), deleted = 0, is_closed = false
-  for i, event in events {
+  for i, event in opening + events {
     visits = babies.map(baby => visit_in(1, baby.code, baby.condition, baby.outcome))
     held = babies.filter(baby => not baby.is_excluded).map(baby => baby.condition)
     free = sample.free_places(visits)
@@ -91,6 +127,13 @@ test "whatever happens, the places match a plain list of babies" (
         can = not is_closed and baby.outcome is not none and not baby.is_excluded
         expect sample.exclude(visits[which % visits.size], "Born early") == can
         if can { baby.is_excluded = true }
+      }
+      :put_back(which) => {
+        edit baby = babies[which % visits.size]
+        has_room = held.count(it => it == baby.condition) < (if swaps_pictures { 1 } else { 2 })
+        can = not is_closed and baby.outcome == :completed and baby.is_excluded and has_room
+        expect (sample.put_back(baby.code, "Born early", visits) is none) == can
+        if can { baby.is_excluded = false }
       }
       :delete(which) => {
         sample.forget(babies.remove(which % visits.size).code)
