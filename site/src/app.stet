@@ -24,8 +24,9 @@ with Line = BrowserLine {}
 // A session is never deleted without asking.
 claim before archive.remove(_) { dialog.confirm returned true }
 
-// Nor is a sample closed.
+// Nor is a sample closed, or a baby put back.
 claim before samples.close(_) { dialog.confirm returned true }
+claim before samples.put_back(_, _, _, _) { dialog.confirm returned true }
 
 view Page() {
   if router.query("screen") is some(line) {

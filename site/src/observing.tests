@@ -121,7 +121,7 @@ pub fn start_in_sample(tab: BrowserTab) {
 pub fn exclude_baby(tab: BrowserTab, code: Str, reason: Str) {
   tab.click("Exclude {code}")
   tab.type("Reason", reason)
-  tab.click("Exclude for good")
+  tab.click("Exclude them")
   expect becomes_true(5s, () => tab.count(css("dialog")) == 0)
 }
 

@@ -14,6 +14,7 @@ pub fn read_reason(typed: Str) -> Reason? { Reason.of(Text(unicode.trim(typed)))
 
 // Why a baby can't be put back. None of these names a condition, or another baby.
 pub table Refusal | why: Str {
+  unreadable | "The sample can no longer be read."
   deleted         | "Their session has been deleted."
   closed          | "The sample has been closed."
   not_excluded    | "They're no longer excluded."

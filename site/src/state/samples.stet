@@ -4,7 +4,7 @@ import json
 import storage
 import widgets/toasts
 import ../rules/roster { Roster, roster_of }
-import ../rules/sample { Reason, Sample, SampleSize }
+import ../rules/sample { Reason, Refusal, Sample, SampleSize }
 import ./archive
 import ./setup
 
@@ -47,6 +47,19 @@ fn try_to_exclude(id: Str, reason: Reason) -> Bool {
   if not sample.exclude(visit, reason) { return false }
   save(sample)
   true
+}
+
+pub fn put_back(number: Int, id: Str, code: Str, reason: Str) {
+  await in_turn(() => if try_to_put_back(number, id, reason) is some(refusal) {
+    toasts.show("{code} can't be put back. {refusal.why}", kind: :warning, duration: 15s)
+  })
+}
+
+fn try_to_put_back(number: Int, id: Str, reason: Str) -> Refusal? {
+  var sample = find(number) else return :unreadable
+  refusal = sample.put_back(id, reason, archive.visits_in(sample))
+  if refusal is none { save(sample) }
+  refusal
 }
 
 pub fn close(number: Int) {

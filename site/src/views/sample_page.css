@@ -1,3 +1,3 @@
 .about, .warning, .excluding h2 { overflow-wrap: anywhere; }
 .closing p { max-width: none; }
-.exclude { margin-inline-start: 0.75rem; }
+.exclude, .put-back { margin-inline-start: 0.75rem; }

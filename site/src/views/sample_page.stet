@@ -6,7 +6,7 @@ import locale
 import extra/data_table { DataTable, column }
 import widgets/dialog
 import ../rules/roster { Member, Roster }
-import ../rules/sample { read_reason }
+import ../rules/sample { Sample, read_reason }
 import ../rules/spreadsheet { babies_to_csv }
 import ../rules/wording { sealed, share_label }
 import ../state/archive
@@ -92,6 +92,7 @@ data Listing {
   started: Moment,
   status: Text,
   is_kept: Bool,
+  typed_reason: Text?,
   habituated: Int?,
   familiar: Text?,
   first_test: Text?,
@@ -110,7 +111,7 @@ const columns = [
   column("novelty", "Share for new"),
 ]
 
-fn listing(member: Member) -> Listing {
+fn listing(sample: Sample, member: Member) -> Listing {
   report = member.report
   Listing {
     id: report.visit.id,
@@ -118,6 +119,7 @@ fn listing(member: Member) -> Listing {
     started: report.visit.started,
     status: member.status(),
     is_kept: member.exclusion is none,
+    typed_reason: if sample.is_excluded_by_hand(report.visit) { member.exclusion } else { none },
     habituated: report.trials_to_habituate(),
     familiar: report.picture(:familiar)?.label(),
     first_test: report.condition.map(it => Text(it.first_test().label)),
@@ -128,8 +130,8 @@ fn listing(member: Member) -> Listing {
 view Babies(roster: Roster) {
   var excluding: Listing? = none
   live is_open = not roster.sample.is_closed
-  live table =
-    data_table.table(roster.members.map(listing), row => row.id, columns, default_sort: "started")
+  live rows = roster.members.map(member => listing(roster.sample, member))
+  live table = data_table.table(@rows, row => row.id, columns, default_sort: "started")
 
   <DataTable table={@table} label="Babies" empty="No session of this sample has ended.">
     view cell(row, field) {
@@ -146,6 +148,14 @@ view Babies(roster: Roster) {
             >
               "Exclude"
             </button>
+          } else if @is_open and row.typed_reason is some(reason) {
+            <button
+              class="link put-back"
+              aria-label="Put back {row.participant}"
+              on.click={ask_to_put_back(roster.sample.number, row, reason)}
+            >
+              "Put back"
+            </button>
           }
         }
         "habituated" if row.habituated is none => "Didn't"
@@ -155,7 +165,30 @@ view Babies(roster: Roster) {
       }
     }
   </DataTable>
+  if @rows.any(row => not row.is_kept and (not @is_open or row.typed_reason is none)) {
+    <p class="muted final">
+      if @is_open {
+        "An exclusion by the session's own outcome can't be taken back."
+      } else {
+        "The sample is closed, so its exclusions can't be taken back."
+      }
+    </p>
+  }
   if @excluding is some(row) { <Excluding row={row} on.close={@excluding = none}/> }
+}
+
+// Whether there's still a place is only told after a yes. Shown on every row, it would tell the
+// observer which babies share a condition.
+action ask_to_put_back(number: Int, row: Listing, reason: Text) {
+  skip if running
+
+  if await dialog.confirm(
+    "Put back {row.participant}?",
+    detail: "You excluded them as “{reason}”. They'll be kept again, and that reason will be gone.",
+    accept: "Put them back",
+  ) {
+    await samples.put_back(number, row.id, row.participant, reason)
+  }
 }
 
 view Excluding(row: Listing, on.close) {
@@ -174,8 +207,11 @@ view Excluding(row: Listing, on.close) {
 
   <dialog.AlertDialog aria-label="Exclude a baby" on.close={on.close()}>
     <form class="excluding" on.submit={await exclude()}>
-      <h2>"Exclude {row.participant} for good?"</h2>
-      <p>"This frees the baby's place, and leaves them out of the sample's result."</p>
+      <h2>"Exclude {row.participant}?"</h2>
+      <p>
+        "This frees the baby's place, and leaves them out of the sample's result. "
+        "You can put them back while the sample is open, unless another baby has taken the place."
+      </p>
       <label>
         "Reason"
         <input
@@ -189,7 +225,7 @@ view Excluding(row: Listing, on.close) {
       </label>
       <footer>
         <button type="button" on.click={on.close()}>"Cancel"</button>
-        <button class="danger">"Exclude for good"</button>
+        <button class="danger">"Exclude them"</button>
       </footer>
     </form>
   </dialog.AlertDialog>

@@ -26,7 +26,7 @@ test "an excluded baby needs a reason, and is replaced in the same condition" {
   tab = open_page(kept_babies(4))
   tab.click("Exclude P02")
   tab.type("Reason", " \u{a0}")
-  tab.click("Exclude for good")
+  tab.click("Exclude them")
   expect text_of(tab, "dialog [role=alert]") == "Enter a reason."
   tab.type("Reason", "Second thoughts")
   tab.click("Cancel")
@@ -88,7 +88,7 @@ test "a question that's left waiting can't close past another tab's session, or 
   other.click(role(:link, "Sample 1"))
   _ = close_sample(other)
   tab.type("Reason", "Born early")
-  tab.click("Exclude for good")
+  tab.click("Exclude them")
   expect becomes_true(2s, () => tab.is_visible("That baby can no longer be excluded."))
   expect cells(tab, 3) == "Kept | Excluded: Ended early"
 }
