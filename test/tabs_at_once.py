@@ -5,7 +5,7 @@ import sys
 import time
 
 sys.dont_write_bytecode = True
-from real_browser import ENTER, launch, serve, wait_for
+from real_browser import ENTER, launch, serve, start_with_popup, wait_for
 
 
 def press_at_once(*presses):
@@ -80,6 +80,45 @@ def check_start_against_close(browser, site, is_start_first):
     browser.call("Target.disposeBrowserContext", browserContextId=desk.context)
 
 
+def check_start_against_putting_back(browser, site, is_start_first):
+    """The last place goes to a new session or to the baby who had it, and never to both."""
+    desk = browser.open(f"{site}?view=study")
+    for label, text in [
+        ("Least looking", "0.1"), ("Longest trial", "0.5"), ("Window", "1"),
+        ("Most habituation trials", "2"), ("Test pairs", "1"),
+    ]:
+        field = desk.find(f'input[aria-label="{label}"]')
+        desk.run(f"({ENTER})({field}, '{text}')")
+    open_sample_of_four(desk)
+    desk.click("Run")
+    screen = start_with_popup(browser, desk)
+    desk.find("button:enabled", "Start trial 1")
+    desk.call("Input.dispatchKeyEvent", type="keyDown", key=" ")
+    for words in [*[f"Start trial {number}" for number in range(1, 5)], "Finish", "Sample 1"]:
+        desk.click(words)
+    screen.call("Page.close")
+
+    *others, observer = [browser.open(site, beside=desk) for _ in range(4)]
+    for other in others:
+        other.find(".kept")
+        other.click("Start session")
+        other.find(".console")
+    desk.click("Exclude")
+    desk.run(f"({ENTER})({desk.find('input[aria-label=Reason]')}, 'Born early')")
+    desk.click("Exclude them")
+    desk.click("Put back")
+    observer.find(".kept", "0 of 4")
+    presses = [(observer, "Start session"), (desk, "Put them back")]
+    press_at_once(*(presses if is_start_first else reversed(presses)))
+    observer.find(".console, .full")
+    if texts(observer, ".console"):
+        desk.find("body", "P01 can't be put back. Another baby has taken their place")
+        desk.find(".about", "0 of 4")
+    else:
+        desk.find(".about", "1 of 4")
+    browser.call("Target.disposeBrowserContext", browserContextId=desk.context)
+
+
 def check_without_locks(browser, site):
     """A sample can be run from a plain http address too, where a browser has no locks."""
     desk = browser.open(f"{site}?view=study")
@@ -97,6 +136,7 @@ def main():
         check_more_starts_than_places(browser, site)
         for is_start_first in [True, False]:
             check_start_against_close(browser, site, is_start_first)
+            check_start_against_putting_back(browser, site, is_start_first)
         check_without_locks(browser, site)
 
 

@@ -3,7 +3,7 @@ import test_tabs { BrowserTab, becomes_true, css, open_tab, role, wait }
 import ../observing { close_sample, end_session, exclude_baby, open_with, start_in_sample, text_of }
 import ../rules/playing { completed_visit, habituating, visit_in }
 import ../rules/sample { Sample }
-import ../rules/study { Study }
+import ../rules/study { Condition, Study }
 import ../rules/visit { Visit }
 
 with test_tabs
@@ -111,4 +111,105 @@ test "a session's own outcome can't be taken back, though a reason in the same w
   tab.click("Cancel")
   exclude_baby(tab, "P01", "Ended early")
   expect tab.is_visible("Put back P01") and not tab.is_visible("Put back P02")
+}
+
+// Says yes to the question that's waiting.
+fn expect_refusal(tab: BrowserTab, code: Str, why: Str) {
+  tab.click("Put them back")
+  expect becomes_true(5s, () => tab.is_visible("{code} can't be put back. {why}"))
+}
+
+test "a question that's left waiting says why, if another tab has changed things meanwhile" {
+  set_time_limit(5m)
+  tab = open_page(four_kept())
+  exclude_baby(tab, "P04", "Born early")
+  tab.click("Put back P04")
+  other = open_tab("/?sample=1")
+  match each("close", "delete", "put back", "exclude again") {
+    "close" => {
+      _ = close_sample(other)
+      expect_refusal(tab, "P04", "The sample has been closed.")
+      expect statuses(tab) == "Kept | Kept | Kept | Excluded: Born early"
+    }
+    "delete" => {
+      other.click(role(:link, "Sessions"))
+      other.click("Delete P04")
+      other.click("Delete it")
+      expect becomes_true(5s, () => not other.is_visible("Delete P04"))
+      expect_refusal(tab, "P04", "Their session has been deleted.")
+      expect text_of(tab, ".about").ends_with("3 of 4 babies kept · 1 deleted")
+    }
+    "put back" => {
+      put_back(other, "P04")
+      expect_refusal(tab, "P04", "They're no longer excluded.")
+      expect statuses(tab) == "Kept | Kept | Kept | Kept"
+    }
+    else => {
+      put_back(other, "P04")
+      exclude_baby(other, "P04", "Parent pointed")
+      expect_refusal(tab, "P04", "They're now excluded for a different reason.")
+      expect statuses(tab) == "Kept | Kept | Kept | Excluded: Parent pointed"
+    }
+  }
+}
+
+const place_taken = "Another baby has taken their place, and one more would unbalance the sample."
+
+test "a session that takes the place keeps the baby out, until it frees the place again" {
+  set_time_limit(5m)
+  tab = open_page(four_kept())
+  exclude_baby(tab, "P02", "Born early")
+  tab.click("Put back P02")
+  other = open_tab("/")
+  start_in_sample(other)
+  expect_refusal(tab, "P02", place_taken)
+  expect statuses(tab) == "Kept | Excluded: Born early | Kept | Kept"
+
+  end_session(other)
+  expect becomes_true(5s, () => statuses(tab).ends_with("Ended early"))
+  put_back(tab, "P02")
+  expect becomes_true(5s, () => text_of(other, ".membership").ends_with("Ended early"))
+  other.click(role(:link, "Run"))
+  expect becomes_true(5s, () => other.is_disabled("Start session"))
+}
+
+// As the version before "Put back" saved it. The study is left to its defaults.
+const two_excluded = `{"number":1,"study":{},"size":4,"swaps_pictures":true,"is_closed":false,"deleted_count":0,"typed_reasons":{"P01":"Born early","P02":"Parent pointed"}}`
+
+// P03 has replaced P01, and the other three places are free.
+test "an older exclusion is taken back if its own condition has room, and no condition is told" {
+  set_time_limit(5m)
+  seen = List.filled_by(4, i => {
+    (taken, free) = (Condition.all[i], Condition.all[(i + 1) % 4])
+    visits = [("P01", taken), ("P02", free), ("P03", taken)].map(
+      ((code, condition)) => visit_in(1, code, condition, :completed)
+    )
+    tab = open_with(Sample(1, Study {}, 4, true), visits, "/?sample=1", browser: taken.name)
+    tab.store_file("samples/1", two_excluded.bytes)
+    tab.reload()
+    put_back(tab, "P02")
+    saved = tab.stored_file("samples/1")?.text()
+    tab.click("Put back P01")
+    expect_refusal(tab, "P01", place_taken)
+    expect statuses(tab) == "Excluded: Born early | Kept | Kept"
+    expect saved is not none and tab.stored_file("samples/1")?.text() == saved
+    tab.screen()
+  })
+
+  for other in seen { expect other == seen[0] }
+}
+
+test "until a yes, nothing shows whether a later baby shares an excluded one's condition" {
+  set_time_limit(5m)
+  seen = [Condition.novel_first, Condition.familiar_first].map(later => {
+    visits = [visit_in(1, "P01", :novel_first, :completed), visit_in(1, "P02", later, :completed)]
+    var sample = Sample(1, Study {}, 4, true)
+    expect sample.exclude(visits[0], "Born early")
+    tab = open_with(sample, visits, "/?sample=1", browser: later.name)
+    page = tab.screen()
+    tab.click("Put back P01")
+    [page, tab.screen()]
+  })
+
+  expect seen[0] == seen[1]
 }
