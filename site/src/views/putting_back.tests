@@ -35,6 +35,15 @@ fn progress(tab: BrowserTab) -> Text {
   shown
 }
 
+// What Sessions says of each baby, in the order of their codes.
+fn outcomes(tab: BrowserTab) -> Text {
+  tab.click(role(:link, "Sessions"))
+  tab.click(css("th button", text: "Participant"))
+  shown = text_of(tab, "tbody td:nth-child(4)")
+  tab.click(role(:link, "Sample 1"))
+  shown
+}
+
 fn download_both(tab: BrowserTab) -> List<Text> {
   tab.click("Download trials")
   tab.click("Download babies")
@@ -53,7 +62,10 @@ test "a baby who is put back counts as if never excluded" {
   tab = open_page(four_kept())
   (files, session) = (download_both(tab), tab.stored_file("visits/P02")?.text())
   exclude_baby(tab, "P02", "Born early")
-  expect progress(tab) == "3 of 4 babies kept" and download_both(tab) != files
+  expect progress(tab) == "3 of 4 babies kept"
+  expect outcomes(tab) == "Completed | Completed, excluded | Completed | Completed"
+  [trials, babies] = download_both(tab) else panic("there are two files")
+  expect trials == files[0] and babies.contains(",completed,false,Born early,")
 
   tab.click("Put back P02")
   expect tab.has_text(css("dialog"), "P02") and tab.has_text(css("dialog"), "Born early")
@@ -65,6 +77,7 @@ test "a baby who is put back counts as if never excluded" {
   for _ in 0..2 {
     expect progress(tab) == "4 of 4 babies kept" and download_both(tab) == files
     expect statuses(tab) == "Kept | Kept | Kept | Kept" and tab.count(css(".put-back")) == 0
+    expect outcomes(tab) == "Completed | Completed | Completed | Completed"
     tab.reload()
   }
 
@@ -86,6 +99,7 @@ test "putting back one baby leaves another excluded, and closing makes that fina
   expect reasons(tab) == "Parent pointed 1" and figures(tab) == "55.0% | 5.0 | 42.6% to 67.4%"
   expect not tab.is_visible("Put back P01")
   expect text_of(tab, ".final") == "The sample is closed, so its exclusions can't be taken back."
+  expect outcomes(tab) == "Completed, excluded | Completed | Completed | Completed"
 }
 
 test "a baby who is excluded again has only the new reason" {
@@ -104,7 +118,7 @@ test "a baby who is excluded again has only the new reason" {
 test "a session's own outcome can't be taken back, though a reason in the same words can" {
   set_time_limit(120s)
   tab = open_page([four_kept()[0], visit_in(1, "P02", :novel_first, :ended_early)])
-  expect tab.count(css(".put-back")) == 0
+  expect tab.count(css(".put-back")) == 0 and outcomes(tab) == "Completed | Ended early"
   expect text_of(tab, ".final") == "An exclusion by the session's own outcome can't be taken back."
   tab.click("Exclude P01")
   expect text_of(tab, "dialog h2") == "Exclude P01?" and not tab.has_text(css("dialog"), "for good")

@@ -36,12 +36,14 @@ const columns = [
 
 fn listing(report: Report) -> Listing {
   visit = report.visit
+  outcome = visit.session.outcome()?.label else ""
+  is_excluded_by_hand = samples.find(visit.sample)?.is_excluded_by_hand(visit) == true
   Listing {
     id: visit.id,
     participant: visit.participant,
     study: visit.study_name,
     started: visit.started,
-    outcome: visit.session.outcome()?.label else "",
+    outcome: if is_excluded_by_hand { "{outcome}, excluded" } else { outcome },
     habituated: report.trials_to_habituate(),
     novelty: report.novelty_preference(),
     is_sealed: report.is_sealed(),
