@@ -84,7 +84,10 @@ view RealSession() {
       }
     </div>
     <p class="criteria">
-      "{criteria_summary(setup.study.criteria)} " <a href="?view=study">"Change the criteria"</a>
+      "{criteria_summary(setup.study.criteria)} "
+      <a href="?view=study">
+        if setup.is_fixed { "See the criteria" } else { "Change the criteria" }
+      </a>
     </p>
     <p class="muted">
       "You'll need a second display that faces the baby. Everything stays in this browser."

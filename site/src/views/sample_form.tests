@@ -1,5 +1,5 @@
 import test_tabs { becomes_true, css, open_tab, role }
-import ../observing { add_picture, one_pixel, open_sample, text_of }
+import ../observing { add_picture, close_sample, one_pixel, open_sample, text_of }
 
 with test_tabs
 
@@ -38,6 +38,23 @@ test "an open sample fixes the study, even in a tab that was in the middle of an
   other.store(:unsent, "study", `{"criteria": {"percent": 65}}`)
   other.click(role(:link, "Run"))
   expect other.has_text(css(".criteria"), "falls to 50%")
+}
+
+test "Run and Study only speak of changing the study while no sample is open" {
+  set_time_limit(120s)
+  saved_as_made = "Changes are saved as you make them, and apply from the next session."
+  tab = open_tab("/")
+  open_sample(tab, 4)
+  tab.click(role(:link, "Run"))
+  expect text_of(tab, ".criteria a") == "See the criteria"
+  tab.click("See the criteria")
+  expect not tab.is_visible(saved_as_made)
+
+  tab.click(role(:link, "Sample 1"))
+  _ = close_sample(tab)
+  tab.click(role(:link, "Run"))
+  tab.click("Change the criteria")
+  expect tab.is_visible(saved_as_made)
 }
 
 test "while a sample is open, a lost picture can be added again, and no other can be added" {

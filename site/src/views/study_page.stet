@@ -12,7 +12,10 @@ import ./sample_form { SampleForm }
 pub view StudyPage() {
   <header>
     <hgroup>
-      <h1>"Study"</h1><p>"Changes are saved as you make them, and apply from the next session."</p>
+      <h1>"Study"</h1>
+      if not setup.is_fixed {
+        <p>"Changes are saved as you make them, and apply from the next session."</p>
+      }
     </hgroup>
     <label>
       "Study name"
