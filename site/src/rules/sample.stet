@@ -3,7 +3,7 @@
 import json { Json }
 import unicode
 import ./study { Condition, Study }
-import ./visit { Visit }
+import ./visit { Visit, are_alike }
 
 pub type SampleSize = Int where 4 <= it <= 96 and it % 4 == 0
 
@@ -14,7 +14,7 @@ pub fn read_reason(typed: Str) -> Reason? { Reason.of(Text(unicode.trim(typed)))
 
 // Why a baby can't be put back. None of these names a condition, or another baby.
 pub table Refusal | why: Str {
-  unreadable | "The sample can no longer be read."
+  unreadable      | "The sample can no longer be read."
   deleted         | "Their session has been deleted."
   closed          | "The sample has been closed."
   not_excluded    | "They're no longer excluded."
@@ -38,6 +38,10 @@ pub type Sample {
       and @size == old @size
       and @swaps_pictures == old @swaps_pictures
       and (if old @is_closed { @is_closed })
+  }
+  // Once it's closed, only deleting a session changes it, so nobody is excluded or put back.
+  claim every method {
+    if old @is_closed and @deleted_count == old @deleted_count { identical(self, old self) }
   }
 
 pub Sample is Json
@@ -126,6 +130,22 @@ pub fn Sample.exclude(edit self, visit: Visit, reason: Reason) -> Bool {
 // Takes back the exclusion that was typed with this reason, or else says why it can't.
 // The visits mustn't be masked, since the baby needs a free place in their own condition.
 pub fn Sample.put_back(edit self, id: Str, reason: Str, visits: [Visit]) -> Refusal? {
+  claim (result is none)
+    == (visits.first_where(it => it.id == id) is some(baby)
+      and not old @is_closed
+      and baby.sample == @number
+      and baby.session.outcome() == :completed
+      and old @exclusion_of(baby) == reason
+      and old @held_in(baby.condition(), visits) < @places_in(baby.condition()))
+
+  claim if result is none { not @typed_reasons.has(id) } else { identical(self, old self) }
+  claim every other: Visit {
+    if other.id != id { @exclusion_of(other) == old @exclusion_of(other) }
+  }
+
+  // It never overfills a condition.
+  claim if have_own_ids(visits) and old @fits(visits) { @fits(visits) }
+
   visit = visits.first_where(it => it.id == id) else return :deleted
   if @is_closed { return :closed }
   if not @is_excluded_by_hand(visit) { return :not_excluded }
@@ -159,6 +179,12 @@ pub fn Sample.close(edit self, visits: [Visit]) {
 
 spec fn Sample.fits(self, visits: [Visit]) -> Bool {
   every condition: Condition { @held_in(condition, visits) <= @places_in(condition) }
+}
+
+spec fn have_own_ids(visits: [Visit]) -> Bool {
+  every i, one in visits {
+    every j, other in visits { i == j or one.id != other.id }
+  }
 }
 
 // A session that starts in a free place never overfills its condition.
@@ -212,4 +238,53 @@ proof fn each_holder_has_one_condition(sample: Sample, visits: [Visit]) {
   if visits.size > 0 {
     each_holder_has_one_condition(sample, visits[..visits.size - 1])
   }
+}
+
+// An exclusion can be taken straight back, and the sample is then just as it was before it.
+// Nothing calls this, and it's here to be proved.
+pub fn putting_back_undoes_excluding(
+  before: Sample,
+  visits: [Visit],
+  at: Size,
+  reason: Reason,
+) -> Bool {
+  proved require at < visits.size and have_own_ids(visits) and before.fits(visits)
+  claim result
+
+  visit = visits[at]
+  var sample = copy before
+  if not sample.exclude(visit, reason) { return true }
+  proof count_differs_at(
+    visits,
+    at,
+    it => before.is_held_by(it) and it.condition() == visit.condition(),
+    it => sample.is_held_by(it) and it.condition() == visit.condition(),
+  )
+  prove sample.held_in(visit.condition(), visits) < sample.places_in(visit.condition())
+  prove identical(visits.first_where(it => it.id == visit.id), some(visit))
+  sample.put_back(visit.id, reason, visits) is none and sample == before
+}
+
+// The answer can depend on which babies share a condition, but never on which condition that is.
+// Nothing calls this either.
+pub fn answer_tells_no_condition(
+  sample: Sample,
+  id: Str,
+  reason: Str,
+  visits: [Visit],
+  others: [Visit],
+) -> Bool {
+  proved require visits.size == others.size and every i, visit in visits {
+    are_alike(visit, others[i])
+      and (sample.places_in(visit.condition()) > 0) == (sample.places_in(others[i].condition()) > 0)
+      and every j, another in visits {
+        (visit.condition() == another.condition())
+          == (others[i].condition() == others[j].condition())
+      }
+  }
+
+  claim result
+
+  var one = copy sample, other = copy sample
+  one.put_back(id, reason, visits) == other.put_back(id, reason, others) and one == other
 }
