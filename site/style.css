@@ -31,6 +31,9 @@ h2 { font-size: 1.25rem; }
 kbd { border-radius: 4px; }
 h1, h2 { font-family: var(--font-heading); }
 
+/* A question can quote what was typed, which may be one long word. */
+dialog :is(h2, p) { overflow-wrap: anywhere; }
+
 /* A touch screen has no keys to hint at. */
 @media (hover: none) {
   kbd.shortcut { display: none; }

@@ -227,3 +227,12 @@ test "until a yes, nothing shows whether a later baby shares an excluded one's c
 
   expect seen[0] == seen[1]
 }
+
+test "a reason that's one long word fits its question on a phone" {
+  set_time_limit(120s)
+  tab = open_page(four_kept())
+  exclude_baby(tab, "P01", "x".repeat(150))
+  tab.resize(390, 800)
+  tab.click("Put back P01")
+  expect not tab.overflows_horizontally(css("dialog"))
+}

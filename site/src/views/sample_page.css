@@ -1,3 +1,3 @@
-.about, .warning, .excluding h2 { overflow-wrap: anywhere; }
+.about, .warning { overflow-wrap: anywhere; }
 .closing p { max-width: none; }
 .exclude, .put-back { margin-inline-start: 0.75rem; }
