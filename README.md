@@ -113,10 +113,11 @@ only tested.
 
 **No condition holds more babies than it has places.** It's proved that the conditions in use have
 equal numbers of places, that the free ones are exactly those that aren't held, and that starting in
-one, running or deleting a session and excluding a baby never overfill a condition. It's also proved
-that a full sample is then exactly balanced. Drawing a free place and saving it are only tested. So is
-the turn that tabs take, with six windows that start at the same moment. That needs https or
-localhost. At a plain http address, two tabs that act within a moment of each other could clash.
+one, running or deleting a session, and excluding or putting back a baby never overfill a condition.
+It's also proved that a full sample is then exactly balanced. Drawing a free place and saving it are
+only tested. So is the turn that tabs take, with six windows that start at the same moment, and one
+that starts as another puts a baby back. That needs https or localhost. At a plain http address, two
+tabs that act within a moment of each other could clash.
 
 **Until a sample is closed, nothing reveals its babies' conditions.** It's proved that a session's
 report is sealed exactly when it belongs to a sample that isn't known to be closed, and that a sealed
@@ -125,6 +126,8 @@ made from those reports, and the compiler refuses a view that asks a visit for i
 drawn is only tested: those pages have the same words, attributes and downloads in all four
 conditions, and the observer's view has the same words. It's proved that a sample closes exactly when
 none of its sessions is unfinished, and never opens again. Giving it the sessions is only tested.
+It's proved that the answer to "Put back" is the same however the conditions in use are traded for
+each other. **It can still tell whether babies share a condition,** as the open question above says.
 
 **An excluded baby always has a reason, and never counts in the result.** It's proved that a baby is
 excluded exactly when the session ended without being completed or a reason was typed, that no reason
@@ -133,14 +136,21 @@ there's no result until the sample is closed, and that it's worked out from the 
 figures themselves, the counts by reason, the chart and the CSV of babies are only tested. Student's t
 is tested against printed tables, and against the area under its curve at every size of sample.
 
+**A baby who is put back counts as if never excluded, and nobody else changes.** It's proved that a
+baby is put back exactly when the sample is open, they were excluded by hand for the reason that's
+given, and their condition has a free place. It's also proved that excluding a baby and putting them
+straight back leaves the sample as it was, that no other baby's exclusion changes, that a refusal
+changes nothing, and that only deleting a session changes a closed sample. Giving the rule the
+sessions, saving its answer, which cause a refusal names, and the pages and downloads are only tested.
+
 **The page's own faults never cost a baby a break.** It's proved that a trial that's lost to one
 neither calls a break nor stops the session for want of one. The exception is a trial that had been
 marked fussy, where it's proved that the same break stays due. That such trials are left out when
 later exclusions are counted is only tested, against a plain count.
 
 It's also proved that a trial excluded for fussiness is never followed by another without a break,
-that practice cues nothing for the baby's screen, and that a session is only deleted, or a sample
-closed, after a question has been answered yes, if Stet's experimental model of a page is right.
+that practice cues nothing for the baby's screen, and that a session is only deleted, a baby put
+back or a sample closed after a yes to a question, if Stet's experimental model of a page is right.
 Keeping the study fixed while a sample is open is only tested. It's proved that a suggested code
 differs from each code that it's told of, but gathering those and refusing a typed one are only
 tested. The proofs are about calls that return, and don't rule out a panic. The criteria's ranges are
