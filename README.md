@@ -60,103 +60,134 @@ the wrong pictures for the babies who had them swapped.
 
 ## The rules that it keeps
 
-**The baseline and the trials compared with it never overlap.** It's proved that in every session,
-under any criteria, each baseline trial comes before each compared one. It's also proved that the
-baseline is the first or the longest run that the study asks for, that the last counted trials are
-compared with it exactly when their window or block is full, and that a baby has habituated exactly
-when their mean is at most the study's percentage of the baseline's.
+Each rule says which part of it is proved for every input, and which is only tested. Three gaps are
+shared by all of them.
 
-**Excluded trials never count toward the switch.** It's proved that neither window holds one, that
-the decision and the trial limit come out as if they had never been run, and that a trial is a test
-exactly when the trials before it call for the switch. It's also proved that a trial is excluded if
-it's cut short, has too little looking or is marked by the observer, and that only the last trial's
-exclusion can ever change. Passing on the observer's keys is only tested. So is noticing that the
-baby's screen has been closed or hidden, has fallen silent or lacks a picture's file.
+- The proofs are about the rules, and not the page around them. Giving the rules the keys, the clock,
+  the criteria and the saved sessions is only tested. So are saving, what's drawn, and the downloads.
+- **So no proof stops one tab from saving over another's work.** A sleeping tab can put its old copy of
+  a session in place of the finished one, even in a closed sample (REVIEWS.md, bug 1). If you continue
+  a session in another tab, close the first.
+- The proofs don't rule out a step that crashes or never finishes.
 
-**Brief glances away never count as looking.** It's proved that a trial's record gains nothing for
-time away and gains all time spent looking, and that the timer ends a trial once a look away is long
-enough and no sooner, and never runs past the time limit. Feeding it the clock, the key and the
-criteria is only tested. So are the small sums that these claims share with the code, such as a look's
-length, the time away and seconds to milliseconds. A look is timed by when its key moved, even if the
-page is busy, though a key that moves just as a stall begins can be up to 40 ms out.
+**The baseline and the trials compared with it never overlap.**
 
-**No time before the picture is up ever counts.** It's proved that a real trial waits to be told that
-its picture is up, that its clocks then start from nothing, and that a trial that ends while it waits
-is excluded for good, with no looking and no length. It's also proved that the wait ends at 3 s, and
-that practice doesn't wait. Noticing that the picture is up, and telling the trial when, are only
-tested. The picture is taken to be up once the browser has drawn a frame with it. **The display's own
-lag isn't measured.**
+- Proved: under any criteria, each baseline trial comes before each compared one. The baseline is the
+  first or the longest run, as the study asks. The last counted trials are compared with it exactly
+  when their window or block is full. A baby has habituated exactly when the mean of those trials is
+  at most the study's percentage of the baseline's mean.
 
-**The observer's view never reveals which test picture is showing.** Three things check this.
+**Excluded trials never count toward the switch.**
 
-- It's proved that a visit gives out neither its list of pictures shown nor its report until it has
-  ended, that an ended session never changes or cues a picture, and that starting a trial leaves the
-  same `Session` in every condition. The observer's view is drawn from that `Session`.
-- No view is handed a real visit that hasn't ended, and the compiler refuses one that fetches it,
-  reads storage or asks what's showing. Only the baby's screen may listen on its line. Those limits
-  are in package.stet, and wouldn't stop a file that they name from handing the order out.
-- What's drawn is only tested. Under both orders, the page has the same words, attributes and layout
-  before, during and after test trials, and with an exclusion, a break, a reload or a made-up baby.
-  It has the same words while a trial waits for its picture. It's also tested that a second copy of
-  the baby's screen shows no picture.
+- Proved: neither window holds one, and the switch and the trial limit come out as if they had never
+  been run. A trial is a test exactly when the trials before it call for the switch. A trial is
+  excluded if it's cut short, has too little looking or is marked by the observer. Only the last
+  trial's exclusion can ever change.
+- Only tested: noticing that the baby's screen is closed, hidden or silent, or lacks a picture's file.
 
-The wait for a picture doesn't give it away, since the baby's screen decodes both pictures for every
-trial. That's only tested, with a drawing and a 24-megapixel photo.
+**Brief glances away never count as looking.**
+
+- Proved: a trial's looking time gains all the time spent looking, and none of the time away. The timer
+  calls for a trial's end once a look away is long enough and no sooner, and stops at the time limit.
+- Only tested: that the trial then ends just when the timer says. So are the small sums that the proofs
+  take on trust, such as a look's length, the time away and seconds to milliseconds.
+
+A look is timed by when its key moved, even if the page is busy. A key that moves just as the page
+stalls can be up to 40 ms out.
+
+**No time before the picture is up ever counts.**
+
+- Proved: a real trial waits to be told that its picture is up, and its clocks then start from zero.
+  The wait ends at 3 s. A trial that ends while it waits is excluded for good, with no looking and no
+  length. Practice doesn't wait.
+- Only tested: noticing when the picture is up, which is taken to be once the browser has drawn a frame
+  with it. **The display's own lag isn't measured.**
+
+**The observer's view never reveals which test picture is showing.**
+
+- Proved: a session gives out neither its report nor the list of pictures shown until it has ended.
+  After that, the rules never change it or ask for another picture.
+- Checked by the compiler: the observer's view can't fetch an unfinished session's order, read
+  storage, ask what's showing or listen in on the baby's screen. The few files that package.stet lets
+  do those things are trusted not to pass the order on.
+- Only tested: that the view is the same under both orders. It has the same words, attributes and
+  layout before, during and after test trials, and with an exclusion, a break, a reload or a made-up
+  baby. It has the same words while a trial waits for its picture. A second copy of the baby's screen
+  shows no picture.
+- Only tested: that the wait is as long for either picture, with a drawing and a 24-megapixel photo.
+  A very large animation does take longer (REVIEWS.md).
 
 An observer can still guess from the baby, so one made-up baby in four secretly prefers the familiar
 picture. The order isn't hidden from the browser's developer tools.
 
-**The trial table gives a reason for each exclusion.** It's proved that the report has a row for each
-trial, with its looking time, a reason exactly if it was excluded, and, unless it's sealed, whether
-the familiar or the new picture was cued. The other columns, the table as it's drawn and the CSV are
-only tested.
+**The trial table gives a reason for each exclusion.**
 
-**No condition holds more babies than it has places.** It's proved that the conditions in use have
-equal numbers of places, that the free ones are exactly those that aren't held, and that starting in
-one, running or deleting a session, and excluding or putting back a baby never overfill a condition.
-It's also proved that a full sample is then exactly balanced. Drawing a free place and saving it are
-only tested. So is the turn that tabs take, with six windows that start at the same moment, and one
-that starts as another puts a baby back. That needs https or localhost. At a plain http address, two
-tabs that act within a moment of each other could clash.
+- Proved: each trial has a row, with its looking time, and a reason exactly if it was excluded. Unless
+  it's sealed, the row says whether the baby's screen was told to show the familiar or the new picture.
+- Only tested: the other columns, including the picture's name.
 
-**Until a sample is closed, nothing reveals its babies' conditions.** It's proved that a session's
-report is sealed exactly when it belongs to a sample that isn't known to be closed, and that a sealed
-report is identical in every condition. Results, Sessions, the sample's page and every download are
-made from those reports, and the compiler refuses a view that asks a visit for its condition. What's
-drawn is only tested: those pages have the same words, attributes and downloads in all four
-conditions, and the observer's view has the same words. It's proved that a sample closes exactly when
-none of its sessions is unfinished, and never opens again. Giving it the sessions is only tested.
-It's proved that the answer to "Put back" is the same however the conditions in use are traded for
-each other. **It can still tell whether babies share a condition,** as the open question above says.
+**No condition holds more babies than it has places.**
 
-**An excluded baby always has a reason, and never counts in the result.** It's proved that a baby is
-excluded exactly when the session ended without being completed or a reason was typed, that no reason
-is blank, and that only a kept baby of an open sample can be excluded by hand. It's also proved that
-there's no result until the sample is closed, and that it's worked out from the kept babies alone. The
-figures themselves, the counts by reason, the chart and the CSV of babies are only tested. Student's t
-is tested against printed tables, and against the area under its curve at every size of sample.
+- Proved: the conditions in use have equal numbers of places, and a place is free exactly when no baby
+  holds it. Starting in a free place never overfills a condition. Nor does running or deleting a
+  session, or excluding or putting back a baby. So a full sample is exactly balanced.
+- Only tested: drawing a free place, and tabs taking turns, with six windows that start at once, and
+  one that starts as another puts a baby back. Taking turns needs https or localhost. At a plain http
+  address, tabs that act at the same moment can overfill a sample.
 
-**A baby who is put back counts as if never excluded, and nobody else changes.** It's proved that a
-baby is put back exactly when the sample is open, they were excluded by hand for the reason that's
-given, and their condition has a free place. It's also proved that excluding a baby and putting them
-straight back leaves the sample as it was, that no other baby's exclusion changes, that a refusal
-changes nothing, and that only deleting a session changes a closed sample. Giving the rule the
-sessions, saving its answer, which cause a refusal names, and the pages and downloads are only tested.
+**Until a sample is closed, nothing reveals its babies' conditions.**
 
-**The page's own faults never cost a baby a break.** It's proved that a trial that's lost to one
-neither calls a break nor stops the session for want of one. The exception is a trial that had been
-marked fussy, where it's proved that the same break stays due. That such trials are left out when
-later exclusions are counted is only tested, against a plain count.
+- Proved: a session's report is sealed exactly when its sample isn't known to be closed. A sealed
+  report states no condition, and doesn't say which trials were familiar or new. A sample can be closed
+  exactly when none of its sessions is unfinished, and never opens again.
+- Checked by the compiler: no view can ask a session for its condition.
+- Only tested: that nothing else gives a condition away. Results, Sessions and the sample's page have
+  the same words, attributes and downloads in all four conditions, and the observer's view has the
+  same words.
 
-It's also proved that a trial excluded for fussiness is never followed by another without a break,
-that practice cues nothing for the baby's screen, and that a session is only deleted, a baby put
-back or a sample closed after a yes to a question, if Stet's experimental model of a page is right.
-Keeping the study fixed while a sample is open is only tested. It's proved that a suggested code
-differs from each code that it's told of, but gathering those and refusing a typed one are only
-tested. The proofs are about calls that return, and don't rule out a panic. The criteria's ranges are
-checked at run time, as they're typed and as they're read from storage. Refusing criteria that no
-baby could meet, the warning of a low target, other breaks, the chart, the rest of practice, saving
-and the baby's screen are only tested. The beep's sound isn't tested.
+It's also proved that a sealed report, the start of a trial and the answer to "Put back" don't depend
+on which condition a baby has. But those proofs take on trust the step that wipes a condition from a
+session, which is only tested. **"Put back" can still tell whether two babies share a condition,** as
+the open question above says.
+
+**An excluded baby always has a reason, and never counts in the result.**
+
+- Proved: a baby is excluded exactly when the session ended without being completed, or you typed a
+  reason. No reason is blank. You can only exclude a kept baby of an open sample. There's no result
+  until the sample is closed, and it's worked out from the kept babies alone.
+- Only tested: that a session is only called completed once all its test trials are done. So are the
+  result's figures and the counts by reason. Student's t is tested against printed tables, and against
+  the area under its curve at every size of sample.
+
+**A baby who is put back counts as if never excluded, and nobody else changes.**
+
+- Proved: a baby is put back exactly when the sample is open, you excluded them for the reason that
+  the question gave, and their condition has a free place. Excluding a baby and putting them straight
+  back leaves the sample as it was. No other baby's exclusion changes, and a refusal changes nothing.
+  Nobody is excluded or put back once the sample is closed.
+- Only tested: which cause a refusal names.
+
+A closed sample's result isn't frozen. It's worked out afresh from the saved sessions, so it changes
+if one is deleted or can't be read.
+
+**The page's own faults never cost a baby a break.**
+
+- Proved: a trial that's lost to such a fault neither calls a break nor stops the session for want of
+  one. If that trial had been marked fussy, its break stays due.
+- Only tested: that those trials are left out when later exclusions in a row are counted.
+
+**The smaller rules.**
+
+- Proved: a trial that's excluded for fussiness is never followed by another without a break. Practice
+  sends no picture to the baby's screen. A suggested code differs from every code that it's checked
+  against.
+- Proved, if Stet's experimental model of a page is right: a session is only deleted, a baby put back
+  or a sample closed after a yes to a question.
+- Checked as they're typed, and as they're read from storage: the criteria's ranges.
+- Only tested: keeping the study fixed while a sample is open, refusing a code that's in use or
+  criteria that no baby could meet, the warning of a low target, other breaks, the rest of practice,
+  and the baby's screen.
+- Not tested: the beep's sound.
 
 ## The owner's decisions
 
