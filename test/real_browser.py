@@ -72,6 +72,9 @@ class Window:
         wait_for(lambda: self.run(f"!!{code}"), f"{selector} {words}")
         return code
 
+    def text(self, selector):
+        return self.run(f"{self.find(selector)}.textContent")
+
     def click(self, words):
         self.run(f"{self.find('a, button:enabled', words)}.click()")
 
@@ -98,6 +101,10 @@ def check_no_menu(browser, site):
 
 def start_with_popup(browser, observer):
     observer.click("Start session")
+    return open_popup(browser, observer)
+
+
+def open_popup(browser, observer):
     observer.click("Open it")
 
     def popups():

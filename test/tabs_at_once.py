@@ -32,6 +32,16 @@ def open_sample_of_four(*windows):
         window.find(".fixed", "Sample 1 is open")
 
 
+def shorten_study(desk):
+    """A baby who never looks away then completes it in four trials of half a second."""
+    for label, text in [
+        ("Least looking", "0.1"), ("Longest trial", "0.5"), ("Window", "1"),
+        ("Most habituation trials", "2"), ("Test pairs", "1"),
+    ]:
+        field = desk.find(f'input[aria-label="{label}"]')
+        desk.run(f"({ENTER})({field}, '{text}')")
+
+
 def check_more_starts_than_places(browser, site):
     """Three windows open one sample. Then six start a session, and four get a place and a code each."""
     desk = browser.open(f"{site}?view=study")
@@ -83,12 +93,7 @@ def check_start_against_close(browser, site, is_start_first):
 def check_start_against_putting_back(browser, site, is_start_first):
     """The last place goes to a new session or to the baby who had it, and never to both."""
     desk = browser.open(f"{site}?view=study")
-    for label, text in [
-        ("Least looking", "0.1"), ("Longest trial", "0.5"), ("Window", "1"),
-        ("Most habituation trials", "2"), ("Test pairs", "1"),
-    ]:
-        field = desk.find(f'input[aria-label="{label}"]')
-        desk.run(f"({ENTER})({field}, '{text}')")
+    shorten_study(desk)
     open_sample_of_four(desk)
     desk.click("Run")
     screen = start_with_popup(browser, desk)

@@ -1,0 +1,126 @@
+#!/usr/bin/env python3
+"""Freezes a tab while another goes on with its session, which a page test can't do."""
+import os
+import sys
+import time
+
+sys.dont_write_bytecode = True
+from real_browser import launch, open_popup, serve, wait_for
+from tabs_at_once import open_sample_of_four, shorten_study, texts
+
+BLUR = "window.dispatchEvent(new Event('blur'))"
+
+
+def open_sleeper(browser, address, beside=None):
+    """Freezing blurs a tab, and one that's frozen in the save that follows holds up all storage.
+
+    So this tab only hears the blurs that a test sends it.
+    """
+    tab = browser.open("about:blank", beside)
+    tab.call("Page.enable")
+    ignore_blur = "addEventListener('blur', event => event.isTrusted && event.stopImmediatePropagation())"
+    tab.call("Page.addScriptToEvaluateOnNewDocument", source=ignore_blur)
+    visit(tab, address)
+    return tab
+
+
+def freeze(tab, on_waking):
+    """The tab will run this code as it wakes, before it has heard anything from the others."""
+    tab.run(f"document.addEventListener('resume', async () => {{ window.has_slept = true; {on_waking} }})")
+    time.sleep(0.3)
+    tab.call("Emulation.setFocusEmulationEnabled", enabled=False)
+    tab.call("Page.setWebLifecycleState", state="frozen")
+
+
+def wake(tab):
+    tab.call("Page.setWebLifecycleState", state="active")
+    tab.call("Emulation.setFocusEmulationEnabled", enabled=True)
+    assert tab.run("window.has_slept"), "the tab was never frozen"
+
+    # Nothing shows when a save that shouldn't be made has failed to come.
+    time.sleep(0.5)
+
+
+def visit(tab, address):
+    tab.run("window.is_old = true")
+    tab.call("Page.navigate", url=address)
+    wait_for(lambda: tab.run("!window.is_old"), address)
+
+
+def lose_p01(browser, site, trial_count):
+    """P01 is started in a tab that's then frozen. Another continues it, and runs this many trials."""
+    first = open_sleeper(browser, f"{site}?view=study")
+    shorten_study(first)
+    open_sample_of_four(first)
+    first.click("Run")
+    first.click("Start session")
+    second = browser.open(site, beside=first)
+    second.find(".unfinished")
+    freeze(first, BLUR)
+    second.click("Continue here")
+    open_popup(browser, second)
+    second.find("button:enabled", "Start trial 1")
+    second.call("Input.dispatchKeyEvent", type="keyDown", key=" ")
+    for number in range(1, trial_count + 1):
+        second.click(f"Start trial {number}")
+    second.find("button:enabled", "End session")
+    return first, second
+
+
+def check_completed(browser, site):
+    first, second = lose_p01(browser, site, 4)
+    for words in ["Finish", "Sample 1", "Close the sample", "Close it"]:
+        second.click(words)
+    second.find(".about", "Closed")
+    wake(first)
+    first.find("body", "That session has moved to another tab.")
+    for tab in [first, second]:
+        visit(tab, f"{site}?sample=1")
+        about = tab.text(".about")
+        assert about.endswith("Closed · 1 of 4 babies kept"), about
+        tab.click("P01")
+        tab.find(".about", "Completed")
+        assert len(texts(tab, ".trials tbody tr:has(.looks)")) == 4
+        tab.click("Run")
+        tab.find(".welcome")
+        assert not texts(tab, ".unfinished")
+    browser.call("Target.disposeBrowserContext", browserContextId=first.context)
+
+
+def check_under_way(browser, site):
+    first, second = lose_p01(browser, site, 2)
+    wake(first)
+    first.find("body", "That session has moved to another tab.")
+    assert texts(second, ".console h1") == ["P01"], "the second tab lost the session"
+    visit(second, site)
+    second.click("Continue here")
+    second.find(".console")
+    assert texts(second, ".bar") == ["0.5", "0.5"], texts(second, ".bar")
+    browser.call("Target.disposeBrowserContext", browserContextId=first.context)
+
+
+def check_deleted(browser, site):
+    first, second = lose_p01(browser, site, 2)
+    for words in ["End session", "End it", "Sessions"]:
+        second.click(words)
+    second.run(second.find("[aria-label='Delete P01']") + ".click()")
+    second.click("Delete it")
+    second.find(".samples", "1 deleted")
+    wake(first)
+    first.find("body", "That session has moved to another tab.")
+    for tab in [first, second]:
+        visit(tab, f"{site}?view=sessions")
+        tab.find(".samples", "0 of 4 babies kept · 1 deleted")
+        assert not texts(tab, ".unfinished, tbody a"), "P01 is back"
+    browser.call("Target.disposeBrowserContext", browserContextId=first.context)
+
+
+def main():
+    with serve(os.environ["SITE"]) as site, launch() as browser:
+        check_completed(browser, site)
+        check_under_way(browser, site)
+        check_deleted(browser, site)
+
+
+if __name__ == "__main__":
+    main()
