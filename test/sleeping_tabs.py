@@ -1,5 +1,6 @@
 #!/usr/bin/env python3
 """Freezes a tab while another goes on with its session, which a page test can't do."""
+import itertools
 import os
 import sys
 import time
@@ -103,7 +104,7 @@ def check_deleted(browser, site):
     first, second = lose_p01(browser, site, 2)
     for words in ["End session", "End it", "Sessions"]:
         second.click(words)
-    second.run(second.find("[aria-label='Delete P01']") + ".click()")
+    second.run(second.find("tbody button") + ".click()")
     second.click("Delete it")
     second.find(".samples", "1 deleted")
     wake(first)
@@ -115,11 +116,77 @@ def check_deleted(browser, site):
     browser.call("Target.disposeBrowserContext", browserContextId=first.context)
 
 
+def press(*keys):
+    event = "new KeyboardEvent('keydown', { key, bubbles: true })"
+    return f"for (const key of {list(keys)}) {{ document.querySelector('#console')?.dispatchEvent({event}); await 0 }}"
+
+
+def click(selector):
+    return f"document.querySelector('{selector}').click()"
+
+
+# What a tab has clicked before it's frozen, and what it does as it wakes. The last one has only
+# been offered the session.
+SLEEPERS = [
+    (["Ada"], press("Enter", "f")),
+    (["Ada", "Start trial 1"], BLUR),
+    (["Ada", "End session"], click("dialog button:last-child")),
+    ([], click(".unfinished button")),
+]
+
+
+def check_nothing_is_undone(browser, site, clicks, on_waking, fate):
+    """Whatever a tab does as it wakes, the session is as the other tab left it."""
+    sleeper = open_sleeper(browser, site)
+    other = browser.open(site, beside=sleeper)
+    for words in clicks:
+        sleeper.click(words)
+    if not clicks:
+        other.click("Ada")
+        sleeper.find(".unfinished")
+    freeze(sleeper, on_waking)
+
+    if clicks:
+        other.click("Continue here")
+    for words in ["Start trial", "Caregiver"]:
+        other.click(words)
+    if fate != "left":
+        for words in ["End session", "End it", "Sessions"]:
+            other.click(words)
+    if fate == "deleted":
+        other.run(other.find("tbody button") + ".click()")
+        other.click("Delete it")
+    time.sleep(0.3)
+    wake(sleeper)
+
+    case = f"after {clicks}, in a session that was {fate}"
+    if clicks and fate == "left":
+        assert texts(other, ".console") and not texts(sleeper, ".console"), f"the wrong tab has it {case}"
+    visit(other, f"{site}?view=run")
+    other.find("button:enabled", "Start session")
+    assert len(texts(other, ".unfinished")) == (fate == "left"), f"it's unfinished {case}"
+    if fate == "left":
+        for words in ["Continue here", "End session", "End it"]:
+            other.click(words)
+    other.click("Sessions")
+    other.find("h1", "Sessions")
+    assert len(texts(other, "tbody a")) == (fate != "deleted"), f"{texts(other, 'tbody a')} are listed {case}"
+    if fate != "deleted":
+        other.click("Ada")
+        other.find(".trials")
+        reasons = [row.split("Excluded: ")[-1] for row in texts(other, ".trials tbody tr:has(.looks)")]
+        cut_short = ["Page was closed during the trial"] * ("Start trial 1" in clicks)
+        assert reasons == [*cut_short, "Caregiver interfered"], f"the trials are {reasons} {case}"
+    browser.call("Target.disposeBrowserContext", browserContextId=sleeper.context)
+
+
 def main():
     with serve(os.environ["SITE"]) as site, launch() as browser:
         check_completed(browser, site)
         check_under_way(browser, site)
         check_deleted(browser, site)
+        for sleeper, fate in itertools.product(SLEEPERS, ["left", "ended", "deleted"]):
+            check_nothing_is_undone(browser, site, *sleeper, fate)
 
 
 if __name__ == "__main__":

@@ -57,6 +57,36 @@ test "a session stays sealed in a second tab, and only one tab at a time can run
   expect headline(first) == "" and headline(second) == "Ready for trial 2"
 }
 
+// A save that has failed is made along with that tab's next one, however much later that is.
+test "a save that comes late doesn't undo what another tab has done with the session" {
+  set_time_limit(120s)
+  first = start_practice()
+  second = open_tab("/?view=sessions")
+  first.set_storage_full(true)
+  run_trial(first, 2s)
+  first.set_storage_full(false)
+  second.click("Continue Ada (practice)")
+  run_trial(second, 3s)
+  end_session(second)
+  second.click(role(:link, "Sessions"))
+  is_deleted = each(false, true)
+  if is_deleted {
+    second.click("Delete Ada (practice)")
+    second.click("Delete it")
+  }
+
+  expect becomes_true(2s, () => headline(first) == "")
+  first.click("Practice with Milo")
+  wait(1s)
+  second.reload()
+  expect second.count(css(".unfinished")) == 1 and second.is_visible("Continue Milo (practice)")
+  expect second.count(css("tbody a")) == if is_deleted { 0 } else { 1 }
+  if not is_deleted {
+    second.click(role(:link, "Ada (practice)"))
+    expect text_of(second, ".bar") == "3.0"
+  }
+}
+
 test "practice is listed but not downloaded, and deleting asks first" {
   tab = start_session()
   run_trial(tab, 2s)
