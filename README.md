@@ -55,19 +55,17 @@ Hiding even that would mean refusing after almost any later session, and losing 
 and downloads leave those cells empty, so a download is no backup. If the browser's data is cleared
 before then, nobody can tell which picture was which.
 
-Don't go back to a version of the page from before samples. It would unseal their sessions, and name
+Don't go back to an older version of the page, and reload any tab that still has one. It can mishandle
+a session that has been continued. One from before samples would also unseal their sessions, and name
 the wrong pictures for the babies who had them swapped.
 
 ## The rules that it keeps
 
-Each rule says which part of it is proved for every input, and which is only tested. Three gaps are
+Each rule says which part of it is proved for every input, and which is only tested. Two gaps are
 shared by all of them.
 
 - The proofs are about the rules, and not the page around them. Giving the rules the keys, the clock,
   the criteria and the saved sessions is only tested. So are saving, what's drawn, and the downloads.
-- **So no proof stops one tab from saving over another's work.** A sleeping tab can put its old copy of
-  a session in place of the finished one, even in a closed sample (REVIEWS.md, bug 1). If you continue
-  a session in another tab, close the first.
 - The proofs don't rule out a step that crashes or never finishes.
 
 **The baseline and the trials compared with it never overlap.**
@@ -170,6 +168,16 @@ the open question above says.
 A closed sample's result isn't frozen. It's worked out afresh from the saved sessions, so it changes
 if one is deleted or can't be read.
 
+**No tab undoes what another has saved of a session.**
+
+Each tab saves a session under a key of its own, so this needs neither https nor localhost.
+
+- Proved: of the copies that are saved, the page uses the one from the tab that continued the session
+  last. It uses none of a session that's noted as deleted, and leaves out no other session.
+- Only tested: that the tabs' keys differ, that "Continue here" starts from the last save, and that a
+  tab lets go of a session that it has lost. The tests freeze a tab and have it act as it wakes, let a
+  failed save come late, and have four windows continue at once.
+
 **The page's own faults never cost a baby a break.**
 
 - Proved: a trial that's lost to such a fault neither calls a break nor stops the session for want of
@@ -212,7 +220,7 @@ if one is deleted or can't be read.
 - A study can't be run if no baby could habituate in it, as when the target's share of the longest
   trial is below the least looking.
 - Capitals and spaces at either end are ignored in a study's name, as they are in a code. A suggested
-  code is new to every study. Deleting a real session leaves just its code in the browser.
+  code is new to every study. Deleting a session leaves just its code in the browser.
 - A bad entry on Study leaves the setting as it was. Its notice stays beside the field until that gets
   a good entry, or the page is reloaded. A file that's refused as a picture is treated the same way.
 - Any press of the key is a look. "Least looking" applies to the trial's total.
@@ -226,6 +234,7 @@ if one is deleted or can't be read.
 - Outside a sample, the first test picture is a coin toss for each session, and isn't balanced.
 - A trial is excluded if the observer's window loses the keyboard, the baby's screen is closed or
   hidden, or the page is reloaded. The session can then be continued, in one tab at a time.
+- "Continue here" is refused while storage is full, since no other tab could be told to let go.
 - During a trial or a look, the focus can't leave the observer's view, and a right click opens no menu.
 - A baby's screen that's silent for 3 s counts as closed. After each trial the session waits to hear
   from it, which is normally at once, and otherwise excludes that trial for good.
@@ -254,7 +263,7 @@ if one is deleted or can't be read.
 site/src/rules has the rules and their claims, with no vars or views. site/src/state has the vars,
 and site/src/views draws them. To check it all, run `stet prove --thorough` and then
 `stet test --thorough --scripts`, which needs Chromium and Python 3.10. The scripts in test/
-cover what needs a real clock, a real popup or windows that act at the same moment.
+cover what needs a real clock, a real popup, a frozen tab or windows that act at the same moment.
 
 The page uses Stet's look, data_table, dialog, toasts, shortcuts, uploads and icons. It leaves out
 tabs, since its screens are links that Back should follow, and tooltips, since every hint is written

@@ -11,7 +11,7 @@ limits site
   only site/src/rules/report, site/src/rules/sample may use site/src/rules/visit.Visit.condition
 
   // No view can get hold of a visit that's unfinished or sealed, from the archive or from storage.
-  only site/src/state/runner may use site/src/state/archive.find
+  only site/src/state/runner may use site/src/state/archive.take_over
   only site/src/state/runner, site/src/state/samples may use site/src/state/archive.visits_in
   only site/src/state/archive, site/src/state/gallery, site/src/state/samples, site/src/state/screen_link, site/src/state/setup may use Storage
 

@@ -116,6 +116,18 @@ def check_deleted(browser, site):
     browser.call("Target.disposeBrowserContext", browserContextId=first.context)
 
 
+def check_frozen_as_it_blurs(browser, site):
+    """Between trials a blur has nothing to save, so the frozen tab holds nobody up."""
+    first = browser.open(site)
+    first.click("Ada")
+    second = browser.open(site, beside=first)
+    second.find(".unfinished")
+    freeze(first, BLUR)
+    second.click("Continue here")
+    second.find(".console")
+    browser.call("Target.disposeBrowserContext", browserContextId=first.context)
+
+
 def press(*keys):
     event = "new KeyboardEvent('keydown', { key, bubbles: true })"
     return f"for (const key of {list(keys)}) {{ document.querySelector('#console')?.dispatchEvent({event}); await 0 }}"
@@ -185,6 +197,7 @@ def main():
         check_completed(browser, site)
         check_under_way(browser, site)
         check_deleted(browser, site)
+        check_frozen_as_it_blurs(browser, site)
         for sleeper, fate in itertools.product(SLEEPERS, ["left", "ended", "deleted"]):
             check_nothing_is_undone(browser, site, *sleeper, fate)
 

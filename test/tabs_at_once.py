@@ -124,6 +124,23 @@ def check_start_against_putting_back(browser, site, is_start_first):
     browser.call("Target.disposeBrowserContext", browserContextId=desk.context)
 
 
+def check_continuing_at_once(browser, site):
+    """Four windows continue one session, and it ends up in just one of them, with its trial."""
+    first = browser.open(site)
+    for words in ["Ada", "Start trial 1", "Caregiver"]:
+        first.click(words)
+    others = [browser.open(site, beside=first) for _ in range(4)]
+    press_at_once(*[(other, "Continue here") for other in others])
+
+    def told():
+        return [it for it in [first, *others] if "has moved to another tab" in it.run("document.body.innerText")]
+
+    wait_for(lambda: len(told()) == 4, "all but one to let go")
+    [holder] = set(others) - set(told())
+    holder.find(".verdict", "Trial 1 is excluded. Caregiver interfered.")
+    browser.call("Target.disposeBrowserContext", browserContextId=first.context)
+
+
 def check_without_locks(browser, site):
     """A sample can be run from a plain http address too, where a browser has no locks."""
     desk = browser.open(f"{site}?view=study")
@@ -142,6 +159,7 @@ def main():
         for is_start_first in [True, False]:
             check_start_against_close(browser, site, is_start_first)
             check_start_against_putting_back(browser, site, is_start_first)
+        check_continuing_at_once(browser, site)
         check_without_locks(browser, site)
 
 

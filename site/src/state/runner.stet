@@ -72,8 +72,15 @@ pub fn start(name: Str, study: Study, baby: Baby? = none) {
   take_up(Visit(page.uuid(), name, Clock.now(), study, Random.below(2) == 0, practice: practice))
 }
 
-pub fn resume(id: Str) {
-  if archive.find(id) is some(saved) { take_up(saved) }
+pub action resume(id: Text) {
+  skip if running
+
+  saved = await archive.take_over(id) catch obstacle {
+    toasts.show(obstacle.why, kind: :warning)
+    return
+  }
+
+  if @visit is none { take_up(saved) }
 }
 
 fn take_up(take saved: Visit) {
@@ -200,7 +207,7 @@ task keep_time {
 task give_way {
   run while archive.is_taken_over(@visit?.id else "")
 
-  toasts.show("That session has moved to another tab.", kind: :warning)
+  toasts.show(archive.Obstacle.moved.why, kind: :warning)
   @visit = none
 }
 

@@ -87,6 +87,23 @@ test "a save that comes late doesn't undo what another tab has done with the ses
   }
 }
 
+test "a session isn't continued until that can be saved, and its old record then goes" {
+  first = start_practice()
+  run_trial(first, 2s)
+  second = open_tab("/")
+  second.set_storage_full(true)
+  second.click("Continue Ada (practice)")
+  expect second.is_visible("That session wasn't continued, because this browser couldn't save it.")
+  expect headline(first) == "Ready for trial 2" and headline(second) == ""
+
+  second.set_storage_full(false)
+  second.click("Continue Ada (practice)")
+  end_session(second)
+  (_, some(id)) = second.address().cut('=') else panic("the address names a session")
+  expect text_of(second, ".bar") == "2.0"
+  expect becomes_true(2s, () => second.stored_file("visits/{id}") is none)
+}
+
 test "practice is listed but not downloaded, and deleting asks first" {
   tab = start_session()
   run_trial(tab, 2s)
