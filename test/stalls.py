@@ -72,10 +72,22 @@ def check_picture_stays_up(browser, site):
     browser.call("Target.disposeBrowserContext", browserContextId=observer.context)
 
 
+def check_ending_in_a_stall(browser, site):
+    """The picture goes off 2.5 to 3 s into a stall, and that only matters if the trial ends later."""
+    observer = browser.open(site)
+    start_with_popup(browser, observer)
+    verdict, _ = play(observer, 1, stall=(2000, 6000), release_at=1200)
+    assert verdict.startswith("Trial 1 had"), verdict
+    verdict, _ = play(observer, 2, stall=(200, 6000), release_at=2500)
+    assert verdict == f"Trial 2 is excluded. {BLANK}.", verdict
+    browser.call("Target.disposeBrowserContext", browserContextId=observer.context)
+
+
 def main():
     with serve(os.environ["SITE"]) as site, launch() as browser:
         check_picture_goes_off(browser, site)
         check_picture_stays_up(browser, site)
+        check_ending_in_a_stall(browser, site)
 
 
 if __name__ == "__main__":
