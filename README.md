@@ -101,6 +101,13 @@ stalls can be up to 40 ms out.
 - Only tested: noticing when the picture is up, which is taken to be once the browser has drawn a frame
   with it. **The display's own lag isn't measured.**
 
+**A trial counts only if its picture was up from its start to its end.**
+
+- Proved: once told how long a trial's picture was up, the rules exclude that trial for good exactly if
+  it ran for longer.
+- Only tested: that they're told. The baby's screen says what became of each picture, and the session
+  can't go on until it has. The tests stall the observer's window, and make the screen deaf.
+
 **The observer's view never reveals which test picture is showing.**
 
 - Proved: a session gives out neither its report nor the list of pictures shown until it has ended.
@@ -203,8 +210,10 @@ Each tab saves a session under a key of its own, so this needs neither https nor
   the observer is told that the trial is starting, and whatever excludes a running trial still does.
   If the picture isn't up 3 s after Enter, the trial is excluded for good, as a fault of the screen.
 - **The page's own faults use up no breaks.** A trial that's excluded for a lost screen, picture or
-  keyboard, a late picture or a closed page neither adds to the exclusions in a row nor resets them.
+  keyboard, a late picture, a blank screen or a closed page neither adds to the exclusions in a row nor resets them.
   But if a fault of the screen replaces a mark of fussiness, that break is still called, and used up.
+- **A trial whose picture goes off before its end is excluded for good.** A stall that leaves the
+  picture up changes nothing.
 - **Two babies of a study can't share a code.** A typed code is refused if a saved real session has
   it, ended or not, under the same study name. A deleted session's code is never suggested again, but
   may be typed, so that a false start can be redone.
@@ -238,6 +247,8 @@ Each tab saves a session under a key of its own, so this needs neither https nor
 - During a trial or a look, the focus can't leave the observer's view, and a right click opens no menu.
 - A baby's screen that's silent for 3 s counts as closed. After each trial the session waits to hear
   from it, which is normally at once, and otherwise excludes that trial for good.
+- The baby's screen goes blank if the observer's window is silent for 3 s, as in a stall. A trial that
+  had ended by then counts. One that you stop before the page hears of it keeps your reason.
 - The first window that's showing is the baby's screen, and any other copy is told that it's spare.
   **Open it** always opens a new window, so that a stall there needn't freeze the observer's.
 - No trial starts unless the baby's screen can open both pictures, and losing either one excludes the
@@ -263,7 +274,7 @@ Each tab saves a session under a key of its own, so this needs neither https nor
 site/src/rules has the rules and their claims, with no vars or views. site/src/state has the vars,
 and site/src/views draws them. To check it all, run `stet prove --thorough` and then
 `stet test --thorough --scripts`, which needs Chromium and Python 3.10. The scripts in test/
-cover what needs a real clock, a real popup, a frozen tab or windows that act at the same moment.
+cover what needs a real clock, a real popup, a stall, a frozen tab or windows that act at the same moment.
 
 The page uses Stet's look, data_table, dialog, toasts, shortcuts, uploads and icons. It leaves out
 tabs, since its screens are links that Back should follow, and tooltips, since every hint is written

@@ -2,7 +2,9 @@
 import json
 import test_tabs { BrowserTab, css, open_tab, wait }
 import ./fake_line { FakeLine }
-import ./observing { headline, look, open_screen, open_with, run_trial, text_of, verdict }
+import ./observing {
+  end_session, headline, look, open_screen, open_with, run_trial, text_of, verdict,
+}
 import ./rules/criteria { Criteria }
 import ./rules/playing
 import ./rules/practice { Practice }
@@ -151,6 +153,29 @@ test "the order makes no difference while a test picture is awaited, or if it ne
     wait(2100ms)
     expect verdict(tab) == "Trial 3 is excluded. Baby's screen didn't show the picture in time."
     [waiting, tab.screen()]
+  })
+}
+
+test "the order makes no difference if a test picture goes off, and the download says why"
+    with Line = FakeLine {} {
+  set_time_limit(5m)
+  reason = "Baby's screen went blank during the trial"
+  expect_alike(is_novel_first => {
+    Line.is_screen_deaf = false
+    tab = open_saved(is_novel_first, [8000, 2000])
+    tab.click("Continue P1")
+    screen = open_screen(tab, browser: "{is_novel_first}")
+    tab.press("enter")
+    look(tab, 1s)
+    expect_picture(screen, is_novel_first)
+    Line.is_screen_deaf = true
+    look(tab, 4s)
+    expect verdict(tab) == "Trial 3 is excluded. {reason}."
+    seen = tab.screen()
+    end_session(tab)
+    tab.click("Download CSV")
+    expect tab.downloads()[0].text().lines()[3].contains(",excluded,{reason},")
+    [seen]
   })
 }
 

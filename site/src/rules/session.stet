@@ -264,7 +264,8 @@ pub fn Session.stop_trial(edit self, mishap: Mishap) {
   }
 
   // The page's own faults never cost a baby a break.
-  claim if mishap is :lost_screen | :lost_picture | :late_picture | :lost_focus | :interrupted {
+  claim if mishap is :lost_screen | :lost_picture | :late_picture | :blank_screen
+      or mishap is :lost_focus | :interrupted {
     @breaks == old @breaks and (if old @is_running() { not @calls_for_break() })
   }
 
@@ -296,13 +297,15 @@ pub fn Session.review(edit self, mishap: Mishap?) {
   }
 
   // The observer can't bring back a trial whose picture the baby may not have seen.
-  claim if old @trials.last()?.exclusion is some(:mishap(:lost_screen | :lost_picture)) {
+  claim if old @trials.last()?.exclusion
+      is some(:mishap(:lost_screen | :lost_picture | :blank_screen)) {
     @trials == old @trials
   }
 
   // A fault of the screen doesn't calm a baby, so a fussy one's break stands, and for that cause.
   // It never costs any other baby a break.
-  claim if mishap is some(:lost_screen | :lost_picture) and old @open_trial() is some(open) {
+  claim if mishap is some(:lost_screen | :lost_picture | :blank_screen)
+      and old @open_trial() is some(open) {
     @breaks == old @breaks
       and (if open.exclusion is some(:mishap(:fussy)) {
         @step() == old @step()
@@ -320,7 +323,28 @@ pub fn Session.review(edit self, mishap: Mishap?) {
 
   @trials[@trials.size - 1] = Trial { ..last, exclusion }
   was_fussy = last.exclusion is some(:mishap(:fussy))
-  if was_fussy and mishap is some(:lost_screen | :lost_picture) { @lost_while_fussy = last.number }
+  if was_fussy and mishap?.cuts_picture() == true { @lost_while_fussy = last.number }
+}
+
+// The latest trial's picture went off once it had been up for this long. Word of that can come
+// before the trial's clock has got there, or after the trial has ended.
+pub fn Session.hear_of_blank(edit self, up_for: Size) {
+  // A trial that outlasted its picture is excluded for good, and no other is touched.
+  spec is_open = old @phase is :running(_, _) or old @open_trial() is not none
+  claim if is_open and old @latest_gaze() is some(gaze) and gaze.elapsed > up_for {
+    not @is_running()
+      and @trials.last() is some(last)
+      and last.exclusion == :mishap(:blank_screen)
+      and @open_trial() is none
+  } else {
+    identical(self, old self)
+  }
+
+  if @gaze_so_far().elapsed > up_for {
+    @stop_trial(:blank_screen)
+  } else if @open_trial() is some(open) and open.gaze.elapsed > up_for {
+    @review(:blank_screen)
+  }
 }
 
 pub fn Session.can_rest(self) -> Bool { @phase is :between and @step() is :trial(_) }

@@ -54,6 +54,15 @@ test "a picture has just under 3 s to come, and the wait is no part of the trial
   expect session.trials.map(it => it.exclusion) == [none, :mishap(:late_picture)]
 }
 
+test "a trial is kept if its picture lasted to its very end" {
+  var session = session_with(short, [4000])
+  session.hear_of_blank(6000)
+  expect session.trials[0].is_kept()
+  session.hear_of_blank(5999)
+  session.review(none)
+  expect session.trials[0].exclusion == :mishap(:blank_screen)
+}
+
 test "exclusions in a row call a break, and end the session once the breaks are used up" {
   var session = session_with(short, [0, 8000, 0])
   expect session.step() == :trial(:habituation)
@@ -137,7 +146,7 @@ test "the switch comes when a plain model says" (
   }
 }
 
-type Fault = screen | picture | late_picture | keyboard | closed_page
+type Fault = screen | picture | late_picture | blank | keyboard | closed_page
 
 type Event =
   | kept
@@ -147,17 +156,25 @@ type Event =
   | fault(Fault)
   | no_look_then_silence
   | fussy_then_silence
+  | no_look_then_blank
+  | fussy_then_blank
 
 fn play(edit session: Session, event: Event) {
   match event {
-    :kept | :caregiver | :fussy | :fussy_then_silence => run_trial(edit session, 8000)
-    :no_look | :no_look_then_silence => run_trial(edit session, 0)
+    :kept | :caregiver | :fussy | :fussy_then_silence | :fussy_then_blank =>
+      run_trial(edit session, 8000)
+    :no_look | :no_look_then_silence | :no_look_then_blank => run_trial(edit session, 0)
     :fault(fault) => {
       session.go_on()
       match fault {
         :screen => session.stop_trial(:lost_screen)
         :picture => session.stop_trial(:lost_picture)
         :late_picture => session.pass(3000, false)
+        :blank => {
+          session.start_clocks()
+          session.pass(4000, true)
+          session.hear_of_blank(3000)
+        }
         :keyboard => session.stop_trial(:lost_focus)
         :closed_page => session.stop_trial(:interrupted)
       }
@@ -165,8 +182,9 @@ fn play(edit session: Session, event: Event) {
   }
 
   if event is :caregiver { session.review(:caregiver) }
-  if event is :fussy | :fussy_then_silence { session.review(:fussy) }
+  if event is :fussy | :fussy_then_silence | :fussy_then_blank { session.review(:fussy) }
   if event is :no_look_then_silence | :fussy_then_silence { session.review(:lost_screen) }
+  if event is :no_look_then_blank | :fussy_then_blank { session.hear_of_blank(3000) }
 }
 
 test "breaks come when a plain model says, which ignores the page's faults" (
@@ -179,7 +197,7 @@ test "breaks come when a plain model says, which ignores the page's faults" (
     play(edit session, event)
     if event is :kept { in_a_row = 0 }
     if event is :no_look | :caregiver { in_a_row += 1 }
-    is_fussy = event is :fussy | :fussy_then_silence
+    is_fussy = event is :fussy | :fussy_then_silence | :fussy_then_blank
     if not is_fussy and in_a_row < exclusions_for_break {
       expect session.step() == :trial(:habituation)
     } else if breaks == 3 {

@@ -17,7 +17,11 @@ pub table Mishap | label: Str {
   interrupted    | "Page was closed during the trial"
   lost_picture   | "A picture's file was missing"
   late_picture   | "Baby's screen didn't show the picture in time"
+  blank_screen   | "Baby's screen went blank during the trial"
 }
+
+// Whether a picture that had come up may have gone off too soon.
+pub fn Mishap.cuts_picture(self) -> Bool { self is :lost_screen | :lost_picture | :blank_screen }
 
 pub type Exclusion = no_look | too_little_looking | mishap(Mishap)
 
@@ -37,13 +41,13 @@ pub fn Trial.is_kept(self) -> Bool { @exclusion is none }
 
 // Whether the trial is excluded for good, so that the observer can't take that back.
 pub fn Trial.is_spoiled(self) -> Bool {
-  @ending is :stopped or @exclusion is some(:mishap(:lost_screen | :lost_picture))
+  @ending is :stopped or (@exclusion is some(:mishap(mishap)) and mishap.cuts_picture())
 }
 
 // Whether the trial was lost through the page, and so says nothing of how the baby is doing.
 pub fn Trial.is_fault_of_page(self) -> Bool {
-  @exclusion
-    is some(:mishap(:lost_screen | :lost_picture | :late_picture | :lost_focus | :interrupted))
+  some(:mishap(mishap)) = @exclusion else return false
+  mishap.cuts_picture() or mishap is :late_picture | :lost_focus | :interrupted
 }
 
 // Whether the trial counts toward the switch to the test pictures.

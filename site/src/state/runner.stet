@@ -21,7 +21,13 @@ pub type Hold = key | pointer(id: Int, is_finger: Bool)
 // A time through which the key didn't move. It begins where the one before it ends.
 data Stretch { end: F64, is_looking: Bool }
 
+// What has become of a trial's picture. It's only taken down once that trial has ended.
+pub type PictureFate = still_up | taken_down | went_off(up_for: Size)
+
 var visit: Visit? = none
+
+// This is new each time that a visit is taken up, since a trial that wasn't saved is run again.
+var sitting = ""
 var holds: List<Hold> = []
 var since_last_trial = 0s
 var caught_up_to = now()
@@ -30,10 +36,14 @@ var caught_up_to = now()
 // the trial is then owed the end of this.
 var waited_through: List<Stretch> = []
 
-// A baby turns away from a screen that has died, and that can end the trial before the screen's
-// silence is noticed. So a trial that has ended is in doubt until the screen is heard from again.
-// Meanwhile the session can't go on and isn't saved, so a reload finds that trial cut short.
+// A baby turns away from a screen that has died or gone blank, and that can end the trial before
+// it's noticed. So a trial that has ended is in doubt until the screen says what became of its
+// picture. Meanwhile the session can't go on and isn't saved, so a reload finds that trial cut
+// short.
 pub var is_in_doubt = false
+
+// This is of the trial that's under way or in doubt.
+var picture_fate = PictureFate.still_up
 
 pub live session = @visit?.session
 pub live participant = @visit?.participant else ""
@@ -47,7 +57,8 @@ pub live is_finger_on_pad = @holds.any(hold => hold is :pointer(_, true))
 pub live is_looking = not @holds.is_empty()
 
 // Tells the trial that's under way, or is next, from every other.
-pub live trial_id = @visit.map(it => "{it.id}/{it.session.trials.size + 1}") else ""
+pub live trial_id = @session.map(it => "{@sitting}/{it.trials.size + 1}") else ""
+live last_trial_id = @session.map(it => "{@sitting}/{it.trials.size}") else ""
 
 // This names the picture, so package.stet lets only the line to the baby's screen call it.
 pub fn cue() -> Cue { @visit?.cue() else :blank }
@@ -86,6 +97,7 @@ pub action resume(id: Text) {
 fn take_up(take saved: Visit) {
   saved.session.stop_trial(:interrupted)
   @visit = saved
+  @sitting = page.uuid()
   @is_in_doubt = false
   @holds = []
   @caught_up_to = now()
@@ -107,9 +119,15 @@ pub fn lose_keyboard() {
   @holds = []
 }
 
+pub fn hear_of_picture(trial_id: Str, up_since: Moment, fate: PictureFate) {
+  if trial_id != (if @is_in_doubt { @last_trial_id } else { @trial_id }) { return }
+  @picture_fate = fate
+  if @is_starting { start_clocks(up_since) }
+  settle_trial()
+}
+
 // Starts a trial's clocks from when its picture came up, however long ago that was.
-pub fn hear_of_picture(trial_id: Str, up_since: Moment) {
-  if not @is_starting or trial_id != @trial_id { return }
+fn start_clocks(up_since: Moment) {
   onset = now() - F64((Clock.now() - up_since).ms())
   catch_up(onset)
   if not @is_starting { return }
@@ -119,8 +137,15 @@ pub fn hear_of_picture(trial_id: Str, up_since: Moment) {
   for stretch in copy @waited_through { pass_time(stretch) }
 }
 
-pub fn hear_from_screen() {
-  if not @is_in_doubt { return }
+// Once its picture is off, a trial that has ended is kept or lost. So is one that runs past that
+// time.
+fn settle_trial() {
+  if @picture_fate is :still_up or not (@is_running or @is_in_doubt) { return }
+  if @picture_fate is :went_off(up_for) and edit @visit is some(visit) {
+    visit.session.hear_of_blank(up_for)
+  }
+
+  if @is_running { return }
   @is_in_doubt = false
   save()
 }
@@ -137,6 +162,7 @@ pub fn lose_screen(mishap: Mishap) {
 pub fn go_on() {
   if @is_running { return }
   @waited_through = []
+  @picture_fate = :still_up
   change(it => it.go_on())
 }
 
@@ -191,6 +217,8 @@ fn pass_time(stretch: Stretch) {
     @is_in_doubt = @baby is none and not was_starting
     save()
   }
+
+  settle_trial()
 }
 
 task keep_time {

@@ -6,7 +6,7 @@ import page
 import ../rules/study { Pictures }
 import ../rules/visit { Cue }
 import ./line { Line }
-import ./runner
+import ./runner { PictureFate }
 
 pub const heartbeat = 500ms
 
@@ -19,11 +19,12 @@ pub type Status = showing(files: List<Text>) | gone
 // What the baby's screen is to show, and for which trial of a session with which pictures.
 pub data Scene { cue: Cue = :blank, trial_id: Text = "", pictures: Pictures? = none }
 
-// When a trial's picture came up. It's a time of day, since each window has its own finer clock.
-pub data Onset { trial_id: Text, at: Moment }
+// The latest picture that came up. `since` is a time of day, as each window has its own finer
+// clock.
+pub data Exposure { trial_id: Text, since: Moment, fate: PictureFate = :still_up }
 
 // Any window that has the screen's address is on the line, so each message names its window.
-pub data Word { window_id: Text, status: Status, onset: Onset? = none }
+pub data Word { window_id: Text, status: Status, exposure: Exposure? = none }
 pub type Order = show(Scene) | stand_down
 pub data Reply { window_id: Text, order: Order }
 
@@ -75,7 +76,7 @@ fn answer(word: Word) {
   :showing(files) = word.status else return disconnect()
   @screen_id = word.window_id
   stay_connected(files)
-  if word.onset is some(onset) { runner.hear_of_picture(onset.trial_id, onset.at) }
+  if word.exposure is some(it) { runner.hear_of_picture(it.trial_id, it.since, it.fate) }
   send(@screen_id, :show(scene()))
 }
 
@@ -101,8 +102,10 @@ action stay_connected(files: List<Text>) {
   restart if running
 
   @status = :showing(files)
-  if @is_ready { runner.hear_from_screen() } else { runner.lose_screen(:lost_picture) }
-  await sleep(patience)
+  if not @is_ready { runner.lose_screen(:lost_picture) }
+
+  // Counted in beats, a stall of this window isn't taken for the screen's silence.
+  for _ in 0..patience.ms() / heartbeat.ms() { await sleep(heartbeat) }
   disconnect()
 }
 

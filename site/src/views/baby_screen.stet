@@ -5,7 +5,8 @@ import page
 import ../rules/study { Picture, Role }
 import ../state/gallery
 import ../state/line { Line }
-import ../state/screen_link { Onset, Reply, Scene, Status, Word, heartbeat, patience }
+import ../state/runner { PictureFate }
+import ../state/screen_link { Exposure, Reply, Scene, Status, Word, heartbeat, patience }
 import ./picture { PictureFrom }
 
 pub view BabyScreen(line: Text) {
@@ -25,8 +26,13 @@ pub view BabyScreen(line: Text) {
 view Display(line: Text, on.stand_down) {
   var window_id = page.uuid()
   var scene = Scene {}
-  var onset: Onset? = none
+  var exposure: Exposure? = none
+  var exposure_start = Clock.monotonic()
   var is_in_use = false
+
+  // Its trial is lost by then, so a picture that has gone off isn't shown again.
+  live has_gone_off =
+    @exposure is some(it) and it.trial_id == @scene.trial_id and it.fate is :went_off(_)
 
   // The added pictures that this window has prepared. A stored file can go, or be damaged.
   var drawable = Map<Text, File>()
@@ -46,7 +52,11 @@ view Display(line: Text, on.stand_down) {
   }
 
   fn send(status: Status) {
-    Line.send(line, :observer, json.encode(Word { window_id: @window_id, status, onset: @onset }))
+    Line.send(line, :observer, json.encode(Word {
+      window_id: @window_id,
+      status,
+      exposure: @exposure,
+    }))
   }
 
   fn report() {
@@ -56,16 +66,23 @@ view Display(line: Text, on.stand_down) {
   action show(next: Scene) {
     restart if running
 
-    // The observer waits for a word after each trial, and needn't wait for the next heartbeat.
-    if next != @scene { report() }
-    @scene = next
+    if next != @scene { change_scene(next, :taken_down) }
     if next.cue is :picture(_) { @is_in_use = true }
     await sleep(patience)
-    @scene = Scene {}
+    change_scene(Scene {}, :went_off((Clock.monotonic() - @exposure_start).ms()))
+  }
+
+  // The observer waits to hear what became of each picture, and needn't wait for the next
+  // heartbeat.
+  fn change_scene(next: Scene, fate: PictureFate) {
+    if edit @exposure is some(it) and it.fate is :still_up { it.fate = fate }
+    @scene = next
+    report()
   }
 
   fn note_onset(trial_id: Text) {
-    @onset = Onset { trial_id, at: Clock.now() }
+    @exposure = Exposure { trial_id, since: Clock.now() }
+    @exposure_start = Clock.monotonic()
     report()
   }
 
@@ -103,6 +120,7 @@ view Display(line: Text, on.stand_down) {
   <main class="baby-screen dark" class.in-use={@is_in_use} on.dblclick={fill_display()}>
     match @scene.cue {
       :blank => {}
+      :picture(_) if @has_gone_off => {}
       :attention_getter => <div
         class="attention-getter"
         role="img"
