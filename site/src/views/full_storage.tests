@@ -1,0 +1,87 @@
+// Changes to a sample that the browser can't save.
+import test_tabs { BrowserTab, becomes_true, css, open_tab, wait }
+import ../observing { close_sample, exclude_baby, open_with, text_of }
+import ../rules/playing { completed_visit, habituating }
+import ../rules/sample { Sample }
+import ../rules/study { Study }
+
+with test_tabs
+
+const because = "because this browser couldn't save that."
+
+// Their shares are 75% and 60%.
+fn open_page() -> BrowserTab {
+  visits = [
+    completed_visit("P01", :familiar_first, habituating, novel: 6000, familiar: 2000),
+    completed_visit("P02", :novel_first, habituating, novel: 3000, familiar: 2000),
+  ]
+
+  open_with(Sample(1, Study {}, 4, true), visits, "/?sample=1")
+}
+
+fn statuses(tab: BrowserTab) -> Text { text_of(tab, "tbody td:nth-child(3) span") }
+
+fn is_sealed(tab: BrowserTab) -> Bool {
+  tab.has_text(css(".about"), "Open")
+    and tab.count(css("td", text: "Sealed")) == 6
+    and not ["%", "Bullseye", "Checkers"].any(told => tab.has_text(css("body"), told))
+}
+
+fn download_both(tab: BrowserTab) -> List<Text> {
+  tab.click("Download trials")
+  tab.click("Download babies")
+  files = tab.downloads()
+  files[files.size - 2..].map(file => file.text())
+}
+
+test "a sample stays open and sealed until its closing is saved" {
+  set_time_limit(5m)
+  tab = open_page()
+  sealed_files = download_both(tab)
+  tab.set_storage_full(true)
+  tab.click("Close the sample")
+  always(
+    () => is_sealed(tab),
+    () => {
+      tab.click("Close it")
+      expect becomes_true(2s, () => tab.is_visible("The sample wasn't closed, {because}"))
+    },
+  )
+
+  other = open_tab("/?sample=1")
+  expect is_sealed(other) and download_both(tab) == sealed_files
+  tab.set_storage_full(false)
+  wait(5s)
+  expect is_sealed(tab) and is_sealed(other)
+
+  _ = close_sample(tab)
+  for _ in 0..2 {
+    expect text_of(tab, `[aria-label="All kept babies"] dd`).starts_with("67.5% | ")
+    tab.reload()
+  }
+}
+
+fn has_only_p01(tab: BrowserTab) -> Bool {
+  tab.has_text(css(".about"), "1 of 4 babies kept")
+    and statuses(tab) == "Kept | Excluded: Born early"
+}
+
+test "a baby is neither put back nor excluded until that's saved" {
+  set_time_limit(5m)
+  tab = open_page()
+  exclude_baby(tab, "P02", "Born early")
+  tab.set_storage_full(true)
+  always(
+    () => has_only_p01(tab),
+    () => {
+      tab.click("Put back P02")
+      tab.click("Put them back")
+      expect becomes_true(2s, () => tab.is_visible("P02 wasn't put back, {because}"))
+      exclude_baby(tab, "P01", "Parent pointed")
+      expect tab.is_visible("P01 wasn't excluded, {because}")
+    },
+  )
+
+  tab.reload()
+  expect has_only_p01(tab)
+}
