@@ -1,6 +1,8 @@
 // Changes to a sample that the browser can't save.
-import test_tabs { BrowserTab, becomes_true, css, open_tab, wait }
-import ../observing { close_sample, exclude_baby, open_with, text_of }
+import test_tabs { BrowserTab, becomes_true, css, open_tab, role, wait }
+import ../observing {
+  close_sample, end_session, exclude_baby, open_sample, open_with, start_in_sample, text_of,
+}
 import ../rules/playing { completed_visit, habituating }
 import ../rules/sample { Sample }
 import ../rules/study { Study }
@@ -84,4 +86,64 @@ test "a baby is neither put back nor excluded until that's saved" {
 
   tab.reload()
   expect has_only_p01(tab)
+}
+
+type Change = exclude | put_back | delete | close
+
+fn make(tab: BrowserTab, change: Change) {
+  match change {
+    :exclude => exclude_baby(tab, "P01", "Parent pointed")
+    :put_back => for target in ["Put back P02", "Put them back"] { tab.click(target) }
+    :delete => for target in [role(:link, "Sessions"), "Delete P01", "Delete it"] {
+      tab.click(target)
+    }
+    :close => for target in ["Close the sample", "Close it"] { tab.click(target) }
+  }
+
+  wait(1s)
+}
+
+fn sample_page(tab: BrowserTab) -> Text {
+  for link in ["Sessions", "Sample 1"] { tab.click(role(:link, link)) }
+  text_of(tab, "main")
+}
+
+test "a change that can't be saved shows nowhere, and isn't slipped in later" {
+  set_time_limit(5m)
+  tab = open_page()
+  exclude_baby(tab, "P02", "Born early")
+  before = sample_page(tab)
+  tab.set_storage_full(true)
+  make(tab, each(Change.all))
+  tab.set_storage_full(false)
+  other = open_tab("/")
+  expect sample_page(tab) == before and sample_page(other) == before
+
+  _ = close_sample(other)
+  closed = sample_page(other)
+  expect becomes_true(2s, () => tab.has_text(css(".about"), "Closed"))
+  open_sample(tab, 8)
+  tab.reload()
+  expect sample_page(tab) == closed
+}
+
+test "a sample that can't be saved isn't opened" {
+  tab = open_tab("/?view=study")
+  tab.set_storage_full(true)
+  tab.click("Open a sample")
+  expect becomes_true(2s, () => tab.is_visible("The sample wasn't opened, {because}"))
+  expect tab.is_enabled("Target")
+}
+
+test "a session that couldn't be saved is saved before its sample is closed" {
+  set_time_limit(5m)
+  tab = open_page()
+  start_in_sample(tab)
+  tab.set_storage_full(true)
+  end_session(tab)
+  tab.set_storage_full(false)
+  tab.click(role(:link, "Sample 1"))
+  _ = close_sample(tab)
+  other = open_tab("/")
+  expect sample_page(other) == sample_page(tab) and other.count(css(".unfinished")) == 0
 }
