@@ -140,7 +140,7 @@ picture. The order isn't hidden from the browser's developer tools.
   one that starts as another puts a baby back. Taking turns needs https or localhost. At a plain http
   address, tabs that act at the same moment can overfill a sample.
 
-**Until a sample is closed, nothing reveals its babies' conditions.**
+**Until a sample's closing is saved, nothing reveals its babies' conditions.**
 
 - Proved: a session's report is sealed exactly when its sample isn't known to be closed. A sealed
   report states no condition, and doesn't say which trials were familiar or new. A sample can be closed
@@ -149,6 +149,8 @@ picture. The order isn't hidden from the browser's developer tools.
 - Only tested: that nothing else gives a condition away. Results, Sessions and the sample's page have
   the same words, attributes and downloads in all four conditions, and the observer's view has the
   same words.
+- Only tested: that the page knows a sample only as it's saved. The tests make each kind of change
+  with storage full.
 
 It's also proved that a sealed report, the start of a trial and the answer to "Put back" don't depend
 on which condition a baby has. But those proofs take on trust the step that wipes a condition from a
@@ -217,6 +219,8 @@ Each tab saves a session under a key of its own, so this needs neither https nor
 - **Two babies of a study can't share a code.** A typed code is refused if a saved real session has
   it, ended or not, under the same study name. A deleted session's code is never suggested again, but
   may be typed, so that a false start can be redone.
+- **Closing a sample, excluding a baby and putting one back take effect once they're saved.** If that
+  fails, the page says so, and you can try again.
 - **A baby whose target is below the least looking is run as usual,** and can't habituate against that
   baseline. With the defaults, that's a baseline under 2 s. The observer's view and the results say so.
 - **At the trial limit, the default is "Test anyway",** and the baby is reported as not habituated.
@@ -256,6 +260,8 @@ Each tab saves a session under a key of its own, so this needs neither https nor
   the file again under its old name, in another tab.
 - Samples are numbered from 1, and can't be deleted. One that can't be read stays sealed. A session
   that began before a sample opened isn't in it, and doesn't hold up its closing.
+- Opening a sample and deleting one of its sessions also wait for the sample to be saved, since a save
+  that came late could reopen it. Other sessions can be deleted while storage is full.
 - Every free place is equally likely, so a condition with more of them is drawn more often.
 - A sealed session hides the picture and role of every trial, even with swapping off.
 - While a sample is open, a file can only be added under the name of a picture that the study or a

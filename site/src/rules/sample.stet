@@ -44,7 +44,7 @@ pub type Sample {
     if old @is_closed and @deleted_count == old @deleted_count { identical(self, old self) }
   }
 
-pub Sample is Json
+pub Sample is Json { is_saved = true }
 
 pub fn Sample.new(number: Int, study: Study, size: SampleSize, swaps_pictures: Bool) -> Sample {
   Sample { number, study, size, swaps_pictures }

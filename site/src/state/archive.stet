@@ -125,6 +125,17 @@ fn save_now(entry: Entry) -> Bool {
   true
 }
 
+// Saves whatever this tab has failed to, and says whether it could.
+pub fn finish_saving() -> Bool {
+  if @entries.is_saved { return true }
+  for key in @entries.all.keys() {
+    entry = copy @entries.all.get(key) else continue
+    if entry.saved_by == @this_page and not await save_now(entry) { return false }
+  }
+
+  true
+}
+
 fn read_entries(id: Str) -> List<Entry> {
   var found = List<Entry>()
   for (_, file) in await Storage.files("visits/{id}") else [] {

@@ -1,4 +1,5 @@
 // The samples that this browser has saved. Tabs take turns to change one, or to take a place in it.
+// The page only knows a sample as it has read it from storage, so no change shows until it's saved.
 import browser
 import json
 import storage
@@ -8,15 +9,39 @@ import ../rules/sample { Reason, Refusal, Sample, SampleSize }
 import ./archive
 import ./setup
 
-// Each is kept under its number.
-live saved = storage.records<Sample>("samples")
+const folder = "samples/"
 
-pub live all = @saved.all.values().sorted_by(sample => sample.number)
+// Each is kept under its number. One that can't be read is none.
+var saved = Map<Text, Sample?>()
+
+pub var is_loading = true
+
+// Whether the browser refused the latest read, so that `saved` may be out of date.
+var is_unavailable = false
+
+live other_tabs = storage.watch(folder, on.outside_change: load())
+
+pub live all = @saved.values().filter_map(sample => sample).sorted_by(sample => sample.number)
 pub live open = @all.first_where(sample => not sample.is_closed)
-pub live is_loading = @saved.is_loading
-pub live unreadable_count = @saved.unreadable.size
+pub live unreadable_count = @saved.size - @all.size
 
-pub fn find(number: Int?) -> Sample? { @saved.all.get("{try number}") }
+pub fn find(number: Int?) -> Sample? { try @saved.get("{try number}") }
+
+task load_at_start { load() }
+
+action load() {
+  restart if running
+
+  stored = await Storage.files(folder)
+  var found = Map<Text, Sample?>()
+  for (key, file) in stored else [] {
+    found[key[folder.size..]] = json.try_decode<Sample>(await Files.read_text(file) else "")
+  }
+
+  @is_unavailable = stored is none
+  if not @is_unavailable { @saved = found }
+  @is_loading = false
+}
 
 pub fn roster(sample: Sample) -> Roster {
   unfinished = archive.unfinished.filter(visit => visit.sample == sample.number)
@@ -28,14 +53,14 @@ pub action open_new(size: SampleSize, swaps_pictures: Bool) {
 
   await in_turn(() => {
     if @open is not none or setup.study.problem() is not none { return }
-    numbers = (@saved.all.keys() + @saved.unreadable).filter_map(key => key.to_int())
+    numbers = @saved.keys().filter_map(key => key.to_int())
     number = (numbers.max() else 0) + 1
-    save(Sample(number, setup.study, size, swaps_pictures))
+    _ = await save(Sample(number, setup.study, size, swaps_pictures), "The sample wasn't opened")
   })
 }
 
 pub fn exclude(id: Str, reason: Reason) {
-  await in_turn(() => if not try_to_exclude(id, reason) {
+  await in_turn(() => if not await try_to_exclude(id, reason) {
     toasts.show("That baby can no longer be excluded.", kind: :warning)
   })
 }
@@ -45,20 +70,20 @@ fn try_to_exclude(id: Str, reason: Reason) -> Bool {
   visit = archive.report(id)?.visit else return false
   var sample = find(visit.sample) else return false
   if not sample.exclude(visit, reason) { return false }
-  save(sample)
+  _ = await save(sample, "{visit.participant} wasn't excluded")
   true
 }
 
 pub fn put_back(number: Int, id: Str, code: Str, reason: Str) {
-  await in_turn(() => if try_to_put_back(number, id, reason) is some(refusal) {
+  await in_turn(() => if await try_to_put_back(number, id, code, reason) is some(refusal) {
     toasts.show("{code} can't be put back. {refusal.why}", kind: :warning, duration: 15s)
   })
 }
 
-fn try_to_put_back(number: Int, id: Str, reason: Str) -> Refusal? {
+fn try_to_put_back(number: Int, id: Str, code: Str, reason: Str) -> Refusal? {
   var sample = find(number) else return :unreadable
   refusal = sample.put_back(id, reason, archive.visits_in(sample))
-  if refusal is none { save(sample) }
+  if refusal is none { _ = await save(sample, "{code} wasn't put back") }
   refusal
 }
 
@@ -66,7 +91,7 @@ pub fn close(number: Int) {
   await in_turn(() => {
     var sample = find(number) else return
     sample.close(archive.visits_in(sample))
-    save(sample)
+    _ = await save(sample, "The sample wasn't closed")
   })
 }
 
@@ -74,15 +99,26 @@ pub fn close(number: Int) {
 pub fn delete_session(id: Str) {
   number = archive.report(id)?.visit.sample else return archive.remove(id)
   await in_turn(() => {
-    if archive.report(id) is none { return }
-    archive.remove(id)
-    var sample = find(number) else return
+    code = archive.report(id)?.visit.participant else return
+    var sample = find(number) else return archive.remove(id)
     sample.forget(id)
-    save(sample)
+    if await save(sample, "{code} wasn't deleted") { archive.remove(id) }
   })
 }
 
-fn save(sample: Sample) { @saved.set("{sample.number}", sample) }
+// Says whether it could. If not, the change is dropped, and the experimenter is told what wasn't
+// done. The visits go first, since the change was judged by them.
+fn save(sample: Sample, not_done: Str) -> Bool {
+  file = File([json.encode(sample)], "sample.json")
+  is_saved = not @is_unavailable
+    and await archive.finish_saving()
+    and await Storage.set_file("{folder}{sample.number}", file)
+  if not is_saved {
+    toasts.show("{not_done}, because this browser couldn't save that.", kind: :error, duration: 15s)
+  }
+
+  is_saved
+}
 
 // Makes a change with every other tab's in view, and saves it before the next tab has its turn.
 // Otherwise two tabs could take the last place, or one take it as another closes the sample.
@@ -93,18 +129,14 @@ pub fn in_turn(make_change: fn()) {
 }
 
 fn catch_up_and_make(make_change: fn()) {
-  while not (await has_caught_up() and await archive.has_caught_up()) { await sleep(20ms) }
-  make_change()
-  await until (@saved.is_saved or @saved.has_failed) and archive.is_done_saving
+  while not await archive.has_caught_up() { await sleep(20ms) }
+  await read_again()
+  await make_change()
+  await read_again()
+  await until archive.is_done_saving
 }
 
-// Whether this tab has each sample as it is on disk. It hears of another tab's save a moment late.
-fn has_caught_up() -> Bool {
-  stored = await Storage.files("samples/") else return true
-  for (key, file) in stored {
-    on_disk = json.try_decode<Sample>(await Files.read_text(file) else "")
-    if on_disk != @saved.all.get(key["samples/".size..]) { return @saved.has_failed }
-  }
-
-  true
+fn read_again() {
+  load()
+  await until not load.running
 }

@@ -180,7 +180,7 @@ view Babies(roster: Roster) {
 // Whether there's still a place is only told after a yes. Shown on every row, it would tell the
 // observer which babies share a condition.
 action ask_to_put_back(number: Int, row: Listing, reason: Text) {
-  // The last baby shows as kept before that's saved, and a press meanwhile mustn't be lost.
+  // The last baby may still be being put back, and a press meanwhile mustn't be lost.
   overlap if running
 
   if await dialog.confirm(
