@@ -1,4 +1,5 @@
 // Samples in a browser that has sessions which can't be read.
+import json
 import test_tabs { BrowserTab, css, role }
 import ../observing { open_with, start_in_sample, text_of }
 import ../rules/playing { completed_visit, habituating }
@@ -57,4 +58,27 @@ test "an open sample says so too, as does Run, and the place is free" {
   tab.click(css(".kept"))
   expect notice(tab) == one_missing and tab.is_enabled("Close the sample")
   start_in_sample(tab)
+}
+
+// The others are empty, from a newer page, and against a session's own rules.
+fn spoil(saved: Str, way: Int) -> Text {
+  match way {
+    0 => cut_short(saved)
+    1 => ""
+    2 => saved.replace(`"looked_away"`, `"fell_asleep"`)
+    else => saved.replace(`"number":2`, `"number":9`)
+  }
+}
+
+test "wherever a sample's babies are counted, the page says how many sessions can't be read" {
+  set_time_limit(5m)
+  count = each(1, 4)
+  tab = open_page(true)
+  tab.store_file("samples/2", json.encode(Sample(2, Study {}, 4, true)))
+  for i in 0..count { damage(tab, "P0{i + 1}", saved => spoil(saved, i)) }
+  for address in ["sample=1", "sample=2", "view=run", "view=sessions"] {
+    tab.visit("/?{address}")
+    expect tab.has_text(css("main"), "babies kept")
+    expect notice(tab).starts_with(count.with_noun("saved session", "saved sessions"))
+  }
 }
