@@ -11,6 +11,7 @@ import ../state/samples
 import ../state/setup
 import ./baby_face { BabyFace }
 import ./chart { Chart }
+import ./sample_page { MayBeMissing }
 
 live problem = setup.study.problem()
 
@@ -27,6 +28,7 @@ pub view Home() {
       <span>"{problem} " <a href="?view=study">"Change the study"</a></span>
     </p>
   }
+  if samples.open is some(sample) { <MayBeMissing sample={sample}/> }
   <div class="card-grid">
     <Practicing/>
     <RealSession/>

@@ -46,9 +46,20 @@ view FullSample(roster: Roster) {
       </button>
     </div>
   </header>
+  <MayBeMissing sample={sample}/>
   if sample.is_closed { <SampleResults roster={roster}/> } else { <Closing roster={roster}/> }
   <h2>"Babies"</h2>
   <Babies roster={roster}/>
+}
+
+// Nothing tells whose sessions they were, so any sample may lack them.
+pub view MayBeMissing(sample: Sample) {
+  if archive.unreadable_count > 0 {
+    sessions = archive.unreadable_count.with_noun("saved session", "saved sessions")
+    <p class="alert danger">
+      "{sessions} can't be read, and may be missing from Sample {sample.number}."
+    </p>
+  }
 }
 
 view Closing(roster: Roster) {
