@@ -1,10 +1,12 @@
 #!/usr/bin/env python3
 """Presses keys on other keyboards. A page test can't give a key's place apart from what it types."""
+import itertools
 import os
 import sys
 
 sys.dont_write_bytecode = True
 from real_browser import launch, serve
+from tabs_at_once import shorten_study, texts
 
 
 def press(observer, typed, place):
@@ -23,6 +25,54 @@ def check_key(browser, site, typed, place, expected, is_in_trial=True):
     browser.call("Target.disposeBrowserContext", browserContextId=observer.context)
 
 
+PLACES = "fcdmube"
+
+# What each keyboard types in those places. Some of these are vowel signs, and one is two letters.
+OTHER_ALPHABETS = {
+    "Russian": "а с в ь г и у",
+    "Russian with Caps Lock": "А С В Ь Г И У",
+    "Greek": "φ ψ δ μ θ β ε",
+    "Hebrew": "כ ב ג צ ו נ ק",
+    "Arabic": "ب ؤ ي ة ع لا ث",
+    "Georgian": "ფ ც დ მ უ ბ ე",
+    "Korean": "ㄹ ㅊ ㅇ ㅡ ㅕ ㅠ ㄷ",
+    "Thai": "ด แ ก ท \u0e35 \u0e34 \u0e33",
+    "Hindi": "\u093f म \u094d स ह व \u093e",
+}
+
+NO_SHORTCUTS = {
+    "Latin letters": "a é ı ş ğ ç ß",
+    "signs and digits": ", ; 1 µ № ٣ ।",
+    "named keys": "Dead Process Unidentified Dead Process Unidentified Dead",
+}
+
+
+def play_letters(browser, site, keyboard):
+    """Uses each letter key after a trial, and gives what the observer saw before and after each."""
+    observer = browser.open(f"{site}?view=study")
+    shorten_study(observer)
+    for words in ["Run", "Ada", "Start trial 1"]:
+        observer.click(words)
+    observer.find(".verdict", "Never looked")
+    typed = dict(zip(PLACES, keyboard.split(), strict=True))
+    seen = [texts(observer, ".guide h2, .verdict p, dialog h2")]
+    for place in PLACES:
+        press(observer, typed[place], place)
+        seen.append(texts(observer, ".guide h2, .verdict p, dialog h2"))
+    browser.call("Target.disposeBrowserContext", browserContextId=observer.context)
+    return seen
+
+
+def check_keyboards(browser, site):
+    """A letter of another alphabet does what the US letter in its place does, and no other key does."""
+    expected = play_letters(browser, site, " ".join(PLACES))
+    assert all(before != after for before, after in itertools.pairwise(expected)), expected
+    for name, keyboard in OTHER_ALPHABETS.items():
+        assert play_letters(browser, site, keyboard) == expected, f"the keys differ in {name}"
+    for name, keyboard in NO_SHORTCUTS.items():
+        assert play_letters(browser, site, keyboard) == [expected[0]] * 8, f"{name} did something"
+
+
 def main():
     with serve(os.environ["SITE"]) as site, launch() as browser:
         for typed in "аАφ":
@@ -33,6 +83,7 @@ def main():
         # These two are a Dvorak keyboard's.
         check_key(browser, site, "f", "Y", "Trial 1 is excluded. Baby was fussy.")
         check_key(browser, site, "u", "F", "Trial 1 · Habituation")
+        check_keyboards(browser, site)
 
 
 if __name__ == "__main__":
