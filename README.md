@@ -31,7 +31,8 @@ Hiding even that would mean refusing after almost any later session, and losing 
 3. Press **Enter** to start a trial, and hold **Space** while the baby looks. The clocks start once
    the picture is up. **F**, **C**, **D** or **M** excludes the trial for fussiness, the caregiver, a
    distraction or your own mistake. Between trials, **U** undoes an exclusion that you've just made,
-   **B** takes a break, and **E** ends early.
+   **B** takes a break, and **E** ends early. A key that types a letter of a non-Latin alphabet acts as
+   the letter in its place on a US keyboard.
 4. Finish, to learn which picture was which, unless the baby is in a sample. **Sessions** keeps the
    results, to download as CSV.
 
@@ -282,7 +283,7 @@ Each tab saves a session under a key of its own, so this needs neither https nor
 site/src/rules has the rules and their claims, with no vars or views. site/src/state has the vars,
 and site/src/views draws them. To check it all, run `stet prove --thorough` and then
 `stet test --thorough --scripts`, which needs Chromium and Python 3.10. The scripts in test/
-cover what needs a real clock, a real popup, a stall, a frozen tab or windows that act at the same moment.
+cover what needs a real clock, a real popup, a stall, a frozen tab, another keyboard or windows that act at the same moment.
 
 The page uses Stet's look, data_table, dialog, toasts, shortcuts, uploads and icons. It leaves out
 tabs, since its screens are links that Back should follow, and tooltips, since every hint is written

@@ -27,13 +27,13 @@ def check_key(browser, site, typed, place, expected, is_in_trial=True):
 
 PLACES = "fcdmube"
 
-# What each keyboard types in those places. Some of these are vowel signs, and one is two letters.
+# What each keyboard types in those places. Some of these are vowel signs, and one is a ligature.
 OTHER_ALPHABETS = {
     "Russian": "а с в ь г и у",
     "Russian with Caps Lock": "А С В Ь Г И У",
     "Greek": "φ ψ δ μ θ β ε",
     "Hebrew": "כ ב ג צ ו נ ק",
-    "Arabic": "ب ؤ ي ة ع لا ث",
+    "Arabic": "ب ؤ ي ة ع \ufefb ث",
     "Georgian": "ფ ც დ მ უ ბ ე",
     "Korean": "ㄹ ㅊ ㅇ ㅡ ㅕ ㅠ ㄷ",
     "Thai": "ด แ ก ท \u0e35 \u0e34 \u0e33",

@@ -2,6 +2,7 @@
 import browser
 import icons { Icon }
 import widgets/shortcuts
+import ../rules/keyboard { key_meant }
 import ../rules/progress { stage, standing }
 import ../rules/session { Session }
 import ../state/runner
@@ -26,7 +27,8 @@ pub view ObserverConsole(session: Session) {
 
     is_for_a_button = event.key == "Enter" and not event.target_is_self
     if event.repeat or is_for_a_button { return }
-    if @listener.press(event, commands.available(session)) is some(chosen) { commands.run(chosen) }
+    meant = KeyEvent { ..event, key: key_meant(event.key, event.code) }
+    if @listener.press(meant, commands.available(session)) is some(chosen) { commands.run(chosen) }
   }
 
   fn release(event: KeyEvent) {
