@@ -8,24 +8,14 @@ for each exclusion. It has no server, and keeps everything in your browser.
 It's written in Stet, whose pages are experimental. It has only been tried in Chromium, and never
 with a real baby or a second display, so pilot it before you collect data.
 
-## An open question for the owner
-
-**What should happen to a baby whose place was taken after the exclusion?** For now, putting them back
-is refused, and the page says why. Allowing it would overfill their condition, or else push out
-another baby. It works again once a place in that condition is free.
-
-The answer never tells which condition a baby has, but it can tell whether babies share one, as a
-replacement in a full sample already does. So it's only given after a yes, and names no other baby.
-Hiding even that would mean refusing after almost any later session, and losing those visits.
-
 ## Using it
 
     stet run --watch    # serves it at http://127.0.0.1:8080, and needs Node 22.15 or later
     stet release        # writes the site to site/dist
 
 1. Under **Study**, set the criteria, and choose two pictures or add your own. They're shown on
-   black. A large photo is scaled down to 2,048 pixels before the first trial, which takes a moment.
-   An animation isn't, so keep one near the display's size, or it may lag behind its trial's clocks.
+   black, except under a high-contrast theme. A large photo is scaled down to 2,048 pixels before the
+   first trial. An animation isn't, so keep one near the display's size (see Limits).
 2. Under **Run**, practice on a made-up baby, which scores your key against what the baby really
    did. Or start a real session, and put its second window on a display that only the baby sees.
 3. Press **Enter** to start a trial, and hold **Space** while the baby looks. The clocks start once
@@ -39,7 +29,7 @@ Hiding even that would mean refusing after almost any later session, and losing 
 ## Running a whole sample
 
 1. Under **Study**, open a sample of 4 to 96 babies, in multiples of 4. One is open at a time. Until
-   it's closed, the study can't change, though a lost picture file can be added again.
+   it's closed, the study's settings can't change, though a lost picture file can be added again.
 2. Each real session then takes a free place at random, and holds it even while unfinished. A place's
    condition is which picture is familiar, and which one the test begins with. The four conditions
    have equal numbers of places, or the two do if you turned off the swapping of pictures.
@@ -59,6 +49,35 @@ before then, nobody can tell which picture was which.
 Don't go back to an older version of the page, and reload any tab that still has one. It can mishandle
 a session that has been continued. One from before samples would also unseal their sessions, and name
 the wrong pictures for the babies who had them swapped.
+
+## Limits
+
+REVIEWS.md has the details of most of these.
+
+- **If storage can't be opened as the page loads,** it shows no saved work and no notice. A session
+  that's started there is outside the open sample, and can repeat a code. That tab can also keep others
+  from starting one. If your work seems to have gone, close the tab and open a new one.
+- **The browser may clear its storage when the disk runs low,** and an open sample has no backup.
+- **At a plain http address, tabs can't take turns with a sample.** If they act at the same moment, they
+  can overfill it, share a code or undo each other's change to it. Use https or localhost.
+- **Copies of the site in two folders of one host share everything,** so they can't keep studies apart.
+- **Turn off any high-contrast theme.** It hides the attention getter, and can make the baby's screen
+  white.
+- **A very large animation** may lag behind its trial's clocks. Its longer wait can also tell the
+  observer which test picture is up.
+- **The wait before the first trial grows with every photo in the browser,** used or not. It was 19 s
+  with 40 large ones, each time the baby's screen was opened.
+- **A picture is known only by its name.** Any file with a lost one's name is taken for it, even in an
+  open sample.
+- **Tab or Shift+Tab can take the focus out of the page,** which excludes a running trial. A right click
+  outside the observer's view can open the browser's menu, which may hide the release of Space.
+- **A reload while the baby's screen is silent can lose a mark of fussiness, and its break.** That trial
+  is still excluded.
+- **Deleting a session changes a closed sample's result,** and the question doesn't warn of that.
+- **A tab that's frozen in the middle of a save** holds up the other tabs' storage, and with it
+  "Continue here". Switch to that tab, or close it.
+- **If storage is full when a session outside a sample is deleted,** the note of that may not be saved.
+  A sleeping tab that was running the session could then bring it back.
 
 ## The rules that it keeps
 
@@ -121,7 +140,7 @@ stalls can be up to 40 ms out.
   baby. It has the same words while a trial waits for its picture. A second copy of the baby's screen
   shows no picture.
 - Only tested: that the wait is as long for either picture, with a drawing and a 24-megapixel photo.
-  A very large animation does take longer (REVIEWS.md).
+  A very large animation does take longer.
 
 An observer can still guess from the baby, so one made-up baby in four secretly prefers the familiar
 picture. The order isn't hidden from the browser's developer tools.
@@ -138,8 +157,7 @@ picture. The order isn't hidden from the browser's developer tools.
   holds it. Starting in a free place never overfills a condition. Nor does running or deleting a
   session, or excluding or putting back a baby. So a full sample is exactly balanced.
 - Only tested: drawing a free place, and tabs taking turns, with six windows that start at once, and
-  one that starts as another puts a baby back. Taking turns needs https or localhost. At a plain http
-  address, tabs that act at the same moment can overfill a sample.
+  one that starts as another puts a baby back. Taking turns needs https or localhost.
 
 **Until a sample's closing is saved, nothing reveals its babies' conditions.**
 
@@ -155,8 +173,8 @@ picture. The order isn't hidden from the browser's developer tools.
 
 It's also proved that a sealed report, the start of a trial and the answer to "Put back" don't depend
 on which condition a baby has. But those proofs take on trust the step that wipes a condition from a
-session, which is only tested. **"Put back" can still tell whether two babies share a condition,** as
-the open question above says.
+session, which is only tested. **"Put back" can still tell whether two babies share a condition,** which
+the owner has accepted.
 
 **An excluded baby always has a reason, and never counts in the result.**
 
@@ -206,7 +224,7 @@ Each tab saves a session under a key of its own, so this needs neither https nor
 - Checked as they're typed, and as they're read from storage: the criteria's ranges.
 - Only tested: keeping the study fixed while a sample is open, refusing a code that's in use or
   criteria that no baby could meet, the warning of a low target, other breaks, the rest of practice,
-  and the baby's screen.
+  the baby's screen, the notice of unreadable sessions, and the keys of other alphabets.
 - Not tested: the beep's sound.
 
 ## The owner's decisions
@@ -224,6 +242,9 @@ Each tab saves a session under a key of its own, so this needs neither https nor
   may be typed, so that a false start can be redone.
 - **Closing a sample, excluding a baby and putting one back take effect once they're saved.** If that
   fails, the page says so, and you can try again.
+- **A baby whose condition is full can't be put back,** until a place in it is free again. The page says
+  why, only after a yes, and names no other baby. That can tell whether babies share a condition, but
+  never which one it is.
 - **A baby whose target is below the least looking is run as usual,** and can't habituate against that
   baseline. With the defaults, that's a baseline under 2 s. The observer's view and the results say so.
 - **At the trial limit, the default is "Test anyway",** and the baby is reported as not habituated.
@@ -251,7 +272,8 @@ Each tab saves a session under a key of its own, so this needs neither https nor
 - A trial is excluded if the observer's window loses the keyboard, the baby's screen is closed or
   hidden, or the page is reloaded. The session can then be continued, in one tab at a time.
 - "Continue here" is refused while storage is full, since no other tab could be told to let go.
-- During a trial or a look, the focus can't leave the observer's view, and a right click opens no menu.
+- During a trial or a look, a notice can't take the focus from the observer's view, and a right click
+  inside that view opens no menu.
 - A baby's screen that's silent for 3 s counts as closed. After each trial the session waits to hear
   from it, which is normally at once, and otherwise excludes that trial for good.
 - The baby's screen goes blank if the observer's window is silent for 3 s, as in a stall. A trial that
