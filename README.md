@@ -123,10 +123,10 @@ stalls can be up to 40 ms out.
 
 **A trial counts only if its picture was up from its start to its end.**
 
-- Proved: once told how long a trial's picture was up, the rules exclude that trial for good exactly if
-  it ran for longer.
-- Only tested: that they're told. The baby's screen says what became of each picture, and the session
-  can't go on until it has. The tests stall the observer's window, and make the screen deaf.
+- Proved: once told when the picture went off, the rules exclude the trial for good exactly if it ran
+  past that time. That's for a trial that's running, or that the observer could still exclude.
+- Only tested: that they're told in time. The baby's screen says what became of each picture, and the
+  session can't go on until it has. The tests stall the observer's window, and make the screen deaf.
 
 **The observer's view never reveals which test picture is showing.**
 
@@ -202,11 +202,12 @@ blocked, and the baby's place is free. The downloads carry no such notice.
 
 Each tab saves a session under a key of its own, so this needs neither https nor localhost.
 
-- Proved: of the copies that are saved, the page uses the one from the tab that continued the session
-  last. It uses none of a session that's noted as deleted, and leaves out no other session.
-- Only tested: that the tabs' keys differ, that "Continue here" starts from the last save, and that a
-  tab lets go of a session that it has lost. The tests freeze a tab and have it act as it wakes, let a
-  failed save come late, and have four windows continue at once.
+- Proved: of a session's saved copies, the rules pick the one from its latest handover between tabs.
+  They pick none of a session that's noted as deleted, and leave out no other session.
+- Only tested: numbering the handovers, that the tabs' keys differ, clearing away the older copies,
+  that "Continue here" starts from the last save, and that a tab lets go of a session that it has lost.
+  The tests freeze a tab and have it act as it wakes, let a failed save come late, and have four
+  windows continue at once.
 
 **The page's own faults never cost a baby a break.**
 
