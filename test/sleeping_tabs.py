@@ -3,13 +3,26 @@
 import itertools
 import os
 import sys
-import time
 
 sys.dont_write_bytecode = True
 from real_browser import launch, open_popup, serve, wait_for
 from tabs_at_once import open_sample_of_four, shorten_study, texts
 
 BLUR = "window.dispatchEvent(new Event('blur'))"
+
+
+# A transaction waits for those before it, and a save may lead to another.
+WAIT_FOR_STORAGE = """(async () => {
+  await navigator.locks.request("samples", () => {});
+  for (let round = 0; round < 3; round++) {
+    await new Promise(resume => setTimeout(resume, 100));
+    for (const { name } of await indexedDB.databases()) {
+      const base = await new Promise(resume => indexedDB.open(name).onsuccess = it => resume(it.target.result));
+      await new Promise(resume => base.transaction([...base.objectStoreNames], "readwrite").oncomplete = resume);
+      base.close();
+    }
+  }
+})()"""
 
 
 def open_sleeper(browser, address, beside=None):
@@ -28,7 +41,7 @@ def open_sleeper(browser, address, beside=None):
 def freeze(tab, on_waking):
     """The tab will run this code as it wakes, before it has heard anything from the others."""
     tab.run(f"document.addEventListener('resume', async () => {{ window.has_slept = true; {on_waking} }})")
-    time.sleep(0.3)
+    tab.run(WAIT_FOR_STORAGE)
     tab.call("Emulation.setFocusEmulationEnabled", enabled=False)
     tab.call("Page.setWebLifecycleState", state="frozen")
 
@@ -37,9 +50,7 @@ def wake(tab):
     tab.call("Page.setWebLifecycleState", state="active")
     tab.call("Emulation.setFocusEmulationEnabled", enabled=True)
     assert tab.run("window.has_slept"), "the tab was never frozen"
-
-    # Nothing shows when a save that shouldn't be made has failed to come.
-    time.sleep(0.5)
+    tab.run(WAIT_FOR_STORAGE)
 
 
 def visit(tab, address):
@@ -168,7 +179,7 @@ def check_nothing_is_undone(browser, site, clicks, on_waking, fate):
     if fate == "deleted":
         other.run(other.find("tbody button") + ".click()")
         other.click("Delete it")
-    time.sleep(0.3)
+    other.run(WAIT_FOR_STORAGE)
     wake(sleeper)
 
     case = f"after {clicks}, in a session that was {fate}"
