@@ -196,7 +196,7 @@ the owner has accepted.
 A closed sample's result isn't frozen. It's worked out afresh from the saved sessions, so it changes
 if one is deleted or can't be read. **The page can't tell whose session an unreadable one was.** So
 every sample's page says how many there are, and so does Run while a sample is open. Nothing is
-blocked, and the baby's place is free. The downloads carry no such notice.
+blocked, and the baby's place and code are free. The downloads carry no such notice.
 
 **No tab undoes what another has saved of a session.**
 
