@@ -1,5 +1,6 @@
 import test_tabs { BrowserTab, css, open_tab, role }
-import ./observing { close_sample, end_session, exclude_baby, open_with, run_trial, start_practice }
+import ./observing { end_session, run_trial, start_practice }
+import ./sampling { close_sample, exclude_baby, open_with, show_sample }
 import ./rules/playing { completed_visit, habituating }
 import ./rules/sample { Sample }
 import ./rules/study { Condition, Study }
@@ -54,5 +55,5 @@ test "nothing that's done at random makes the page panic" {
 test "nor does anything that's done at random to a sample" {
   set_time_limit(120s)
   visit = completed_visit("P01", :swapped_novel_first, habituating)
-  open_with(Sample(1, Study {}, 4, true), [visit], "/?sample=1").run_random_steps(60)
+  show_sample([visit]).run_random_steps(60)
 }

@@ -1,18 +1,12 @@
 // Real trials in which the baby's screen stops hearing from the observer, and so may go blank.
-import test_tabs { BrowserTab, css, open_tab, wait }
+import test_tabs { css, wait }
 import ./fake_line { FakeLine }
-import ./observing { headline, open_screen, run_trial, verdict }
+import ./observing { headline, run_trial, start_both, verdict }
 import ./state/line { Line }
 
 with test_tabs, Line = FakeLine {}
 
 const blank = "Baby's screen went blank during the trial"
-
-fn start_both() -> (BrowserTab, BrowserTab) {
-  tab = open_tab("/")
-  tab.click("Start session")
-  (tab, open_screen(tab))
-}
 
 // Times are in half seconds. The screen can only go blank 400 ms into one, and the trial ends 200
 // ms into one, so looking at the screen as each begins tells which came first.

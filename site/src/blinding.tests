@@ -1,10 +1,10 @@
 // Plays the same scene under both orders of the test pictures, and compares what the observer sees.
-import json
 import test_tabs { BrowserTab, css, open_tab, wait }
 import ./fake_line { FakeLine }
 import ./observing {
-  end_session, headline, look, open_screen, open_with, run_trial, text_of, verdict,
+  end_session, headline, look, open_screen, run_trial, store_visit, text_of, verdict,
 }
+import ./sampling { open_with }
 import ./rules/criteria { Criteria }
 import ./rules/playing
 import ./rules/practice { Practice }
@@ -79,7 +79,7 @@ fn open_saved(is_novel_first: Bool, times: [Size], is_practice: Bool = false) ->
   }
 
   tab = open_tab("/?session=id", browser: "{is_novel_first}")
-  tab.store_file("visits/id", "\{\"visit\":{json.encode(visit)},\"saved_by\":\"\"}")
+  store_visit(tab, visit)
   tab.reload()
   tab
 }

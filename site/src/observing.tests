@@ -1,17 +1,19 @@
 // What an observer does at the page, for the page tests.
 import codec
 import json
-import test_tabs { BrowserTab, becomes_true, css, open_tab, role, wait }
-import ./rules/sample { Sample }
+import test_tabs { BrowserTab, css, open_tab, role, wait }
+import ./rules/entries { Entry }
 import ./rules/study { Role }
 import ./rules/visit { Visit }
 
-pub fn start_session() -> BrowserTab {
-  tab = open_tab("/")
+// Starts a real session, and gives the observer's window and the baby's screen.
+pub fn start_both(browser: Str = "tab") -> (BrowserTab, BrowserTab) {
+  tab = open_tab("/", browser: browser)
   tab.click("Start session")
-  _ = open_screen(tab)
-  tab
+  (tab, open_screen(tab, browser: browser))
 }
+
+pub fn start_session() -> BrowserTab { start_both().0 }
 
 pub fn open_screen(observer: BrowserTab, browser: Str = "tab") -> BrowserTab {
   address = observer.attribute("Open it", "href") else panic("a link has an address")
@@ -49,9 +51,7 @@ pub fn verdict(tab: BrowserTab) -> Text { text_of(tab, ".verdict p") }
 // test picture gets 7 s and 5 s, and the other gets 3 s and 1 s. Gives the tab, and the test
 // pictures in the order that the baby's screen showed them.
 pub fn run_whole_session() -> (BrowserTab, Text, Text) {
-  tab = open_tab("/")
-  tab.click("Start session")
-  screen = open_screen(tab)
+  (tab, screen) = start_both()
   tab.press("enter")
   look(tab, 3s)
   wait(1s)
@@ -79,57 +79,20 @@ pub fn end_session(tab: BrowserTab) {
   tab.click("End it")
 }
 
+pub fn delete_session(tab: BrowserTab, code: Str) {
+  tab.click(role(:link, "Sessions"))
+  tab.click("Delete {code}")
+  tab.click("Delete it")
+}
+
+// Saves a visit, as the tab that started it would have.
+pub fn store_visit(tab: BrowserTab, visit: Visit) {
+  tab.store_file("visits/{visit.id}", json.encode(Entry { visit, saved_by: "" }))
+}
+
 pub const one_pixel = "R0lGODlhAQABAIAAAAAAAP///yH5BAEAAAAALAAAAAABAAEAAAIBRAA7"
 
 pub fn add_picture(tab: BrowserTab, name: Str, base64: Str, used_as: Role = :familiar) {
   tab.add_file(name, "image/gif", codec.from_base64(base64) else panic("that's base64"))
   tab.type(css(".picker:nth-child({Int(used_as) + 1}) input[type=file]"), name)
-}
-
-pub fn open_sample(tab: BrowserTab, size: Int, swaps_pictures: Bool = true) {
-  tab.click(role(:link, "Study"))
-  tab.type("Babies", "{size}")
-  if not swaps_pictures { tab.click("Swap the pictures for half of them") }
-  tab.click("Open a sample")
-  expect becomes_true(5s, () => tab.is_disabled("Target"))
-}
-
-// Opens a browser in which this sample and these visits have been saved.
-pub fn open_with(
-  sample: Sample,
-  visits: [Visit],
-  address: Str,
-  browser: Str = "tab",
-) -> BrowserTab {
-  tab = open_tab(address, browser: browser)
-  tab.store_file("samples/{sample.number}", json.encode(sample))
-  for visit in visits {
-    tab.store_file("visits/{visit.id}", "\{\"visit\":{json.encode(visit)},\"saved_by\":\"\"}")
-  }
-
-  tab.reload()
-  tab
-}
-
-// A session of a sample waits for its tab's turn before it starts.
-pub fn start_in_sample(tab: BrowserTab) {
-  tab.click(role(:link, "Run"))
-  tab.click("Start session")
-  expect becomes_true(5s, () => tab.count(css(".console")) == 1)
-}
-
-pub fn exclude_baby(tab: BrowserTab, code: Str, reason: Str) {
-  tab.click("Exclude {code}")
-  tab.type("Reason", reason)
-  tab.click("Exclude them")
-  expect becomes_true(5s, () => tab.count(css("dialog")) == 0)
-}
-
-// Closes the sample whose page is showing, and gives the question that was asked.
-pub fn close_sample(tab: BrowserTab) -> Text {
-  tab.click("Close the sample")
-  question = text_of(tab, "dialog")
-  tab.click("Close it")
-  expect becomes_true(5s, () => tab.has_text(css(".about"), "Closed"))
-  question
 }

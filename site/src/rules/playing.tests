@@ -49,3 +49,13 @@ pub fn completed_visit(
   visit.session.end()
   visit
 }
+
+// Kept babies of sample 1, one in each condition. Their shares are 75%, 60%, 50% and 55%.
+pub fn four_kept() -> List<Visit> {
+  [
+    completed_visit("P01", :novel_first, habituating, novel: 6000, familiar: 2000),
+    completed_visit("P02", :familiar_first, habituating, novel: 3000, familiar: 2000),
+    completed_visit("P03", :swapped_novel_first, habituating, novel: 2000, familiar: 2000),
+    completed_visit("P04", :swapped_familiar_first, habituating, novel: 2200, familiar: 1800),
+  ]
+}

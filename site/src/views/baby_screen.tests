@@ -1,16 +1,10 @@
 import test_tabs { BrowserTab, css, open_blank_tab, open_tab, role, wait }
-import ../observing { end_session, headline, look, open_screen, run_trial, verdict }
+import ../observing { end_session, headline, look, open_screen, run_trial, start_both, verdict }
 
 with test_tabs
 
 fn shown(screen: BrowserTab) -> Text {
   if screen.count(css("[role=img]")) == 0 { "nothing" } else { screen.name_of(css("[role=img]")) }
-}
-
-fn start_both(browser: Str = "tab") -> (BrowserTab, BrowserTab) {
-  tab = open_tab("/", browser: browser)
-  tab.click("Start session")
-  (tab, open_screen(tab, browser: browser))
 }
 
 test "no trial starts until the baby's screen is open" {

@@ -1,6 +1,5 @@
-import json
 import test_tabs { BrowserTab, css, open_tab, wait }
-import ../observing { end_session, run_trial, start_session, text_of }
+import ../observing { end_session, run_trial, start_session, store_visit, text_of }
 import ../rules/criteria { Criteria }
 import ../rules/playing
 import ../rules/study { Study }
@@ -98,7 +97,7 @@ test "the target's line never touches a bar's number, whatever their heights" {
   }
 
   tab = open_tab("/")
-  tab.store_file("visits/id", "\{\"visit\":{json.encode(visit)},\"saved_by\":\"\"}")
+  store_visit(tab, visit)
   tab.reload()
   tab.click("Continue P1")
   expect_clear_numbers(tab)

@@ -1,27 +1,15 @@
 // Changes to a sample that the browser can't save.
 import test_tabs { BrowserTab, becomes_true, css, open_tab, role, wait }
-import ../observing {
-  close_sample, end_session, exclude_baby, open_sample, open_with, start_in_sample, text_of,
+import ../observing { delete_session, end_session, text_of }
+import ../sampling {
+  close_sample, download_both, exclude_baby, kept_figures, open_sample, show_sample,
+  start_in_sample, statuses,
 }
-import ../rules/playing { completed_visit, habituating }
-import ../rules/sample { Sample }
-import ../rules/study { Study }
+import ../rules/playing { four_kept }
 
 with test_tabs
 
 const because = "because this browser couldn't save that."
-
-// Their shares are 75% and 60%.
-fn open_page() -> BrowserTab {
-  visits = [
-    completed_visit("P01", :familiar_first, habituating, novel: 6000, familiar: 2000),
-    completed_visit("P02", :novel_first, habituating, novel: 3000, familiar: 2000),
-  ]
-
-  open_with(Sample(1, Study {}, 4, true), visits, "/?sample=1")
-}
-
-fn statuses(tab: BrowserTab) -> Text { text_of(tab, "tbody td:nth-child(3) span") }
 
 fn is_sealed(tab: BrowserTab) -> Bool {
   tab.has_text(css(".about"), "Open")
@@ -29,16 +17,9 @@ fn is_sealed(tab: BrowserTab) -> Bool {
     and not ["%", "Bullseye", "Checkers"].any(told => tab.has_text(css("body"), told))
 }
 
-fn download_both(tab: BrowserTab) -> List<Text> {
-  tab.click("Download trials")
-  tab.click("Download babies")
-  files = tab.downloads()
-  files[files.size - 2..].map(file => file.text())
-}
-
 test "a sample stays open and sealed until its closing is saved" {
   set_time_limit(5m)
-  tab = open_page()
+  tab = show_sample(four_kept()[..2])
   sealed_files = download_both(tab)
   tab.set_storage_full(true)
   tab.click("Close the sample")
@@ -58,7 +39,7 @@ test "a sample stays open and sealed until its closing is saved" {
 
   _ = close_sample(tab)
   for _ in 0..2 {
-    expect text_of(tab, `[aria-label="All kept babies"] dd`).starts_with("67.5% | ")
+    expect kept_figures(tab).starts_with("67.5% | ")
     tab.reload()
   }
 }
@@ -70,7 +51,7 @@ fn has_only_p01(tab: BrowserTab) -> Bool {
 
 test "a baby is neither put back nor excluded until that's saved" {
   set_time_limit(5m)
-  tab = open_page()
+  tab = show_sample(four_kept()[..2])
   exclude_baby(tab, "P02", "Born early")
   tab.set_storage_full(true)
   always(
@@ -94,9 +75,7 @@ fn make(tab: BrowserTab, change: Change) {
   match change {
     :exclude => exclude_baby(tab, "P01", "Parent pointed")
     :put_back => for target in ["Put back P02", "Put them back"] { tab.click(target) }
-    :delete => for target in [role(:link, "Sessions"), "Delete P01", "Delete it"] {
-      tab.click(target)
-    }
+    :delete => delete_session(tab, "P01")
     :close => for target in ["Close the sample", "Close it"] { tab.click(target) }
   }
 
@@ -110,7 +89,7 @@ fn sample_page(tab: BrowserTab) -> Text {
 
 test "a change that can't be saved shows nowhere, and isn't slipped in later" {
   set_time_limit(5m)
-  tab = open_page()
+  tab = show_sample(four_kept()[..2])
   exclude_baby(tab, "P02", "Born early")
   before = sample_page(tab)
   tab.set_storage_full(true)
@@ -137,7 +116,7 @@ test "a sample that can't be saved isn't opened" {
 
 test "a session that couldn't be saved is saved before its sample is closed" {
   set_time_limit(5m)
-  tab = open_page()
+  tab = show_sample(four_kept()[..2])
   start_in_sample(tab)
   tab.set_storage_full(true)
   end_session(tab)

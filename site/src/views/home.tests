@@ -1,6 +1,6 @@
 import random
 import test_tabs { BrowserTab, becomes_true, css, open_tab, role, wait }
-import ../observing { end_session, text_of }
+import ../observing { delete_session, end_session, text_of }
 
 with test_tabs
 
@@ -53,12 +53,6 @@ fn run_session(tab: BrowserTab, typed: Str) -> Text {
   code = text_of(tab, "h1")
   end_session(tab)
   code
-}
-
-fn delete_session(tab: BrowserTab, code: Str) {
-  tab.click(role(:link, "Sessions"))
-  tab.click("Delete {code}")
-  tab.click("Delete it")
 }
 
 fn suggested_code(tab: BrowserTab) -> Text? {

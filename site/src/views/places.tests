@@ -1,9 +1,7 @@
 // Real sessions that start while a sample is open.
 import test_tabs { BrowserTab, becomes_true, css, open_tab, role, wait }
-import ../observing {
-  end_session, headline, look, open_sample, open_screen, open_with, run_trial, start_in_sample,
-  text_of, verdict,
-}
+import ../observing { end_session, headline, look, open_screen, run_trial, text_of, verdict }
+import ../sampling { open_sample, open_with, start_in_sample }
 import ../rules/criteria { Criteria }
 import ../rules/playing { habituating, session_with, visit_in }
 import ../rules/sample { Sample }

@@ -1,30 +1,15 @@
 // Taking back an exclusion, on a sample's page.
-import test_tabs { BrowserTab, becomes_true, css, open_tab, role, wait }
-import ../observing { close_sample, end_session, exclude_baby, open_with, start_in_sample, text_of }
-import ../rules/playing { completed_visit, habituating, visit_in }
+import test_tabs { BrowserTab, becomes_true, css, open_tab, role }
+import ../observing { delete_session, end_session, text_of }
+import ../sampling {
+  close_sample, download_both, exclude_baby, kept_figures, open_with, show_sample, start_in_sample,
+  statuses,
+}
+import ../rules/playing { four_kept, visit_in }
 import ../rules/sample { Sample }
 import ../rules/study { Condition, Study }
-import ../rules/visit { Visit }
 
 with test_tabs
-
-// Their shares are 75%, 60%, 50% and 55%.
-fn four_kept() -> List<Visit> {
-  [
-    completed_visit("P01", :familiar_first, habituating, novel: 6000, familiar: 2000),
-    completed_visit("P02", :novel_first, habituating, novel: 3000, familiar: 2000),
-    completed_visit("P03", :swapped_novel_first, habituating, novel: 2000, familiar: 2000),
-    completed_visit("P04", :swapped_familiar_first, habituating, novel: 2200, familiar: 1800),
-  ]
-}
-
-fn open_page(visits: [Visit]) -> BrowserTab {
-  open_with(Sample(1, Study {}, 4, true), visits, "/?sample=1")
-}
-
-fn statuses(tab: BrowserTab) -> Text { text_of(tab, "tbody td:nth-child(3) span") }
-
-fn figures(tab: BrowserTab) -> Text { text_of(tab, `[aria-label="All kept babies"] dd`) }
 
 fn reasons(tab: BrowserTab) -> Text { text_of(tab, `[aria-label="Excluded, by reason"] li`) }
 
@@ -44,13 +29,6 @@ fn outcomes(tab: BrowserTab) -> Text {
   shown
 }
 
-fn download_both(tab: BrowserTab) -> List<Text> {
-  tab.click("Download trials")
-  tab.click("Download babies")
-  files = tab.downloads()
-  files[files.size - 2..].map(file => file.text())
-}
-
 fn put_back(tab: BrowserTab, code: Str) {
   tab.click("Put back {code}")
   tab.click("Put them back")
@@ -59,7 +37,7 @@ fn put_back(tab: BrowserTab, code: Str) {
 
 test "a baby who is put back counts as if never excluded" {
   set_time_limit(5m)
-  tab = open_page(four_kept())
+  tab = show_sample(four_kept())
   (files, session) = (download_both(tab), tab.stored_file("visits/P02")?.text())
   exclude_baby(tab, "P02", "Born early")
   expect progress(tab) == "3 of 4 babies kept"
@@ -84,19 +62,19 @@ test "a baby who is put back counts as if never excluded" {
   expect session is not none and tab.stored_file("visits/P02")?.text() == session
   _ = close_sample(tab)
   expect reasons(tab) == "" and tab.count(css(".final")) == 0
-  expect figures(tab) == "60.0% | 10.8 | 42.8% to 77.2%"
+  expect kept_figures(tab) == "60.0% | 10.8 | 42.8% to 77.2%"
 }
 
 test "putting back one baby leaves another excluded, and closing makes that final" {
   set_time_limit(5m)
-  tab = open_page(four_kept())
+  tab = show_sample(four_kept())
   exclude_baby(tab, "P01", "Parent pointed")
   exclude_baby(tab, "P02", "Born early")
   put_back(tab, "P02")
   expect tab.is_visible("Put back P01") and tab.count(css(".final")) == 0
   _ = close_sample(tab)
   expect text_of(tab, ".about").ends_with("3 of 4 babies kept")
-  expect reasons(tab) == "Parent pointed 1" and figures(tab) == "55.0% | 5.0 | 42.6% to 67.4%"
+  expect reasons(tab) == "Parent pointed 1" and kept_figures(tab) == "55.0% | 5.0 | 42.6% to 67.4%"
   expect not tab.is_visible("Put back P01")
   expect text_of(tab, ".final") == "The sample is closed, so its exclusions can't be taken back."
   expect outcomes(tab) == "Completed, excluded | Completed | Completed | Completed"
@@ -104,7 +82,7 @@ test "putting back one baby leaves another excluded, and closing makes that fina
 
 test "a baby who is excluded again has only the new reason" {
   set_time_limit(5m)
-  tab = open_page(four_kept())
+  tab = show_sample(four_kept())
   exclude_baby(tab, "P03", "Born erly")
   put_back(tab, "P03")
   exclude_baby(tab, "P03", "Born early")
@@ -117,7 +95,7 @@ test "a baby who is excluded again has only the new reason" {
 
 test "a session's own outcome can't be taken back, though a reason in the same words can" {
   set_time_limit(120s)
-  tab = open_page([four_kept()[0], visit_in(1, "P02", :novel_first, :ended_early)])
+  tab = show_sample([four_kept()[0], visit_in(1, "P02", :novel_first, :ended_early)])
   expect tab.count(css(".put-back")) == 0 and outcomes(tab) == "Completed | Ended early"
   expect text_of(tab, ".final") == "An exclusion by the session's own outcome can't be taken back."
   tab.click("Exclude P01")
@@ -135,7 +113,7 @@ fn expect_refusal(tab: BrowserTab, code: Str, why: Str) {
 
 test "a question that's left waiting says why, if another tab has changed things meanwhile" {
   set_time_limit(5m)
-  tab = open_page(four_kept())
+  tab = show_sample(four_kept())
   exclude_baby(tab, "P04", "Born early")
   tab.click("Put back P04")
   other = open_tab("/?sample=1")
@@ -146,9 +124,7 @@ test "a question that's left waiting says why, if another tab has changed things
       expect statuses(tab) == "Kept | Kept | Kept | Excluded: Born early"
     }
     "delete" => {
-      other.click(role(:link, "Sessions"))
-      other.click("Delete P04")
-      other.click("Delete it")
+      delete_session(other, "P04")
       expect becomes_true(5s, () => not other.is_visible("Delete P04"))
       expect_refusal(tab, "P04", "Their session has been deleted.")
       expect text_of(tab, ".about").ends_with("3 of 4 babies kept · 1 deleted")
@@ -171,7 +147,7 @@ const place_taken = "Another baby has taken their place, and one more would unba
 
 test "a session that takes the place keeps the baby out, until it frees the place again" {
   set_time_limit(5m)
-  tab = open_page(four_kept())
+  tab = show_sample(four_kept())
   exclude_baby(tab, "P02", "Born early")
   tab.click("Put back P02")
   other = open_tab("/")
@@ -230,7 +206,7 @@ test "until a yes, nothing shows whether a later baby shares an excluded one's c
 
 test "a reason that's one long word fits its question on a phone" {
   set_time_limit(120s)
-  tab = open_page(four_kept())
+  tab = show_sample(four_kept())
   exclude_baby(tab, "P01", "x".repeat(150))
   tab.resize(390, 800)
   tab.click("Put back P01")

@@ -1,5 +1,6 @@
 import test_tabs { becomes_true, css, open_tab, role }
-import ../observing { add_picture, close_sample, one_pixel, open_sample, text_of }
+import ../observing { add_picture, one_pixel, text_of }
+import ../sampling { close_sample, open_sample }
 
 with test_tabs
 

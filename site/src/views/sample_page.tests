@@ -1,10 +1,9 @@
 import test_tabs { BrowserTab, becomes_true, css, open_tab, role }
-import ../observing {
-  close_sample, end_session, exclude_baby, open_sample, open_screen, open_with, run_trial,
-  start_in_sample, text_of,
+import ../observing { delete_session, end_session, open_screen, run_trial, text_of }
+import ../sampling {
+  close_sample, exclude_baby, open_sample, show_sample, start_in_sample, statuses,
 }
 import ../rules/playing { visit_in }
-import ../rules/sample { Sample }
 import ../rules/study { Condition, Study }
 import ../rules/visit { Visit }
 
@@ -15,15 +14,11 @@ fn kept_babies(count: Size) -> List<Visit> {
   List.filled_by(count, i => visit_in(1, "P0{i + 1}", Condition.all[i], :completed))
 }
 
-fn open_page(visits: [Visit]) -> BrowserTab {
-  open_with(Sample(1, Study {}, 4, true), visits, "/?sample=1")
-}
-
 fn cells(tab: BrowserTab, number: Int) -> Text { text_of(tab, "tbody td:nth-child({number})") }
 
 test "an excluded baby needs a reason, and is replaced in the same condition" {
   set_time_limit(5m)
-  tab = open_page(kept_babies(4))
+  tab = show_sample(kept_babies(4))
   tab.click("Exclude P02")
   tab.type("Reason", " \u{a0}")
   tab.click("Exclude them")
@@ -44,8 +39,7 @@ test "an excluded baby needs a reason, and is replaced in the same condition" {
   tab.click("Finish and see results")
   tab.click(role(:link, "Sample 1"))
   expect cells(tab, 1) == "P01 | P02 | P03 | P04 | P05 | P06"
-  expect text_of(tab, "tbody td:nth-child(3) span")
-    == "Kept | Excluded: Born early | Kept | Kept | Excluded: Ended early | Kept"
+  expect statuses(tab) == "Kept | Excluded: Born early | Kept | Kept | Excluded: Ended early | Kept"
   expect tab.count(css("td", text: "Sealed")) == 18 and not tab.is_visible("Exclude P02")
 
   expect close_sample(tab).contains("0 places are still free.")
@@ -65,7 +59,7 @@ test "an excluded baby needs a reason, and is replaced in the same condition" {
 
 test "a sample can't be closed while one of its sessions is unfinished" {
   set_time_limit(120s)
-  tab = open_page(kept_babies(3) + [visit_in(1, "P04", :swapped_novel_first, none)])
+  tab = show_sample(kept_babies(3) + [visit_in(1, "P04", :swapped_novel_first, none)])
   expect tab.is_disabled("Close the sample")
   expect text_of(tab, ".closing [role=status]")
     == "It can't be closed while a session is unfinished: P04."
@@ -77,7 +71,7 @@ test "a sample can't be closed while one of its sessions is unfinished" {
 
 test "a question that's left waiting can't close past another tab's session, or exclude after its close" {
   set_time_limit(120s)
-  (tab, other) = (open_page(kept_babies(1)), open_tab("/"))
+  (tab, other) = (show_sample(kept_babies(1)), open_tab("/"))
   tab.click("Close the sample")
   start_in_sample(other)
   tab.click("Close it")
@@ -95,7 +89,7 @@ test "a question that's left waiting can't close past another tab's session, or 
 
 test "closing unseals the sessions and frees the study, and the next session is in no sample" {
   set_time_limit(5m)
-  tab = open_page([visit_in(1, "P01", :swapped_novel_first, :completed)])
+  tab = show_sample([visit_in(1, "P01", :swapped_novel_first, :completed)])
   tab.click(role(:link, "P01"))
   expect text_of(tab, ".finding") == "Habituated after 6 counted trials."
   expect cells(tab, 5).ends_with("6.000 | 2.000 | 6.000 | 2.000")
@@ -131,11 +125,9 @@ test "closing unseals the sessions and frees the study, and the next session is 
 
 test "deleting a baby from a full sample frees the place, and leaves only a count" {
   set_time_limit(120s)
-  tab = open_page(kept_babies(4))
+  tab = show_sample(kept_babies(4))
   if each(true, false) { exclude_baby(tab, "P03", "Born early") }
-  tab.click(role(:link, "Sessions"))
-  tab.click("Delete P03")
-  tab.click("Delete it")
+  delete_session(tab, "P03")
   expect becomes_true(2s, () => tab.has_text(css(".samples"), "3 of 4 babies kept · 1 deleted"))
   saved = tab.stored_file("samples/1")?.text() else panic("the sample is saved")
   expect not saved.contains("P03") and not saved.contains("Born early")

@@ -1,15 +1,9 @@
 import test_tabs { BrowserTab, becomes_true, css, role }
-import ../observing { close_sample, exclude_baby, open_with, text_of }
-import ../rules/playing { completed_visit, habituating, visit_in }
-import ../rules/sample { Sample }
-import ../rules/study { Study }
-import ../rules/visit { Visit }
+import ../observing { delete_session, text_of }
+import ../sampling { close_sample, exclude_baby, show_sample }
+import ../rules/playing { completed_visit, four_kept, visit_in }
 
 with test_tabs
-
-fn open_page(visits: [Visit], swaps_pictures: Bool = true) -> BrowserTab {
-  open_with(Sample(1, Study {}, 4, swaps_pictures), visits, "/?sample=1")
-}
 
 fn figures(tab: BrowserTab) -> List<Text> {
   ["All kept babies", "Those who habituated"].map(it => text_of(tab, "[aria-label=\"{it}\"] dd"))
@@ -29,12 +23,9 @@ fn heights(tab: BrowserTab, selector: Str) -> Text {
 
 test "a closed sample gives its result, and works it out again if a baby is deleted" {
   set_time_limit(120s)
-  tab = open_page([
-    completed_visit("P01", :novel_first, habituating, novel: 6000, familiar: 2000),
-    completed_visit("P02", :familiar_first, habituating, novel: 3000, familiar: 2000),
-    completed_visit("P03", :swapped_novel_first, habituating, novel: 2000, familiar: 2000),
-    completed_visit("P04", :swapped_familiar_first, [4000; 14], novel: 2200, familiar: 1800),
-  ])
+  never_bored =
+    completed_visit("P04", :swapped_familiar_first, [4000; 14], novel: 2200, familiar: 1800)
+  tab = show_sample(four_kept()[..3] + [never_bored])
   expect tab.count(css(".result, .list")) == 0
   _ = close_sample(tab)
   expect text_of(tab, ".finding") == "3 of 4 kept babies looked longer at the new picture."
@@ -42,9 +33,7 @@ test "a closed sample gives its result, and works it out again if a baby is dele
   expect heights(tab, ".dot") == "75 60 50 55"
   expect heights(tab, ".mean") == "60" and heights(tab, ".half") == "50"
 
-  tab.click(role(:link, "Sessions"))
-  tab.click("Delete P01")
-  tab.click("Delete it")
+  delete_session(tab, "P01")
   tab.click(role(:link, "Sample 1"))
   expect becomes_true(2s, () => text_of(tab, ".about").ends_with("3 of 4 babies kept · 1 deleted"))
   expect figures(tab) == ["55.0% | 5.0 | 42.6% to 67.4%", "55.0% | 7.1 | -8.5% to 118.5%"]
@@ -60,7 +49,7 @@ test "a closed sample gives its result, and works it out again if a baby is dele
 
 test "excluded babies are counted by reason, and one kept baby has a mean but no spread" {
   set_time_limit(120s)
-  tab = open_page(
+  tab = show_sample(
     [
       visit_in(1, "P01", :novel_first, :completed),
       visit_in(1, "P02", :familiar_first, :completed),
@@ -80,7 +69,7 @@ test "excluded babies are counted by reason, and one kept baby has a mean but no
 }
 
 test "a sample that's closed with no babies has no figures" {
-  tab = open_page([])
+  tab = show_sample([])
   expect close_sample(tab).contains("4 places are still free.")
   expect figures(tab) == ["– | – | –", "– | – | –"] and tab.is_visible("None.")
 }

@@ -1,26 +1,13 @@
 // Samples in a browser that has sessions which can't be read.
 import json
 import test_tabs { BrowserTab, css, role }
-import ../observing { open_with, start_in_sample, text_of }
-import ../rules/playing { completed_visit, habituating }
+import ../observing { text_of }
+import ../sampling { kept_figures, show_sample, start_in_sample }
+import ../rules/playing { four_kept }
 import ../rules/sample { Sample }
 import ../rules/study { Study }
 
 with test_tabs
-
-// Their shares are 75%, 60%, 50% and 55%.
-fn open_page(is_closed: Bool) -> BrowserTab {
-  visits = [
-    completed_visit("P01", :familiar_first, habituating, novel: 6000, familiar: 2000),
-    completed_visit("P02", :novel_first, habituating, novel: 3000, familiar: 2000),
-    completed_visit("P03", :swapped_novel_first, habituating, novel: 2000, familiar: 2000),
-    completed_visit("P04", :swapped_familiar_first, habituating, novel: 2200, familiar: 1800),
-  ]
-
-  var sample = Sample(1, Study {}, 4, true)
-  if is_closed { sample.close(visits) }
-  open_with(sample, visits, "/?sample=1")
-}
 
 fn damage(tab: BrowserTab, code: Str, spoil: fn(Str) -> Text) {
   saved = tab.stored_file("visits/{code}")?.text() else panic("that session is saved")
@@ -35,21 +22,21 @@ const one_missing = "1 saved session can't be read, and may be missing from Samp
 
 test "a closed sample says that a session may be missing, above its result" {
   set_time_limit(120s)
-  tab = open_page(true)
+  tab = show_sample(four_kept(), is_closed: true)
   expect notice(tab) == ""
   damage(tab, "P01", cut_short)
   tab.reload()
   expect notice(tab) == one_missing
   expect tab.bounding_box(css(".alert")).y < tab.bounding_box(css(".finding")).y
   expect text_of(tab, ".about").ends_with("3 of 4 babies kept")
-  expect text_of(tab, `[aria-label="All kept babies"] dd`).starts_with("55.0% | ")
+  expect kept_figures(tab).starts_with("55.0% | ")
   tab.click(role(:link, "Run"))
   expect notice(tab) == ""
 }
 
 test "an open sample says so too, as does Run, and the place is free" {
   set_time_limit(120s)
-  tab = open_page(false)
+  tab = show_sample(four_kept())
   tab.click(role(:link, "Run"))
   expect notice(tab) == ""
   damage(tab, "P01", cut_short)
@@ -73,7 +60,7 @@ fn spoil(saved: Str, way: Int) -> Text {
 test "wherever a sample's babies are counted, the page says how many sessions can't be read" {
   set_time_limit(5m)
   count = each(1, 4)
-  tab = open_page(true)
+  tab = show_sample(four_kept(), is_closed: true)
   tab.store_file("samples/2", json.encode(Sample(2, Study {}, 4, true)))
   for i in 0..count { damage(tab, "P0{i + 1}", saved => spoil(saved, i)) }
   for address in ["sample=1", "sample=2", "view=run", "view=sessions"] {
