@@ -1,6 +1,6 @@
 // Plays the same scene under both orders of the test pictures, and compares what the observer sees.
 import test_tabs { BrowserTab, css, open_tab, wait }
-import ./fake_line { FakeLine }
+import ./screen_faults/fake_line { FakeLine }
 import ./observing {
   end_session, headline, look, open_screen, run_trial, store_visit, text_of, verdict,
 }

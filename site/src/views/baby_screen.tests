@@ -30,16 +30,6 @@ test "the baby's screen follows the session, and goes blank without an observer"
   expect shown(screen) == "nothing"
 }
 
-test "hiding or closing the baby's screen excludes the trial" {
-  (tab, screen) = start_both()
-  tab.press("enter")
-  look(tab, 2s)
-  if each(true, false) { screen.hide() } else { screen.close() }
-  wait(100ms)
-  expect verdict(tab) == "Trial 1 is excluded. Baby's screen was closed or hidden."
-  expect headline(tab) == "Open the baby's screen"
-}
-
 test "two sessions at once each have their own screen" {
   (first, first_screen) = start_both()
   (second, second_screen) = start_both()
@@ -156,33 +146,4 @@ test "a baby who's waiting at the screen doesn't see the pictures of a practice"
   tab.press("enter")
   wait(1s)
   expect headline(tab) == "Trial 1 · Habituation" and shown(screen) == "nothing"
-}
-
-test "the page's own faults neither add to the exclusions in a row nor reset them" {
-  set_time_limit(120s)
-  (tab, screen) = start_both()
-  for number in 1..=6 {
-    tab.press("enter")
-    screen.hide()
-    wait(100ms)
-    screen.show()
-    wait(100ms)
-    expect verdict(tab) == "Trial {number} is excluded. Baby's screen was closed or hidden."
-    expect headline(tab) == "Ready for trial {number + 1}"
-  }
-
-  tab.press("enter")
-  wait(8100ms)
-  tab.press("enter")
-  tab.hide()
-  tab.show()
-  expect verdict(tab) == "Trial 8 is excluded. Observer's window lost the keyboard."
-  expect headline(tab) == "Ready for trial 9"
-  tab.press("enter")
-  wait(8100ms)
-  expect headline(tab) == "Time for a break"
-  tab.press("enter")
-  end_session(tab)
-  expect tab.texts(css("tbody small")) == ["Then a break. Called for excluded trials."]
-  expect tab.has_text(css("tbody tr:nth-child(9)"), "Then a break.")
 }

@@ -1,6 +1,8 @@
+// Real trials in which the observer stops hearing from the baby's screen.
 import test_tabs { BrowserTab, css, wait }
-import ../fake_line { FakeLine }
+import ./fake_line { FakeLine }
 import ../observing { headline, look, run_trial, start_session, text_of, verdict }
+import ../state/line { Line }
 
 with test_tabs, Line = FakeLine {}
 

@@ -2,8 +2,8 @@
 import random { Rng }
 import test_tabs { BrowserTab, becomes_true, css, wait }
 import ./fake_line { FakeLine }
-import ./observing { end_session, headline, look, run_trial, start_session, text_of, verdict }
-import ./state/line { Line }
+import ../observing { end_session, headline, look, run_trial, start_session, text_of, verdict }
+import ../state/line { Line }
 
 with test_tabs, Line = FakeLine {}
 

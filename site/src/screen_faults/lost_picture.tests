@@ -1,3 +1,4 @@
+// Real trials for which the baby's screen lacks a picture's file.
 import test_tabs { BrowserTab, becomes_true, css, open_tab, role, wait }
 import ../observing {
   add_picture, headline, look, one_pixel, open_screen, run_trial, text_of, verdict,

@@ -1,8 +1,8 @@
 // Real trials in which the baby's screen stops hearing from the observer, and so may go blank.
 import test_tabs { css, wait }
 import ./fake_line { FakeLine }
-import ./observing { headline, run_trial, start_both, verdict }
-import ./state/line { Line }
+import ../observing { headline, run_trial, start_both, verdict }
+import ../state/line { Line }
 
 with test_tabs, Line = FakeLine {}
 

@@ -1,5 +1,5 @@
 // Lines between observers and their screens, which a test can cut as a crash or a freeze would.
-import ./state/line { End, Line }
+import ../state/line { End, Line }
 
 data Letter { name: Text, to: End, message: Text }
 
