@@ -106,6 +106,24 @@ test "a change that can't be saved shows nowhere, and isn't slipped in later" {
   expect sample_page(tab) == closed
 }
 
+test "a sample's session isn't deleted while storage is full, but a practice is" {
+  set_time_limit(120s)
+  tab = show_sample(four_kept()[..1])
+  tab.click(role(:link, "Run"))
+  tab.click("Practice with Ada")
+  end_session(tab)
+  tab.set_storage_full(true)
+  delete_session(tab, "P01")
+  expect becomes_true(2s, () => tab.is_visible("P01 wasn't deleted, {because}"))
+  expect text_of(tab, "tbody a") == "Ada (practice) | P01"
+
+  delete_session(tab, "Ada (practice)")
+  expect becomes_true(2s, () => text_of(tab, "tbody a") == "P01")
+  tab.reload()
+  expect text_of(tab, "tbody a") == "P01"
+  expect text_of(tab, ".samples li") == "Sample 1 My first study Open · 1 of 4 babies kept"
+}
+
 test "a sample that can't be saved isn't opened" {
   tab = open_tab("/?view=study")
   tab.set_storage_full(true)

@@ -1,6 +1,8 @@
 // Real sessions that start while a sample is open.
 import test_tabs { BrowserTab, becomes_true, css, open_tab, role, wait }
-import ../observing { end_session, headline, look, open_screen, run_trial, text_of, verdict }
+import ../observing {
+  end_session, headline, look, open_screen, run_trial, start_session, text_of, verdict,
+}
 import ../sampling { open_sample, open_with, start_in_sample }
 import ../rules/criteria { Criteria }
 import ../rules/playing { habituating, session_with, visit_in }
@@ -42,6 +44,27 @@ test "a sample leaves an older session and a practice as they were" {
 
   tab.click(role(:link, "Run"))
   expect text_of(tab, ".kept") == "0 of 8 babies kept"
+}
+
+test "a session that's left unfinished keeps its criteria, and stays out of a later sample" {
+  set_time_limit(120s)
+  tab = start_session()
+  run_trial(tab, 3s)
+  tab.reload()
+  tab.click(role(:link, "Study"))
+  tab.type("Target", "65")
+  open_sample(tab, 4)
+  tab.click(role(:link, "Sample 1"))
+  expect tab.is_enabled("Close the sample")
+
+  tab.click("Continue P01")
+  end_session(tab)
+  expect tab.count(css(".membership")) == 0
+  expect text_of(tab, ".trials tbody td:nth-child(3)") == "Bullseye"
+  expect tab.has_text(css("main"), "falls to 50% of the first 3.")
+  tab.click(role(:link, "Run"))
+  expect text_of(tab, ".kept") == "0 of 4 babies kept"
+  expect tab.has_text(css(".criteria"), "falls to 65% of the first 3.")
 }
 
 test "four full runs show each condition once, and then no session starts" {

@@ -1,7 +1,7 @@
-// Samples in a browser that has sessions which can't be read.
+// Samples that can't be read, or whose browser has sessions that can't.
 import json
-import test_tabs { BrowserTab, css, role }
-import ../observing { text_of }
+import test_tabs { BrowserTab, becomes_true, css, role }
+import ../observing { delete_session, text_of }
 import ../sampling { kept_figures, show_sample, start_in_sample }
 import ../rules/playing { four_kept }
 import ../rules/sample { Sample }
@@ -68,4 +68,23 @@ test "wherever a sample's babies are counted, the page says how many sessions ca
     expect tab.has_text(css("main"), "babies kept")
     expect notice(tab).starts_with(count.with_noun("saved session", "saved sessions"))
   }
+}
+
+test "a closed sample that can't be read seals its sessions again, and they can still be deleted" {
+  set_time_limit(120s)
+  tab = show_sample(four_kept()[..1], is_closed: true)
+  tab.click(role(:link, "Sessions"))
+  expect text_of(tab, "tbody td:nth-child(6)") == "75%"
+  tab.store_file("samples/1", "[1, 2".bytes)
+  tab.reload()
+  expect notice(tab) == "1 saved sample couldn't be read, and stays sealed."
+  expect text_of(tab, "tbody td:nth-child(6)") == "Sealed"
+  tab.click(role(:link, "P01"))
+  expect text_of(tab, ".figures dd") == "Sealed | Sealed | Sealed | 0 of 10"
+
+  delete_session(tab, "P01")
+  nothing_left = "No session has ended yet. Try a practice, under Run."
+  expect becomes_true(2s, () => tab.is_visible(nothing_left))
+  tab.reload()
+  expect tab.is_visible(nothing_left)
 }
