@@ -5,8 +5,8 @@ import os
 import sys
 
 sys.dont_write_bytecode = True
-from real_browser import launch, serve
-from tabs_at_once import shorten_study, texts
+from chromium import launch, serve
+from observing import shorten_study
 
 
 def press(observer, typed, place):
@@ -55,10 +55,10 @@ def play_letters(browser, site, keyboard):
         observer.click(words)
     observer.find(".verdict", "Never looked")
     typed = dict(zip(PLACES, keyboard.split(), strict=True))
-    seen = [texts(observer, ".guide h2, .verdict p, dialog h2")]
+    seen = [observer.texts(".guide h2, .verdict p, dialog h2")]
     for place in PLACES:
         press(observer, typed[place], place)
-        seen.append(texts(observer, ".guide h2, .verdict p, dialog h2"))
+        seen.append(observer.texts(".guide h2, .verdict p, dialog h2"))
     browser.call("Target.disposeBrowserContext", browserContextId=observer.context)
     return seen
 

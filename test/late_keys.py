@@ -7,7 +7,8 @@ import random
 import sys
 
 sys.dont_write_bytecode = True
-from real_browser import end_and_read_looking, launch, serve, start_with_popup
+from chromium import launch, serve
+from observing import end_and_read_looking, start_with_popup
 
 # Starts a trial, and then keeps the page busy while the observer presses and lets go at these
 # times. The first press is handled at once. The others are stamped as they're made and handled

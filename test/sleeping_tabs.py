@@ -5,8 +5,8 @@ import os
 import sys
 
 sys.dont_write_bytecode = True
-from real_browser import launch, open_popup, serve, wait_for
-from tabs_at_once import open_sample_of_four, shorten_study, texts
+from chromium import launch, serve, wait_for
+from observing import open_popup, open_sample_of_four, shorten_study
 
 BLUR = "window.dispatchEvent(new Event('blur'))"
 
@@ -92,10 +92,10 @@ def check_completed(browser, site):
         assert about.endswith("Closed · 1 of 4 babies kept"), about
         tab.click("P01")
         tab.find(".about", "Completed")
-        assert len(texts(tab, ".trials tbody tr:has(.looks)")) == 4
+        assert len(tab.texts(".trials tbody tr:has(.looks)")) == 4
         tab.click("Run")
         tab.find(".welcome")
-        assert not texts(tab, ".unfinished")
+        assert not tab.texts(".unfinished")
     browser.call("Target.disposeBrowserContext", browserContextId=first.context)
 
 
@@ -103,11 +103,11 @@ def check_under_way(browser, site):
     first, second = lose_p01(browser, site, 2)
     wake(first)
     first.find("body", "That session has moved to another tab.")
-    assert texts(second, ".console h1") == ["P01"], "the second tab lost the session"
+    assert second.texts(".console h1") == ["P01"], "the second tab lost the session"
     visit(second, site)
     second.click("Continue here")
     second.find(".console")
-    assert texts(second, ".bar") == ["0.5", "0.5"], texts(second, ".bar")
+    assert second.texts(".bar") == ["0.5", "0.5"], second.texts(".bar")
     browser.call("Target.disposeBrowserContext", browserContextId=first.context)
 
 
@@ -123,7 +123,7 @@ def check_deleted(browser, site):
     for tab in [first, second]:
         visit(tab, f"{site}?view=sessions")
         tab.find(".samples", "0 of 4 babies kept · 1 deleted")
-        assert not texts(tab, ".unfinished, tbody a"), "P01 is back"
+        assert not tab.texts(".unfinished, tbody a"), "P01 is back"
     browser.call("Target.disposeBrowserContext", browserContextId=first.context)
 
 
@@ -184,20 +184,20 @@ def check_nothing_is_undone(browser, site, clicks, on_waking, fate):
 
     case = f"after {clicks}, in a session that was {fate}"
     if clicks and fate == "left":
-        assert texts(other, ".console") and not texts(sleeper, ".console"), f"the wrong tab has it {case}"
+        assert other.texts(".console") and not sleeper.texts(".console"), f"the wrong tab has it {case}"
     visit(other, f"{site}?view=run")
     other.find("button:enabled", "Start session")
-    assert len(texts(other, ".unfinished")) == (fate == "left"), f"it's unfinished {case}"
+    assert len(other.texts(".unfinished")) == (fate == "left"), f"it's unfinished {case}"
     if fate == "left":
         for words in ["Continue here", "End session", "End it"]:
             other.click(words)
     other.click("Sessions")
     other.find("h1", "Sessions")
-    assert len(texts(other, "tbody a")) == (fate != "deleted"), f"{texts(other, 'tbody a')} are listed {case}"
+    assert len(other.texts("tbody a")) == (fate != "deleted"), f"{other.texts('tbody a')} are listed {case}"
     if fate != "deleted":
         other.click("Ada")
         other.find(".trials")
-        reasons = [row.split("Excluded: ")[-1] for row in texts(other, ".trials tbody tr:has(.looks)")]
+        reasons = [row.split("Excluded: ")[-1] for row in other.texts(".trials tbody tr:has(.looks)")]
         cut_short = ["Page was closed during the trial"] * ("Start trial 1" in clicks)
         assert reasons == [*cut_short, "Caregiver interfered"], f"the trials are {reasons} {case}"
     browser.call("Target.disposeBrowserContext", browserContextId=sleeper.context)

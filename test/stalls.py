@@ -1,11 +1,11 @@
 #!/usr/bin/env python3
-"""Stalls the observer's window during a trial, which a page test can't do."""
+"""Stalls the observer's window or the baby's screen during a trial, which a page test can't do."""
 import os
 import sys
 
 sys.dont_write_bytecode = True
-from real_browser import end_and_read_looking, launch, serve, start_with_popup
-from tabs_at_once import texts
+from chromium import launch, serve
+from observing import NOTE_HEADINGS, end_and_read_looking, start_with_popup
 
 BLANK = "Baby's screen went blank during the trial"
 
@@ -55,7 +55,7 @@ def check_picture_goes_off(browser, site):
     observer.find(".guide h2", "Ready for trial 3")
     assert observer.text(".stage") == "Habituation: 0 counted, of 14 at most"
     end_and_read_looking(observer)
-    rows = texts(observer, ".trials tbody tr:has(.looks)")
+    rows = observer.texts(".trials tbody tr:has(.looks)")
     assert [row.split("Excluded: ")[-1] for row in rows] == [BLANK, BLANK], rows
     browser.call("Target.disposeBrowserContext", browserContextId=observer.context)
 
@@ -83,11 +83,74 @@ def check_ending_in_a_stall(browser, site):
     browser.call("Target.disposeBrowserContext", browserContextId=observer.context)
 
 
+# Freezes the baby's screen between getting a picture and drawing it. Notes when that ends, and the
+# frames that follow.
+FREEZE_AT_PICTURE = """time => new MutationObserver((_, observer) => {
+  if (!document.querySelector(".picture")) return;
+  observer.disconnect();
+  const end = Date.now() + time;
+  while (Date.now() < end);
+  window.frames_at = [];
+  const note_frame = () => frames_at.push(Date.now()) < 6 && requestAnimationFrame(note_frame);
+  requestAnimationFrame(note_frame);
+}).observe(document, { subtree: true, childList: true })"""
+
+# Starts a trial with Space held for this long, and gives when it was let go.
+START_AND_HOLD = """async time => {
+  const send = type => {
+    document.querySelector("#console").dispatchEvent(new KeyboardEvent(type, { key: " ", bubbles: true }));
+    return Date.now();
+  };
+
+  send("keydown");
+  document.querySelector(".guide .primary").click();
+  await new Promise(resume => setTimeout(resume, time));
+  return send("keyup");
+}"""
+
+
+def check_frozen_screen(browser, site):
+    """A held key counts from when a frozen popup draws its picture, and from no earlier."""
+    observer = browser.open(site)
+    screen = start_with_popup(browser, observer)
+    observer.find(".guide h2", "Ready for trial 1")
+    screen.run(f"({FREEZE_AT_PICTURE})(2000)")
+    let_go = observer.run(f"({START_AND_HOLD})(5000)")
+    observer.find(".verdict", "of looking")
+    frames = screen.run("frames_at")
+    onset = let_go - end_and_read_looking(observer)
+    assert frames[0] <= onset <= frames[-1], f"the clocks began at {onset}, and the frames at {frames}"
+    screen.call("Page.close")
+    observer.call("Page.close")
+
+
+def check_stalled_screen(browser, site):
+    """The observer is told that a trial is lost while the popup is still frozen."""
+    observer = browser.open(site)
+    screen = start_with_popup(browser, observer)
+    observer.find(".guide h2", "Ready for trial 1")
+    observer.run(NOTE_HEADINGS)
+    screen.run(f"({FREEZE_AT_PICTURE})(5000)")
+    observer.run(f"({START_AND_HOLD})(5500)")
+    observer.find(".verdict", "Trial 1 is excluded. Baby's screen")
+    starting, excluded, *_ = observer.run("headings.filter((it, i) => i > 0 || it.text.includes('starting'))")
+    waited = excluded["at"] - starting["at"]
+    assert starting["text"] == "Trial 1 is starting…", starting
+
+    # A page test has the exact time. This leaves a busy machine a second to draw it.
+    assert waited < 4000, f"the observer was told after {waited} ms"
+    assert end_and_read_looking(observer) == 0
+    screen.call("Page.close")
+    observer.call("Page.close")
+
+
 def main():
     with serve(os.environ["SITE"]) as site, launch() as browser:
         check_picture_goes_off(browser, site)
         check_picture_stays_up(browser, site)
         check_ending_in_a_stall(browser, site)
+        check_frozen_screen(browser, site)
+        check_stalled_screen(browser, site)
 
 
 if __name__ == "__main__":

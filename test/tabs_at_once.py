@@ -2,44 +2,10 @@
 """Presses buttons in several windows at the same moment, which a page test can't do."""
 import os
 import sys
-import time
 
 sys.dont_write_bytecode = True
-from real_browser import ENTER, launch, serve, start_with_popup, wait_for
-
-
-def press_at_once(*presses):
-    buttons = [(window, window.find("button:enabled", words)) for window, words in presses]
-    moment = 1000 * time.time() + 500
-    for window, button in buttons:
-        window.run(f"window.pressed = new Promise(resume => setTimeout(resume, {moment} - Date.now()))"
-                   f".then((button => () => button.click())({button})), 0")
-    for window, _ in buttons:
-        window.run("pressed")
-    first, _ = buttons[0]
-    wait_for(lambda: first.run("navigator.locks.query().then(it => !it.held.length && !it.pending.length)"), "the turns")
-
-
-def texts(window, selector):
-    return window.run(f"[...document.querySelectorAll('{selector}')].map(it => it.textContent)")
-
-
-def open_sample_of_four(*windows):
-    for window in windows:
-        window.run(f"({ENTER})({window.find('input[aria-label=Babies]')}, '4')")
-    press_at_once(*[(window, "Open a sample") for window in windows])
-    for window in windows:
-        window.find(".fixed", "Sample 1 is open")
-
-
-def shorten_study(desk):
-    """A baby who never looks away then completes it in four trials of half a second."""
-    for label, text in [
-        ("Least looking", "0.1"), ("Longest trial", "0.5"), ("Window", "1"),
-        ("Most habituation trials", "2"), ("Test pairs", "1"),
-    ]:
-        field = desk.find(f'input[aria-label="{label}"]')
-        desk.run(f"({ENTER})({field}, '{text}')")
+from chromium import launch, serve, wait_for
+from observing import end_session, open_sample_of_four, press_at_once, shorten_study, start_with_popup
 
 
 def check_more_starts_than_places(browser, site):
@@ -52,22 +18,21 @@ def check_more_starts_than_places(browser, site):
     press_at_once(*[(observer, "Start session") for observer in observers])
     for observer in observers:
         observer.find(".console, .full")
-    running = [observer for observer in observers if texts(observer, ".console")]
-    codes = sorted(code for observer in running for code in texts(observer, "h1"))
+    running = [observer for observer in observers if observer.texts(".console")]
+    codes = sorted(code for observer in running for code in observer.texts("h1"))
     assert codes == ["P01", "P02", "P03", "P04"], f"the sessions that started were {codes}"
 
     for observer in running:
-        observer.click("End session")
-        observer.click("End it")
+        end_session(observer)
     desk.click("Sample 1")
     desk.click("Close the sample")
     desk.click("Close it")
     desk.find(".about", "Closed")
-    conditions = set(zip(texts(desk, "tbody td:nth-child(5)"), texts(desk, "tbody td:nth-child(6)")))
+    conditions = set(zip(desk.texts("tbody td:nth-child(5)"), desk.texts("tbody td:nth-child(6)")))
     assert len(conditions) == 4, f"the conditions were {conditions}"
     desk.click("Sessions")
     desk.find(".samples")
-    assert texts(desk, ".samples a") == ["Sample 1"]
+    assert desk.texts(".samples a") == ["Sample 1"]
     browser.call("Target.disposeBrowserContext", browserContextId=desk.context)
 
 
@@ -81,11 +46,10 @@ def check_start_against_close(browser, site, is_start_first):
     desk.click("Close the sample")
     presses = [(observer, "Start session"), (desk, "Close it")]
     press_at_once(*(presses if is_start_first else reversed(presses)))
-    observer.click("End session")
-    observer.click("End it")
+    end_session(observer)
     observer.find(".finding")
-    is_in_sample = bool(texts(observer, ".membership"))
-    [about] = texts(desk, ".about")
+    is_in_sample = bool(observer.texts(".membership"))
+    [about] = desk.texts(".about")
     assert is_in_sample == ("Open" in about), f"in the sample: {is_in_sample}, which says {about}"
     browser.call("Target.disposeBrowserContext", browserContextId=desk.context)
 
@@ -109,14 +73,14 @@ def check_start_against_putting_back(browser, site, is_start_first):
         other.click("Start session")
         other.find(".console")
     desk.click("Exclude")
-    desk.run(f"({ENTER})({desk.find('input[aria-label=Reason]')}, 'Born early')")
+    desk.type("Reason", "Born early")
     desk.click("Exclude them")
     desk.click("Put back")
     observer.find(".kept", "0 of 4")
     presses = [(observer, "Start session"), (desk, "Put them back")]
     press_at_once(*(presses if is_start_first else reversed(presses)))
     observer.find(".console, .full")
-    if texts(observer, ".console"):
+    if observer.texts(".console"):
         desk.find("body", "P01 can't be put back. Another baby has taken their place")
         desk.find(".about", "0 of 4")
     else:
