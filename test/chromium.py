@@ -21,8 +21,8 @@ ENTER = """(field, text) => {
 class Browser:
     """Chromium, spoken to by its DevTools protocol."""
 
-    def __init__(self, connection):
-        self.connection, self.unread, self.last_id = connection, b"", 0
+    def __init__(self, connection, site):
+        self.connection, self.site, self.unread, self.last_id = connection, site, b"", 0
 
     def call(self, method, session=None, **params):
         self.last_id += 1
@@ -41,10 +41,17 @@ class Browser:
                 assert "result" in reply, reply
                 return reply["result"]
 
-    def open(self, address, beside=None):
-        """Opens a window that has storage of its own, or shares that of the one it's beside."""
-        context = beside.context if beside else self.call("Target.createBrowserContext")["browserContextId"]
-        target = self.call("Target.createTarget", url=address, browserContextId=context)
+    @contextlib.contextmanager
+    def open(self, query=""):
+        """Opens the site with nothing saved. Afterwards, closes that window and all that share its storage."""
+        context = self.call("Target.createBrowserContext")["browserContextId"]
+        try:
+            yield self.open_in(context, query)
+        finally:
+            self.call("Target.disposeBrowserContext", browserContextId=context)
+
+    def open_in(self, context, query):
+        target = self.call("Target.createTarget", url=self.site + query, browserContextId=context)
         return Window(self, target["targetId"], context)
 
 
@@ -53,6 +60,19 @@ class Window:
         self.browser, self.target, self.context = browser, target, context
         self.session = browser.call("Target.attachToTarget", targetId=target, flatten=True)["sessionId"]
         self.call("Emulation.setFocusEmulationEnabled", enabled=True)
+
+    def open_beside(self, query=""):
+        """Opens another window, which shares this one's storage."""
+        return self.browser.open_in(self.context, query)
+
+    def visit(self, query=""):
+        self.run("window.is_old = true")
+        self.call("Page.navigate", url=self.browser.site + query)
+        wait_for(lambda: self.run("!window.is_old"), f"the page at /{query}")
+
+    def run_before_each_page(self, code):
+        self.call("Page.enable")
+        self.call("Page.addScriptToEvaluateOnNewDocument", source=code)
 
     def call(self, method, **params):
         return self.browser.call(method, self.session, **params)
@@ -108,11 +128,12 @@ def serve(folder):
 
 @contextlib.contextmanager
 def launch():
+    """Serves the built site, and gives a browser to open it in."""
     program = os.environ.get("CHROME_PATH") or os.environ.get("CHROME") or shutil.which("chromium")
     assert program, "Chromium has to be on the PATH, or named by CHROME_PATH"
     ours, theirs = socket.socketpair()
     ours.settimeout(60)
-    with tempfile.TemporaryDirectory(ignore_cleanup_errors=True) as profile:
+    with serve(os.environ["SITE"]) as site, tempfile.TemporaryDirectory(ignore_cleanup_errors=True) as profile:
         # Chromium's sandbox can't start in a container, and only this site is opened.
         flags = ["--headless", "--no-sandbox", "--remote-debugging-pipe", f"--user-data-dir={profile}"]
 
@@ -124,7 +145,7 @@ def launch():
         )
         theirs.close()
         try:
-            yield Browser(ours)
+            yield Browser(ours, site)
         finally:
             os.killpg(process.pid, signal.SIGKILL)
             process.wait()

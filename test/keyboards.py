@@ -1,11 +1,10 @@
 #!/usr/bin/env python3
 """Presses keys on other keyboards. A page test can't give a key's place apart from what it types."""
 import itertools
-import os
 import sys
 
 sys.dont_write_bytecode = True
-from chromium import launch, serve
+from chromium import launch
 from observing import shorten_study
 
 
@@ -14,15 +13,14 @@ def press(observer, typed, place):
         observer.call("Input.dispatchKeyEvent", type=kind, key=typed, code=f"Key{place.upper()}")
 
 
-def check_key(browser, site, typed, place, expected, is_in_trial=True):
-    observer = browser.open(site)
-    observer.click("Ada")
-    if is_in_trial:
-        observer.click("Start trial 1")
-    press(observer, typed, place)
-    guide = observer.text(".guide")
-    assert expected in guide, f"after {typed} in {place}'s place, the guide says {guide}"
-    browser.call("Target.disposeBrowserContext", browserContextId=observer.context)
+def check_key(browser, typed, place, expected, is_in_trial=True):
+    with browser.open() as observer:
+        observer.click("Ada")
+        if is_in_trial:
+            observer.click("Start trial 1")
+        press(observer, typed, place)
+        guide = observer.text(".guide")
+        assert expected in guide, f"after {typed} in {place}'s place, the guide says {guide}"
 
 
 PLACES = "fcdmube"
@@ -47,43 +45,42 @@ NO_SHORTCUTS = {
 }
 
 
-def play_letters(browser, site, keyboard):
+def play_letters(browser, keyboard):
     """Uses each letter key after a trial, and gives what the observer saw before and after each."""
-    observer = browser.open(f"{site}?view=study")
-    shorten_study(observer)
-    for words in ["Run", "Ada", "Start trial 1"]:
-        observer.click(words)
-    observer.find(".verdict", "Never looked")
-    typed = dict(zip(PLACES, keyboard.split(), strict=True))
-    seen = [observer.texts(".guide h2, .verdict p, dialog h2")]
-    for place in PLACES:
-        press(observer, typed[place], place)
-        seen.append(observer.texts(".guide h2, .verdict p, dialog h2"))
-    browser.call("Target.disposeBrowserContext", browserContextId=observer.context)
-    return seen
+    with browser.open("?view=study") as observer:
+        shorten_study(observer)
+        for words in ["Run", "Ada", "Start trial 1"]:
+            observer.click(words)
+        observer.find(".verdict", "Never looked")
+        typed = dict(zip(PLACES, keyboard.split(), strict=True))
+        seen = [observer.texts(".guide h2, .verdict p, dialog h2")]
+        for place in PLACES:
+            press(observer, typed[place], place)
+            seen.append(observer.texts(".guide h2, .verdict p, dialog h2"))
+        return seen
 
 
-def check_keyboards(browser, site):
+def check_keyboards(browser):
     """A letter of another alphabet does what the US letter in its place does, and no other key does."""
-    expected = play_letters(browser, site, " ".join(PLACES))
+    expected = play_letters(browser, " ".join(PLACES))
     assert all(before != after for before, after in itertools.pairwise(expected)), expected
     for name, keyboard in OTHER_ALPHABETS.items():
-        assert play_letters(browser, site, keyboard) == expected, f"the keys differ in {name}"
+        assert play_letters(browser, keyboard) == expected, f"the keys differ in {name}"
     for name, keyboard in NO_SHORTCUTS.items():
-        assert play_letters(browser, site, keyboard) == [expected[0]] * 8, f"{name} did something"
+        assert play_letters(browser, keyboard) == [expected[0]] * 8, f"{name} did something"
 
 
 def main():
-    with serve(os.environ["SITE"]) as site, launch() as browser:
+    with launch() as browser:
         for typed in "аАφ":
-            check_key(browser, site, typed, "F", "Trial 1 is excluded. Baby was fussy.")
-        check_key(browser, site, "в", "D", "Trial 1 is excluded. Distraction in the room.")
-        check_key(browser, site, "и", "B", "Time for a break", is_in_trial=False)
+            check_key(browser, typed, "F", "Trial 1 is excluded. Baby was fussy.")
+        check_key(browser, "в", "D", "Trial 1 is excluded. Distraction in the room.")
+        check_key(browser, "и", "B", "Time for a break", is_in_trial=False)
 
         # These two are a Dvorak keyboard's.
-        check_key(browser, site, "f", "Y", "Trial 1 is excluded. Baby was fussy.")
-        check_key(browser, site, "u", "F", "Trial 1 · Habituation")
-        check_keyboards(browser, site)
+        check_key(browser, "f", "Y", "Trial 1 is excluded. Baby was fussy.")
+        check_key(browser, "u", "F", "Trial 1 · Habituation")
+        check_keyboards(browser)
 
 
 if __name__ == "__main__":

@@ -2,12 +2,11 @@
 """Presses keys while the page is busy. A page test's clock stands still then, so its keys are never late."""
 import itertools
 import json
-import os
 import random
 import sys
 
 sys.dont_write_bytecode = True
-from chromium import launch, serve
+from chromium import launch
 from observing import end_and_read_looking, start_with_popup
 
 # Starts a trial, and then keeps the page busy while the observer presses and lets go at these
@@ -37,17 +36,16 @@ PLAY_WHILE_BUSY = """async (times, is_pointer, is_timer_first) => {
 }"""
 
 
-def check_late_keys(browser, site, times, is_pointer=False, is_timer_first=False, is_real=False):
+def check_late_keys(browser, times, is_pointer=False, is_timer_first=False, is_real=False):
     """The trial's looking is the time that the key was really down, up to the first long look away."""
-    observer = browser.open(site)
-    if is_real:
-        start_with_popup(browser, observer)
-    else:
-        observer.click("Ada")
-    observer.find(".guide h2", "Ready for trial 1")
-    stamps = observer.run(f"({PLAY_WHILE_BUSY})(...{json.dumps([times, is_pointer, is_timer_first])})")
-    recorded = end_and_read_looking(observer)
-    observer.call("Page.close")
+    with browser.open() as observer:
+        if is_real:
+            start_with_popup(observer)
+        else:
+            observer.click("Ada")
+        observer.find(".guide h2", "Ready for trial 1")
+        stamps = observer.run(f"({PLAY_WHILE_BUSY})(...{json.dumps([times, is_pointer, is_timer_first])})")
+        recorded = end_and_read_looking(observer)
 
     looks = list(zip(stamps[::2], stamps[1::2]))
     count = next((i for i in range(1, len(looks)) if looks[i][0] - looks[i - 1][1] >= 2000), len(looks))
@@ -58,19 +56,19 @@ def check_late_keys(browser, site, times, is_pointer=False, is_timer_first=False
 
 
 def main():
-    with serve(os.environ["SITE"]) as site, launch() as browser:
-        check_late_keys(browser, site, [100, 700, 1200, 1800])
+    with launch() as browser:
+        check_late_keys(browser, [100, 700, 1200, 1800])
 
         # A look away that's long enough ends the trial, even if the next press is waiting too.
-        check_late_keys(browser, site, [100, 400, 2600, 2900], is_timer_first=True)
+        check_late_keys(browser, [100, 400, 2600, 2900], is_timer_first=True)
 
         # The picture comes up while the page is busy, so these keys are heard before it is.
-        check_late_keys(browser, site, [900, 1200, 1500, 1700], is_real=True)
+        check_late_keys(browser, [900, 1200, 1500, 1700], is_real=True)
 
         dice = random.Random(1)
         for is_pointer, is_timer_first in itertools.product([False, True], repeat=2):
             times = itertools.accumulate(dice.randint(100, 400) for _ in range(dice.choice([2, 4, 6])))
-            check_late_keys(browser, site, list(times), is_pointer, is_timer_first)
+            check_late_keys(browser, list(times), is_pointer, is_timer_first)
 
 
 if __name__ == "__main__":

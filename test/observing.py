@@ -13,20 +13,20 @@ new MutationObserver(() => {
 """
 
 
-def start_with_popup(browser, observer):
+def start_with_popup(observer):
     observer.click("Start session")
-    return open_popup(browser, observer)
+    return open_popup(observer)
 
 
-def open_popup(browser, observer):
+def open_popup(observer):
     observer.click("Open it")
 
     def popups():
-        targets = browser.call("Target.getTargets")["targetInfos"]
+        targets = observer.browser.call("Target.getTargets")["targetInfos"]
         return [it for it in targets if it.get("openerId") == observer.target and "?screen=" in it["url"]]
 
     [popup] = wait_for(popups, "the popup")
-    return Window(browser, popup["targetId"], observer.context)
+    return Window(observer.browser, popup["targetId"], observer.context)
 
 
 def end_session(observer):

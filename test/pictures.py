@@ -1,11 +1,10 @@
 #!/usr/bin/env python3
 """Shows large and clear pictures. A page test can't time their drawing, or read a style."""
 import itertools
-import os
 import sys
 
 sys.dont_write_bytecode = True
-from chromium import launch, serve
+from chromium import launch
 from observing import NOTE_HEADINGS, end_session, shorten_study, start_with_popup
 
 ADD_PICTURE = """(field, file) => {
@@ -45,37 +44,35 @@ new PerformanceObserver(list => {
 """
 
 
-def check_large_photo(browser, site):
+def check_large_photo(browser):
     """A 24-megapixel photo is up when its clocks start, after the same wait as a drawing."""
-    observer = browser.open(f"{site}?view=study")
-    add_picture(observer, "New", MAKE_PHOTO)
-    shorten_study(observer, test_pairs=5)
-    observer.click("Run")
-    screen = start_with_popup(browser, observer)
-    observer.find("button:enabled", "Start trial 1")
-    screen.run(NOTE_PAINTS)
-    observer.run(NOTE_HEADINGS)
-    observer.call("Input.dispatchKeyEvent", type="keyDown", key=" ")
-    for number in range(1, 13):
-        observer.click(f"Start trial {number}")
-    observer.click("Finish")
-    observer.find(".trials")
-    pictures = observer.texts(".trials tbody td:nth-child(3)")
-    headings = observer.run("headings")
-    waits, photo_starts = {}, []
-    for starting, running in itertools.pairwise(headings):
-        if "· Test" in running.get("text", ""):
-            picture = pictures[int(running["text"].split()[1]) - 1]
-            waits.setdefault(picture, []).append(running["at"] - starting["at"])
-            if picture != "Bullseye":
-                photo_starts.append(running["at"])
+    with browser.open("?view=study") as observer:
+        add_picture(observer, "New", MAKE_PHOTO)
+        shorten_study(observer, test_pairs=5)
+        observer.click("Run")
+        screen = start_with_popup(observer)
+        observer.find("button:enabled", "Start trial 1")
+        screen.run(NOTE_PAINTS)
+        observer.run(NOTE_HEADINGS)
+        observer.call("Input.dispatchKeyEvent", type="keyDown", key=" ")
+        for number in range(1, 13):
+            observer.click(f"Start trial {number}")
+        observer.click("Finish")
+        observer.find(".trials")
+        pictures = observer.texts(".trials tbody td:nth-child(3)")
+        headings = observer.run("headings")
+        waits, photo_starts = {}, []
+        for starting, running in itertools.pairwise(headings):
+            if "· Test" in running.get("text", ""):
+                picture = pictures[int(running["text"].split()[1]) - 1]
+                waits.setdefault(picture, []).append(running["at"] - starting["at"])
+                if picture != "Bullseye":
+                    photo_starts.append(running["at"])
 
-    # A busy machine only ever adds to these times, so each is judged by its best trial.
-    lags = [paint - start for paint, start in zip(screen.run("paints"), photo_starts, strict=True)]
-    assert len(lags) == 5 and min(lags) < 50, f"the photo came {lags} ms after its clocks started"
-    assert abs(min(waits["Bullseye"]) - min(waits["photo.jpg (new)"])) < 50, f"the waits were {waits}"
-    screen.call("Page.close")
-    observer.call("Page.close")
+        # A busy machine only ever adds to these times, so each is judged by its best trial.
+        lags = [paint - start for paint, start in zip(screen.run("paints"), photo_starts, strict=True)]
+        assert len(lags) == 5 and min(lags) < 50, f"the photo came {lags} ms after its clocks started"
+        assert abs(min(waits["Bullseye"]) - min(waits["photo.jpg (new)"])) < 50, f"the waits were {waits}"
 
 
 # A GIF of 3000 by 2000 pixels, each of whose frames draws just one of them.
@@ -87,18 +84,16 @@ MAKE_GIF = """async frame_count => {
 }"""
 
 
-def check_scaling(browser, site, frame_count, expected_size):
+def check_scaling(browser, frame_count, expected_size):
     """A large picture keeps its shape as it's scaled down, and an animation is left as it is."""
-    observer = browser.open(f"{site}?view=study")
-    add_picture(observer, "Familiar", f"() => ({MAKE_GIF})({frame_count})")
-    observer.click("Run")
-    screen = start_with_popup(browser, observer)
-    observer.click("Start trial 1")
-    image = screen.find(".stimulus:not([hidden]) img.picture")
-    size = screen.run(f"[{image}.naturalWidth, {image}.naturalHeight]")
-    assert size == expected_size, f"with {frame_count} frames, the baby is shown {size} pixels"
-    screen.call("Page.close")
-    observer.call("Page.close")
+    with browser.open("?view=study") as observer:
+        add_picture(observer, "Familiar", f"() => ({MAKE_GIF})({frame_count})")
+        observer.click("Run")
+        screen = start_with_popup(observer)
+        observer.click("Start trial 1")
+        image = screen.find(".stimulus:not([hidden]) img.picture")
+        size = screen.run(f"[{image}.naturalWidth, {image}.naturalHeight]")
+        assert size == expected_size, f"with {frame_count} frames, the baby is shown {size} pixels"
 
 
 MAKE_CLEAR_PICTURE = """async () => {
@@ -114,30 +109,30 @@ COLOR_BEHIND = """element => {
 }"""
 
 
-def check_clear_picture(browser, site):
+def check_clear_picture(browser):
     """Wherever a picture with clear parts is drawn, it has the backdrop that the baby sees."""
     def backdrop(window):
         return window.run(f"({COLOR_BEHIND})({window.find('img.picture')})")
 
-    observer = browser.open(f"{site}?view=study")
-    add_picture(observer, "Familiar", MAKE_CLEAR_PICTURE)
-    in_study = backdrop(observer)
-    observer.click("Run")
-    screen = start_with_popup(browser, observer)
-    observer.click("Start trial 1")
-    for_baby = backdrop(screen)
-    observer.click("My mistake")
-    end_session(observer)
-    in_results = backdrop(observer)
-    assert in_study == for_baby == in_results, f"the baby sees {for_baby}, not {in_study} and {in_results}"
+    with browser.open("?view=study") as observer:
+        add_picture(observer, "Familiar", MAKE_CLEAR_PICTURE)
+        in_study = backdrop(observer)
+        observer.click("Run")
+        screen = start_with_popup(observer)
+        observer.click("Start trial 1")
+        for_baby = backdrop(screen)
+        observer.click("My mistake")
+        end_session(observer)
+        in_results = backdrop(observer)
+        assert in_study == for_baby == in_results, f"the baby sees {for_baby}, not {in_study} and {in_results}"
 
 
 def main():
-    with serve(os.environ["SITE"]) as site, launch() as browser:
-        check_large_photo(browser, site)
-        check_scaling(browser, site, 1, [2048, 1366])
-        check_scaling(browser, site, 2, [3000, 2000])
-        check_clear_picture(browser, site)
+    with launch() as browser:
+        check_large_photo(browser)
+        check_scaling(browser, 1, [2048, 1366])
+        check_scaling(browser, 2, [3000, 2000])
+        check_clear_picture(browser)
 
 
 if __name__ == "__main__":

@@ -1,10 +1,9 @@
 #!/usr/bin/env python3
 """Stalls the observer's window or the baby's screen during a trial, which a page test can't do."""
-import os
 import sys
 
 sys.dont_write_bytecode = True
-from chromium import launch, serve
+from chromium import launch
 from observing import NOTE_HEADINGS, end_and_read_looking, start_with_popup
 
 BLANK = "Baby's screen went blank during the trial"
@@ -43,44 +42,41 @@ def play(observer, number, stall, release_at):
     return observer.text(".verdict p"), released
 
 
-def check_picture_goes_off(browser, site):
-    observer = browser.open(site)
-    start_with_popup(browser, observer)
-    for number in [1, 2]:
-        verdict, _ = play(observer, number, stall=(1000, 7000), release_at=8000)
-        assert verdict == f"Trial {number} is excluded. {BLANK}.", verdict
-        observer.call("Input.dispatchKeyEvent", type="keyDown", key="u")
-        assert observer.text(".verdict p") == verdict, "U brought it back"
+def check_picture_goes_off(browser):
+    with browser.open() as observer:
+        start_with_popup(observer)
+        for number in [1, 2]:
+            verdict, _ = play(observer, number, stall=(1000, 7000), release_at=8000)
+            assert verdict == f"Trial {number} is excluded. {BLANK}.", verdict
+            observer.call("Input.dispatchKeyEvent", type="keyDown", key="u")
+            assert observer.text(".verdict p") == verdict, "U brought it back"
 
-    observer.find(".guide h2", "Ready for trial 3")
-    assert observer.text(".stage") == "Habituation: 0 counted, of 14 at most"
-    end_and_read_looking(observer)
-    rows = observer.texts(".trials tbody tr:has(.looks)")
-    assert [row.split("Excluded: ")[-1] for row in rows] == [BLANK, BLANK], rows
-    browser.call("Target.disposeBrowserContext", browserContextId=observer.context)
-
-
-def check_picture_stays_up(browser, site):
-    observer = browser.open(site)
-    start_with_popup(browser, observer)
-    verdict, released = play(observer, 1, stall=(1000, 3000), release_at=4000)
-    assert verdict.startswith("Trial 1 had"), verdict
-
-    # The picture is up a moment before the observer's view says so, and a busy machine adds to that.
-    looking = end_and_read_looking(observer)
-    assert released - 5 <= looking <= released + 300, f"{looking} ms of looking, with Space held for {released}"
-    browser.call("Target.disposeBrowserContext", browserContextId=observer.context)
+        observer.find(".guide h2", "Ready for trial 3")
+        assert observer.text(".stage") == "Habituation: 0 counted, of 14 at most"
+        end_and_read_looking(observer)
+        rows = observer.texts(".trials tbody tr:has(.looks)")
+        assert [row.split("Excluded: ")[-1] for row in rows] == [BLANK, BLANK], rows
 
 
-def check_ending_in_a_stall(browser, site):
+def check_picture_stays_up(browser):
+    with browser.open() as observer:
+        start_with_popup(observer)
+        verdict, released = play(observer, 1, stall=(1000, 3000), release_at=4000)
+        assert verdict.startswith("Trial 1 had"), verdict
+
+        # The picture is up a moment before the observer's view says so, and a busy machine adds to that.
+        looking = end_and_read_looking(observer)
+        assert released - 5 <= looking <= released + 300, f"{looking} ms of looking, with Space held for {released}"
+
+
+def check_ending_in_a_stall(browser):
     """The picture goes off 2.5 to 3 s into a stall, and that only matters if the trial ends later."""
-    observer = browser.open(site)
-    start_with_popup(browser, observer)
-    verdict, _ = play(observer, 1, stall=(2000, 6000), release_at=1200)
-    assert verdict.startswith("Trial 1 had"), verdict
-    verdict, _ = play(observer, 2, stall=(200, 6000), release_at=2500)
-    assert verdict == f"Trial 2 is excluded. {BLANK}.", verdict
-    browser.call("Target.disposeBrowserContext", browserContextId=observer.context)
+    with browser.open() as observer:
+        start_with_popup(observer)
+        verdict, _ = play(observer, 1, stall=(2000, 6000), release_at=1200)
+        assert verdict.startswith("Trial 1 had"), verdict
+        verdict, _ = play(observer, 2, stall=(200, 6000), release_at=2500)
+        assert verdict == f"Trial 2 is excluded. {BLANK}.", verdict
 
 
 # Freezes the baby's screen between getting a picture and drawing it. Notes when that ends, and the
@@ -109,48 +105,44 @@ START_AND_HOLD = """async time => {
 }"""
 
 
-def check_frozen_screen(browser, site):
+def check_frozen_screen(browser):
     """A held key counts from when a frozen popup draws its picture, and from no earlier."""
-    observer = browser.open(site)
-    screen = start_with_popup(browser, observer)
-    observer.find(".guide h2", "Ready for trial 1")
-    screen.run(f"({FREEZE_AT_PICTURE})(2000)")
-    let_go = observer.run(f"({START_AND_HOLD})(5000)")
-    observer.find(".verdict", "of looking")
-    frames = screen.run("frames_at")
-    onset = let_go - end_and_read_looking(observer)
-    assert frames[0] <= onset <= frames[-1], f"the clocks began at {onset}, and the frames at {frames}"
-    screen.call("Page.close")
-    observer.call("Page.close")
+    with browser.open() as observer:
+        screen = start_with_popup(observer)
+        observer.find(".guide h2", "Ready for trial 1")
+        screen.run(f"({FREEZE_AT_PICTURE})(2000)")
+        let_go = observer.run(f"({START_AND_HOLD})(5000)")
+        observer.find(".verdict", "of looking")
+        frames = screen.run("frames_at")
+        onset = let_go - end_and_read_looking(observer)
+        assert frames[0] <= onset <= frames[-1], f"the clocks began at {onset}, and the frames at {frames}"
 
 
-def check_stalled_screen(browser, site):
+def check_stalled_screen(browser):
     """The observer is told that a trial is lost while the popup is still frozen."""
-    observer = browser.open(site)
-    screen = start_with_popup(browser, observer)
-    observer.find(".guide h2", "Ready for trial 1")
-    observer.run(NOTE_HEADINGS)
-    screen.run(f"({FREEZE_AT_PICTURE})(5000)")
-    observer.run(f"({START_AND_HOLD})(5500)")
-    observer.find(".verdict", "Trial 1 is excluded. Baby's screen")
-    starting, excluded, *_ = observer.run("headings.filter((it, i) => i > 0 || it.text.includes('starting'))")
-    waited = excluded["at"] - starting["at"]
-    assert starting["text"] == "Trial 1 is starting…", starting
+    with browser.open() as observer:
+        screen = start_with_popup(observer)
+        observer.find(".guide h2", "Ready for trial 1")
+        observer.run(NOTE_HEADINGS)
+        screen.run(f"({FREEZE_AT_PICTURE})(5000)")
+        observer.run(f"({START_AND_HOLD})(5500)")
+        observer.find(".verdict", "Trial 1 is excluded. Baby's screen")
+        starting, excluded, *_ = observer.run("headings.filter((it, i) => i > 0 || it.text.includes('starting'))")
+        waited = excluded["at"] - starting["at"]
+        assert starting["text"] == "Trial 1 is starting…", starting
 
-    # A page test has the exact time. This leaves a busy machine a second to draw it.
-    assert waited < 4000, f"the observer was told after {waited} ms"
-    assert end_and_read_looking(observer) == 0
-    screen.call("Page.close")
-    observer.call("Page.close")
+        # A page test has the exact time. This leaves a busy machine a second to draw it.
+        assert waited < 4000, f"the observer was told after {waited} ms"
+        assert end_and_read_looking(observer) == 0
 
 
 def main():
-    with serve(os.environ["SITE"]) as site, launch() as browser:
-        check_picture_goes_off(browser, site)
-        check_picture_stays_up(browser, site)
-        check_ending_in_a_stall(browser, site)
-        check_frozen_screen(browser, site)
-        check_stalled_screen(browser, site)
+    with launch() as browser:
+        check_picture_goes_off(browser)
+        check_picture_stays_up(browser)
+        check_ending_in_a_stall(browser)
+        check_frozen_screen(browser)
+        check_stalled_screen(browser)
 
 
 if __name__ == "__main__":
