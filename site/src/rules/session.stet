@@ -4,7 +4,7 @@ import json { Json }
 import ./criteria { Criteria, milliseconds }
 import ./gaze { Ending, Gaze }
 import ./habituation { is_at_limit, is_time_to_switch, windows }
-import ./trial { Exclusion, Kind, Mishap, Trial, judge }
+import ./trial { Exclusion, Kind, Mishap, ObserverMishap, PageMishap, Trial, judge }
 
 pub table BreakCause | label: Str {
   asked              | "Taken by the observer"
@@ -66,6 +66,13 @@ pub type Session {
   }
   claim every method {
     @criteria == old @criteria and keeps_record(old @trials, @trials)
+  }
+  // Nobody can bring back a trial whose picture the baby may not have seen.
+  claim every method {
+    if old @trials.last() is some(last)
+        and last.exclusion is some(:mishap(:lost_screen | :lost_picture | :blank_screen)) {
+      @trials[..old @trials.size] == old @trials
+    }
   }
   // A trial's kind picks its picture, so it's recorded as the kind that it began as.
   claim every method {
@@ -288,30 +295,12 @@ pub fn Session.open_trial(self) -> Trial? {
   if last.is_spoiled() or @breaks.last()?.after_trial == last.number { none } else { last }
 }
 
-// Excludes the open trial or, given none, takes that back.
-pub fn Session.review(edit self, mishap: Mishap?) {
+// The observer excludes the open trial or, given none, takes that back.
+pub fn Session.review(edit self, mishap: ObserverMishap?) {
   claim if old @open_trial() is none {
     identical(self, old self)
   } else if mishap is some(given) {
     @trials.last()?.exclusion == :mishap(given)
-  }
-
-  // The observer can't bring back a trial whose picture the baby may not have seen.
-  claim if old @trials.last()?.exclusion
-      is some(:mishap(:lost_screen | :lost_picture | :blank_screen)) {
-    @trials == old @trials
-  }
-
-  // A fault of the screen doesn't calm a baby, so a fussy one's break stands, and for that cause.
-  // It never costs any other baby a break.
-  claim if mishap is some(:lost_screen | :lost_picture | :blank_screen)
-      and old @open_trial() is some(open) {
-    @breaks == old @breaks
-      and (if open.exclusion is some(:mishap(:fussy)) {
-        @step() == old @step()
-      } else {
-        not @calls_for_break()
-      })
   }
 
   last = @open_trial() else return
@@ -322,8 +311,30 @@ pub fn Session.review(edit self, mishap: Mishap?) {
   }
 
   @trials[@trials.size - 1] = Trial { ..last, exclusion }
-  was_fussy = last.exclusion is some(:mishap(:fussy))
-  if was_fussy and mishap?.cuts_picture() == true { @lost_while_fussy = last.number }
+}
+
+// The page excludes the open trial for good, for a fault that it only heard of after that ended.
+pub fn Session.lose_open_trial(edit self, fault: PageMishap) {
+  claim if old @open_trial() is none {
+    identical(self, old self)
+  } else {
+    @trials.last()?.exclusion == :mishap(fault)
+  }
+
+  // A fault of the screen doesn't calm a baby, so a fussy one's break stands, and for that cause.
+  // It never costs any other baby a break.
+  claim if old @open_trial() is some(open) {
+    @breaks == old @breaks
+      and (if open.exclusion is some(:mishap(:fussy)) {
+        @step() == old @step()
+      } else {
+        not @calls_for_break()
+      })
+  }
+
+  last = @open_trial() else return
+  if last.exclusion is some(:mishap(:fussy)) { @lost_while_fussy = last.number }
+  @trials[@trials.size - 1] = Trial { ..last, exclusion: :mishap(fault) }
 }
 
 // The latest trial's picture went off once it had been up for this long. Word of that can come
@@ -343,7 +354,7 @@ pub fn Session.hear_of_blank(edit self, up_for: Size) {
   if @gaze_so_far().elapsed > up_for {
     @stop_trial(:blank_screen)
   } else if @open_trial() is some(open) and open.gaze.elapsed > up_for {
-    @review(:blank_screen)
+    @lose_open_trial(:blank_screen)
   }
 }
 

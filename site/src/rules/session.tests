@@ -92,7 +92,15 @@ test "a baby who never loses interest goes on or stops, as the study says" {
   expect session_with(strict, [8000, 8000, 4000]).step() == :trial(:test(0))
 }
 
-type Move = go_on | start_clocks | pass(u16, Bool) | stop(Mishap) | review(Mishap?) | rest | end
+type Move =
+  | go_on
+  | start_clocks
+  | pass(u16, Bool)
+  | stop(Mishap)
+  | review(ObserverMishap?)
+  | lose(PageMishap)
+  | rest
+  | end
 
 test "any session reads back as it was saved, and an ended one never changes" (moves: List<Move>) {
   var session = Session(short)
@@ -104,6 +112,7 @@ test "any session reads back as it was saved, and an ended one never changes" (m
       :pass(time, is_looking) => session.pass(time, is_looking)
       :stop(mishap) => session.stop_trial(mishap)
       :review(mishap) => session.review(mishap)
+      :lose(fault) => session.lose_open_trial(fault)
       :rest => session.rest()
       :end => session.end()
     }
@@ -183,7 +192,7 @@ fn play(edit session: Session, event: Event) {
 
   if event is :caregiver { session.review(:caregiver) }
   if event is :fussy | :fussy_then_silence | :fussy_then_blank { session.review(:fussy) }
-  if event is :no_look_then_silence | :fussy_then_silence { session.review(:lost_screen) }
+  if event is :no_look_then_silence | :fussy_then_silence { session.lose_open_trial(:lost_screen) }
   if event is :no_look_then_blank | :fussy_then_blank { session.hear_of_blank(3000) }
 }
 

@@ -6,22 +6,26 @@ import ./gaze { Ending, Gaze }
 // A test trial has only its place among the tests, from 0. It doesn't say what was shown.
 pub type Kind = habituation | test(slot: Size)
 
-// Something that went wrong around the baby, or with the page.
-pub table Mishap | label: Str {
-  fussy          | "Baby was fussy"
-  caregiver      | "Caregiver interfered"
-  distraction    | "Distraction in the room"
-  miscoded       | "Observer's mistake"
-  lost_focus     | "Observer's window lost the keyboard"
-  lost_screen    | "Baby's screen was closed or hidden"
-  interrupted    | "Page was closed during the trial"
-  lost_picture   | "A picture's file was missing"
-  late_picture   | "Baby's screen didn't show the picture in time"
-  blank_screen   | "Baby's screen went blank during the trial"
+// Who gives a reason. The page gives one for each of its own faults.
+pub type Giver = observer | page
+
+// Something that went wrong around the baby, or with the page. The page's are all for good. The
+// observer can take back one of theirs, unless it cut its trial short.
+pub table Mishap | given_by: Giver | label: Str {
+  fussy          | :observer       | "Baby was fussy"
+  caregiver      | :observer       | "Caregiver interfered"
+  distraction    | :observer       | "Distraction in the room"
+  miscoded       | :observer       | "Observer's mistake"
+  lost_focus     | :page           | "Observer's window lost the keyboard"
+  lost_screen    | :page           | "Baby's screen was closed or hidden"
+  interrupted    | :page           | "Page was closed during the trial"
+  lost_picture   | :page           | "A picture's file was missing"
+  late_picture   | :page           | "Baby's screen didn't show the picture in time"
+  blank_screen   | :page           | "Baby's screen went blank during the trial"
 }
 
-// Whether a picture that had come up may have gone off too soon.
-pub fn Mishap.cuts_picture(self) -> Bool { self is :lost_screen | :lost_picture | :blank_screen }
+pub type ObserverMishap = Mishap where it.given_by is :observer
+pub type PageMishap = Mishap where it.given_by is :page
 
 pub type Exclusion = no_look | too_little_looking | mishap(Mishap)
 
@@ -39,16 +43,13 @@ pub Trial is Json
 
 pub fn Trial.is_kept(self) -> Bool { @exclusion is none }
 
-// Whether the trial is excluded for good, so that the observer can't take that back.
-pub fn Trial.is_spoiled(self) -> Bool {
-  @ending is :stopped or (@exclusion is some(:mishap(mishap)) and mishap.cuts_picture())
-}
-
 // Whether the trial was lost through the page, and so says nothing of how the baby is doing.
 pub fn Trial.is_fault_of_page(self) -> Bool {
-  some(:mishap(mishap)) = @exclusion else return false
-  mishap.cuts_picture() or mishap is :late_picture | :lost_focus | :interrupted
+  @exclusion is some(:mishap(mishap)) and mishap.given_by is :page
 }
+
+// Whether the trial is excluded for good, so that the observer can't take that back.
+pub fn Trial.is_spoiled(self) -> Bool { @ending is :stopped or @is_fault_of_page() }
 
 // Whether the trial counts toward the switch to the test pictures.
 pub fn Trial.counts(self) -> Bool { @kind is :habituation and @is_kept() }

@@ -9,7 +9,7 @@ import ./samples
 import ../rules/practice { Baby, Practice }
 import ../rules/session { Session }
 import ../rules/study { Study }
-import ../rules/trial { Mishap }
+import ../rules/trial { ObserverMishap, PageMishap }
 import ../rules/visit { Cue, Visit }
 
 // This only sets how soon the screens follow. A look's times come from its press and its release.
@@ -151,9 +151,14 @@ fn settle_trial() {
 }
 
 // Excludes the trial that the baby may not have seen, if there is one.
-pub fn lose_screen(mishap: Mishap) {
+pub fn lose_screen(fault: PageMishap) {
   if not @is_running and not @is_in_doubt { return }
-  exclude(mishap)
+  change(it => if it.session.is_running() {
+    it.session.stop_trial(fault)
+  } else {
+    it.session.lose_open_trial(fault)
+  })
+
   @is_in_doubt = false
   save()
 }
@@ -167,7 +172,7 @@ pub fn go_on() {
 }
 
 // Excludes the running trial, or else the one that has just ended.
-pub fn exclude(mishap: Mishap) {
+pub fn exclude(mishap: ObserverMishap) {
   change(it => if it.session.is_running() {
     it.session.stop_trial(mishap)
   } else {

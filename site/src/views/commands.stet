@@ -2,12 +2,12 @@
 import widgets/dialog
 import widgets/shortcuts { Command, KeyCaps }
 import ../rules/session { Session }
-import ../rules/trial { Mishap }
+import ../rules/trial { ObserverMishap }
 import ../state/runner
 import ../state/screen_link
 import ./prompts { prompt_for }
 
-pub type Action = go_on | exclude(Mishap) | restore | rest | end
+pub type Action = go_on | exclude(ObserverMishap) | restore | rest | end
 
 pub const exclusions: List<Command<Action>> = [
   Command { id: :exclude(:fussy), label: "Fussy", keys: "f" },
