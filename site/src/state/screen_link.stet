@@ -3,10 +3,11 @@
 import browser
 import json { Json }
 import page
+import ../rules/sitting { PictureFate }
 import ../rules/study { Pictures }
 import ../rules/visit { Cue }
 import ./line { Line }
-import ./runner { PictureFate }
+import ./runner
 
 pub const heartbeat = 500ms
 

@@ -2,10 +2,10 @@
 import browser
 import json
 import page
+import ../rules/sitting { PictureFate }
 import ../rules/study { Picture, Role }
 import ../state/gallery
 import ../state/line { Line }
-import ../state/runner { PictureFate }
 import ../state/screen_link { Exposure, Reply, Scene, Status, Word, heartbeat, patience }
 import ./picture { PictureFrom }
 
