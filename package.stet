@@ -9,10 +9,11 @@ limits site
   only site/src/state/screen_link may use site/src/state/runner.cue
   only site/src/rules/report may use site/src/rules/visit.Visit.unblind
   only site/src/rules/report, site/src/rules/sample may use site/src/rules/visit.Visit.condition
+  only site/src/state/runner may use site/src/state/samples.draw_place
 
   // No view can get hold of a visit that's unfinished or sealed, from the archive or from storage.
   only site/src/state/runner may use site/src/state/archive.take_over
-  only site/src/state/runner, site/src/state/samples may use site/src/state/archive.visits_in
+  only site/src/state/samples may use site/src/state/archive.visits_in
   only site/src/state/archive, site/src/state/gallery, site/src/state/samples, site/src/state/screen_link, site/src/state/setup may use Storage
 
   // If one were ever handed to it, it couldn't encode it, report on a copy or compare it with a guess.

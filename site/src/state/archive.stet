@@ -76,7 +76,7 @@ pub live unused_code = first_unused(@enrollments.map(it => it.code) + @deleted_c
 
 fn find(id: Str) -> Visit? { @current.get(id)?.visit }
 
-// These aren't masked either, so only the runner and the samples can ask for them.
+// These aren't masked, so package.stet lets only the samples ask for them.
 pub fn visits_in(sample: Sample) -> List<Visit> { @visits.filter(visit => sample.has(visit)) }
 
 pub fn report(id: Str) -> Report? { report_on(try find(id), samples: samples.all) }

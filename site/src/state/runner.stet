@@ -1,10 +1,11 @@
 // The visit that's under way. This feeds it the clock and the observer's key, and shares only the
 // parts of it that the observer may see.
-import browser
 import page
 import router
 import widgets/toasts
 import ./archive
+import ./clock
+import ./keys
 import ./samples
 import ../rules/practice { Baby, Practice }
 import ../rules/sitting { PictureFate, Sitting, Stretch }
@@ -12,16 +13,10 @@ import ../rules/study { Study }
 import ../rules/trial { ObserverMishap, PageMishap }
 import ../rules/visit { Cue, Visit }
 
-// This only sets how soon the screens follow. A look's times come from its press and its release.
-const tick = 40ms
-
-// The ways of saying that the baby is looking. It is for as long as any of them is held.
-pub type Hold = key | pointer(id: Int, is_finger: Bool)
-
 var sitting: Sitting? = none
-var holds: List<Hold> = []
 var since_last_trial = 0s
 
+pub live is_under_way = @sitting is not none
 pub live session = @sitting?.visit.session
 pub live participant = @sitting?.visit.participant else ""
 pub live pictures = @sitting?.visit.pictures
@@ -32,8 +27,6 @@ live is_trial_final = @sitting?.is_trial_final() else true
 pub live trial_id = @sitting?.trial_id() else ""
 pub live baby = @sitting?.visit.baby()
 pub live pose = @sitting?.visit.pose(@since_last_trial)
-pub live is_finger_on_pad = @holds.any(hold => hold is :pointer(_, true))
-pub live is_looking = not @holds.is_empty()
 
 // This names the picture, so package.stet lets only the line to the baby's screen call it.
 pub fn cue() -> Cue { @sitting?.visit.cue() else :blank }
@@ -46,9 +39,7 @@ pub fn last_trial_agreement() -> F64? {
 // While a sample is open, a real session has to be started in this tab's turn.
 pub fn start(name: Str, study: Study, baby: Baby? = none) {
   if baby is none and samples.open is some(sample) {
-    free = sample.free_places(archive.visits_in(sample))
-    if free.is_empty() { return }
-    place = free[Random.below(free.size)]
+    place = samples.draw_place(sample) else return
     return take_up(
       Visit.in_sample(page.uuid(), name, Clock.now(), sample.study, sample.number, place)
     )
@@ -70,28 +61,24 @@ pub action resume(id: Text) {
 }
 
 fn take_up(take visit: Visit) {
-  @sitting = Sitting(visit, page.uuid(), now())
-  @holds = []
+  @sitting = Sitting(visit, page.uuid(), clock.now())
+  keys.let_go()
   save()
 }
 
-// `time_stamp` is the event's. On a busy page, that can be well before it's handled.
-pub fn set_held(hold: Hold, is_held: Bool, time_stamp: F64) {
-  if @holds.has(hold) == is_held { return }
+// The key is about to move, as of this time.
+pub fn end_stretch(time_stamp: F64) {
   catch_up(time_stamp)
   if @is_running { save() }
-  @holds.retain(other => other != hold)
-  if is_held { @holds.push(hold) }
 }
 
 pub fn lose_keyboard() {
   change(it => it.lose_keyboard())
-  @holds = []
+  keys.let_go()
 }
 
 pub fn hear_of_picture(trial_id: Str, up_since: Moment, fate: PictureFate) {
-  onset = now() - F64((Clock.now() - up_since).ms())
-  until_up = Stretch { end: onset, is_looking: @is_looking }
+  until_up = Stretch { end: clock.reading_at(up_since), is_looking: keys.is_looking }
   follow_trial(it => it.hear_of_picture(trial_id, until_up, fate))
 }
 
@@ -115,7 +102,7 @@ pub fn end() { change(it => it.end()) }
 
 // Makes a change as of now, and saves it.
 fn change(make_change: fn(edit Sitting)) {
-  catch_up(now())
+  catch_up(clock.now())
   if edit @sitting is some(sitting) { make_change(edit sitting) }
   save()
   if @sitting?.visit is some(visit) and visit.session.outcome() is not none {
@@ -136,26 +123,18 @@ fn save() {
   if @sitting is some(sitting) and not sitting.is_in_doubt() { archive.save(sitting.visit) }
 }
 
-// In milliseconds, on the clock that events are stamped by.
-fn now() -> F64 { window.performance.now() }
-
 // Gives the session the time up to `moment`, with the key as it has been all that while.
 fn catch_up(moment: F64) {
-  (stretch, was_running) = (Stretch { end: moment, is_looking: @is_looking }, @is_running)
+  (stretch, was_running) = (Stretch { end: moment, is_looking: keys.is_looking }, @is_running)
   var passed = 0s
   follow_trial(it => passed = Duration.from_ms(it.pass(stretch)))
   @since_last_trial = if was_running { 0s } else { @since_last_trial + passed }
 }
 
 task keep_time {
-  run while @sitting is not none
+  run while @is_under_way
 
-  loop {
-    // If this wakes late, keys may be waiting that say what the baby did meanwhile.
-    due = now() + F64(tick.ms())
-    await sleep(tick)
-    catch_up(due)
-  }
+  loop { catch_up(await clock.next_tick()) }
 }
 
 task give_way {
@@ -163,13 +142,4 @@ task give_way {
 
   toasts.show(archive.Obstacle.moved.why, kind: :warning)
   @sitting = none
-}
-
-task watch_keyboard {
-  run while @sitting is not none
-
-  loop {
-    await Window.wait_for(["blur"])
-    lose_keyboard()
-  }
 }

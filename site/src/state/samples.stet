@@ -6,6 +6,7 @@ import storage
 import widgets/toasts
 import ../rules/roster { Roster, roster_of }
 import ../rules/sample { Reason, Refusal, Sample, SampleSize }
+import ../rules/study { Condition }
 import ./archive
 import ./setup
 
@@ -46,6 +47,13 @@ action load() {
 pub fn roster(sample: Sample) -> Roster {
   unfinished = archive.unfinished.filter(visit => visit.sample == sample.number)
   roster_of(sample, archive.reports, unfinished.map(visit => visit.participant))
+}
+
+// Draws one of the free places, if there is one. That tells a condition, so package.stet lets only
+// the runner ask.
+pub fn draw_place(sample: Sample) -> Condition? {
+  free = sample.free_places(archive.visits_in(sample))
+  if free.is_empty() { none } else { free[Random.below(free.size)] }
 }
 
 pub action open_new(size: SampleSize, swaps_pictures: Bool) {

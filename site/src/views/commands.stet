@@ -3,6 +3,7 @@ import widgets/dialog
 import widgets/shortcuts { Command, KeyCaps }
 import ../rules/session { Session }
 import ../rules/trial { ObserverMishap }
+import ../state/keys
 import ../state/runner
 import ../state/screen_link
 import ./prompts { prompt_for }
@@ -83,7 +84,7 @@ pub view CommandButton(command: Command<Action>, session: Session, ...button) {
     aria-label={command.label}
     disabled={not @is_enabled}
     on.click={if event.click_count <= 1 { run(command.id) } else { Window.focus("console") }}
-    on.pointerup={if event.touch and runner.is_finger_on_pad and @is_enabled { run(command.id) }}
+    on.pointerup={if event.touch and keys.is_finger_on_pad and @is_enabled { run(command.id) }}
     ...
   >
     {command.label}

@@ -5,6 +5,7 @@ import widgets/shortcuts
 import ../rules/keyboard { key_meant }
 import ../rules/progress { stage, standing }
 import ../rules/session { Session }
+import ../state/keys
 import ../state/runner
 import ./baby_face { BabyFace }
 import ./beeper { Beeper }
@@ -17,12 +18,12 @@ pub view ObserverConsole(session: Session) {
 
   // While this holds, nothing else may take the keyboard. Even the browser's own menu would keep a
   // key's release from the page.
-  live needs_keys = runner.is_running or runner.is_looking
+  live needs_keys = runner.is_running or keys.is_looking
 
   fn press(event: KeyEvent) {
     if event.key == " " {
       event.prevent_default()
-      return runner.set_held(:key, true, event.time_stamp)
+      return keys.set_held(:key, true, event.time_stamp)
     }
 
     is_for_a_button = event.key == "Enter" and not event.target_is_self
@@ -34,7 +35,7 @@ pub view ObserverConsole(session: Session) {
   fn release(event: KeyEvent) {
     if event.key != " " { return }
     event.prevent_default()
-    runner.set_held(:key, false, event.time_stamp)
+    keys.set_held(:key, false, event.time_stamp)
   }
 
   // Toasts and notices are outside this view, so it wouldn't hear a key that went to one of them.
@@ -77,14 +78,14 @@ pub view ObserverConsole(session: Session) {
 
 view LookPad() {
   fn hold(event: PointerEvent, is_held: Bool) {
-    runner.set_held(:pointer(event.id, event.touch), is_held, event.time_stamp)
+    keys.set_held(:pointer(event.id, event.touch), is_held, event.time_stamp)
   }
 
   <button
     type="button"
     class="look-pad plain"
     aria-label="Baby is looking"
-    aria-pressed={runner.is_looking}
+    aria-pressed={keys.is_looking}
     tabindex="-1"
     on.pointerdown={if event.button == 0 { hold(event, true) }}
     on.pointermove={}
@@ -93,9 +94,9 @@ view LookPad() {
     on.mousedown.prevent={}
     on.contextmenu.prevent={}
   >
-    <Icon name={if runner.is_looking { icons.eye } else { icons.eye_closed }}/>
+    <Icon name={if keys.is_looking { icons.eye } else { icons.eye_closed }}/>
     <strong>
-      if runner.is_looking { "Looking" } else { "Not looking" }
+      if keys.is_looking { "Looking" } else { "Not looking" }
     </strong>
     <span>"Hold " <kbd>"Space"</kbd> " or this pad while the baby looks"</span>
   </button>
