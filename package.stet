@@ -12,9 +12,9 @@ limits site
   only site/src/state/runner may use site/src/state/samples.draw_place
 
   // No view can get hold of a visit that's unfinished or sealed, from the archive or from storage.
-  only site/src/state/runner may use site/src/state/archive.take_over
-  only site/src/state/samples may use site/src/state/archive.visits_in
-  only site/src/state/archive, site/src/state/gallery, site/src/state/samples, site/src/state/screen_link, site/src/state/setup may use Storage
+  only site/src/state/runner may use site/src/state/handover.take_over
+  only site/src/state/archive, site/src/state/handover, site/src/state/samples may use site/src/state/visit_store.stet
+  only site/src/state/gallery, site/src/state/samples, site/src/state/screen_link, site/src/state/setup, site/src/state/visit_store may use Storage
 
   // If one were ever handed to it, it couldn't encode it, report on a copy or compare it with a guess.
   only site/src/state/, site/src/views/baby_screen may use json.encode

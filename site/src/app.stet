@@ -3,12 +3,12 @@ import router
 import site
 import widgets/dialog
 import widgets/toasts
-import ./state/archive
 import ./state/line { BrowserLine, Line }
 import ./views/sessions { Sessions, Unfinished }
 import ./state/runner
 import ./state/samples
 import ./state/setup
+import ./state/visit_store
 import ./views/home { Home }
 import ./views/baby_screen { BabyScreen }
 import ./views/console { ObserverConsole }
@@ -22,7 +22,7 @@ const config = site.Config { base: "./" }
 with Line = BrowserLine {}
 
 // A session is never deleted without asking.
-claim before archive.remove(_) { dialog.confirm returned true }
+claim before visit_store.delete(_) { dialog.confirm returned true }
 
 // Nor is a sample closed, or a baby put back.
 claim before samples.close(_) { dialog.confirm returned true }

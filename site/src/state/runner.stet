@@ -3,8 +3,8 @@
 import page
 import router
 import widgets/toasts
-import ./archive
 import ./clock
+import ./handover
 import ./keys
 import ./samples
 import ../rules/practice { Baby, Practice }
@@ -52,7 +52,7 @@ pub fn start(name: Str, study: Study, baby: Baby? = none) {
 pub action resume(id: Text) {
   skip if running
 
-  saved = await archive.take_over(id) catch obstacle {
+  saved = await handover.take_over(id) catch obstacle {
     toasts.show(obstacle.why, kind: :warning)
     return
   }
@@ -120,7 +120,7 @@ fn follow_trial(make_change: fn(edit Sitting)) {
 
 // Nothing is saved while a trial is in doubt, so a reload finds that trial cut short.
 fn save() {
-  if @sitting is some(sitting) and not sitting.is_in_doubt() { archive.save(sitting.visit) }
+  if @sitting is some(sitting) and not sitting.is_in_doubt() { handover.save(sitting.visit) }
 }
 
 // Gives the session the time up to `moment`, with the key as it has been all that while.
@@ -138,8 +138,8 @@ task keep_time {
 }
 
 task give_way {
-  run while archive.is_taken_over(@sitting?.visit.id else "")
+  run while handover.is_taken_over(@sitting?.visit.id else "")
 
-  toasts.show(archive.Obstacle.moved.why, kind: :warning)
+  toasts.show(handover.Obstacle.moved.why, kind: :warning)
   @sitting = none
 }

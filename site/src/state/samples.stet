@@ -7,8 +7,11 @@ import widgets/toasts
 import ../rules/roster { Roster, roster_of }
 import ../rules/sample { Reason, Refusal, Sample, SampleSize }
 import ../rules/study { Condition }
+import ../rules/visit { Visit }
 import ./archive
+import ./handover
 import ./setup
+import ./visit_store
 
 const folder = "samples/"
 
@@ -49,10 +52,15 @@ pub fn roster(sample: Sample) -> Roster {
   roster_of(sample, archive.reports, unfinished.map(visit => visit.participant))
 }
 
+// These have their conditions, unlike the roster's reports.
+fn visits_in(sample: Sample) -> List<Visit> {
+  visit_store.visits.filter(visit => sample.has(visit))
+}
+
 // Draws one of the free places, if there is one. That tells a condition, so package.stet lets only
 // the runner ask.
 pub fn draw_place(sample: Sample) -> Condition? {
-  free = sample.free_places(archive.visits_in(sample))
+  free = sample.free_places(visits_in(sample))
   if free.is_empty() { none } else { free[Random.below(free.size)] }
 }
 
@@ -90,7 +98,7 @@ pub fn put_back(number: Int, id: Str, code: Str, reason: Str) {
 
 fn try_to_put_back(number: Int, id: Str, code: Str, reason: Str) -> Refusal? {
   var sample = find(number) else return :unreadable
-  refusal = sample.put_back(id, reason, archive.visits_in(sample))
+  refusal = sample.put_back(id, reason, visits_in(sample))
   if refusal is none { _ = await save(sample, "{code} wasn't put back") }
   refusal
 }
@@ -98,19 +106,19 @@ fn try_to_put_back(number: Int, id: Str, code: Str, reason: Str) -> Refusal? {
 pub fn close(number: Int) {
   await in_turn(() => {
     var sample = find(number) else return
-    sample.close(archive.visits_in(sample))
+    sample.close(visits_in(sample))
     _ = await save(sample, "The sample wasn't closed")
   })
 }
 
 // Deletes a session that has ended, and counts that in its sample if it has one.
 pub fn delete_session(id: Str) {
-  number = archive.report(id)?.visit.sample else return archive.remove(id)
+  number = archive.report(id)?.visit.sample else return visit_store.delete(id)
   await in_turn(() => {
     code = archive.report(id)?.visit.participant else return
-    var sample = find(number) else return archive.remove(id)
+    var sample = find(number) else return visit_store.delete(id)
     sample.forget(id)
-    if await save(sample, "{code} wasn't deleted") { archive.remove(id) }
+    if await save(sample, "{code} wasn't deleted") { visit_store.delete(id) }
   })
 }
 
@@ -119,7 +127,7 @@ pub fn delete_session(id: Str) {
 fn save(sample: Sample, not_done: Str) -> Bool {
   file = File([json.encode(sample)], "sample.json")
   is_saved = not @is_unavailable
-    and await archive.finish_saving()
+    and await handover.finish_saving()
     and await Storage.set_file("{folder}{sample.number}", file)
   if not is_saved {
     toasts.show("{not_done}, because this browser couldn't save that.", kind: :error, duration: 15s)
@@ -137,11 +145,11 @@ pub fn in_turn(make_change: fn()) {
 }
 
 fn catch_up_and_make(make_change: fn()) {
-  while not await archive.has_caught_up() { await sleep(20ms) }
+  while not await visit_store.has_caught_up() { await sleep(20ms) }
   await read_again()
   await make_change()
   await read_again()
-  await until archive.is_done_saving
+  await until visit_store.is_done_saving
 }
 
 fn read_again() {
