@@ -67,73 +67,83 @@ pub fn draw_place(sample: Sample) -> Condition? {
 pub action open_new(size: SampleSize, swaps_pictures: Bool) {
   skip if running
 
-  await in_turn(() => {
+  await attempt(() => {
     if @open is not none or setup.study.problem() is not none { return }
     numbers = @saved.keys().filter_map(key => key.to_int())
     number = (numbers.max() else 0) + 1
-    _ = await save(Sample(number, setup.study, size, swaps_pictures), "The sample wasn't opened")
-  })
-}
-
-pub fn exclude(id: Str, reason: Reason) {
-  await in_turn(() => if not await try_to_exclude(id, reason) {
-    toasts.show("That baby can no longer be excluded.", kind: :warning)
+    await save(Sample(number, setup.study, size, swaps_pictures), "The sample wasn't opened")
   })
 }
 
 // Another tab may have excluded or deleted the baby meanwhile, or closed the sample.
-fn try_to_exclude(id: Str, reason: Reason) -> Bool {
-  visit = archive.report(id)?.visit else return false
-  var sample = find(visit.sample) else return false
-  if not sample.exclude(visit, reason) { return false }
-  _ = await save(sample, "{visit.participant} wasn't excluded")
-  true
-}
-
-pub fn put_back(number: Int, id: Str, code: Str, reason: Str) {
-  await in_turn(() => if await try_to_put_back(number, id, code, reason) is some(refusal) {
-    toasts.show("{code} can't be put back. {refusal.why}", kind: :warning, duration: 15s)
+pub fn exclude(id: Str, reason: Reason) {
+  await attempt(() => {
+    visit = archive.report(id)?.visit else fail Setback.cannot_exclude
+    var sample = find(visit.sample) else fail Setback.cannot_exclude
+    if not sample.exclude(visit, reason) { fail Setback.cannot_exclude }
+    await save(sample, "{visit.participant} wasn't excluded")
   })
 }
 
-fn try_to_put_back(number: Int, id: Str, code: Str, reason: Str) -> Refusal? {
-  var sample = find(number) else return :unreadable
-  refusal = sample.put_back(id, reason, visits_in(sample))
-  if refusal is none { _ = await save(sample, "{code} wasn't put back") }
-  refusal
+pub fn put_back(number: Int, id: Str, code: Str, reason: Str) {
+  await attempt(() => {
+    var sample = find(number) else fail Setback.cannot_put_back(code, :unreadable)
+    if sample.put_back(id, reason, visits_in(sample)) is some(refusal) {
+      fail Setback.cannot_put_back(code, refusal)
+    }
+
+    await save(sample, "{code} wasn't put back")
+  })
 }
 
 pub fn close(number: Int) {
-  await in_turn(() => {
+  await attempt(() => {
     var sample = find(number) else return
     sample.close(visits_in(sample))
-    _ = await save(sample, "The sample wasn't closed")
+    await save(sample, "The sample wasn't closed")
   })
 }
 
 // Deletes a session that has ended, and counts that in its sample if it has one.
 pub fn delete_session(id: Str) {
   number = archive.report(id)?.visit.sample else return visit_store.delete(id)
-  await in_turn(() => {
+  await attempt(() => {
     code = archive.report(id)?.visit.participant else return
     var sample = find(number) else return visit_store.delete(id)
     sample.forget(id)
-    if await save(sample, "{code} wasn't deleted") { visit_store.delete(id) }
+    await save(sample, "{code} wasn't deleted")
+    visit_store.delete(id)
   })
 }
 
-// Says whether it could. If not, the change is dropped, and the experimenter is told what wasn't
-// done. The visits go first, since the change was judged by them.
-fn save(sample: Sample, not_done: Str) -> Bool {
+// Why a change to a sample was dropped.
+type Setback = cannot_exclude | cannot_put_back(code: Text, Refusal) | unsaved(not_done: Text)
+
+// Makes a change in this tab's turn, or tells the experimenter why it wasn't made.
+fn attempt(make_change: fn() fails Setback) {
+  await in_turn(() => await make_change() catch setback { tell(setback) })
+}
+
+fn tell(setback: Setback) {
+  match setback {
+    :cannot_exclude => toasts.show("That baby can no longer be excluded.", kind: :warning)
+    :cannot_put_back(code, refusal) =>
+      toasts.show("{code} can't be put back. {refusal.why}", kind: :warning, duration: 15s)
+    :unsaved(not_done) => toasts.show(
+      "{not_done}, because this browser couldn't save that.",
+      kind: :error,
+      duration: 15s,
+    )
+  }
+}
+
+// The visits go first, since the change was judged by them.
+fn save(sample: Sample, not_done: Str) {
   file = File([json.encode(sample)], "sample.json")
   is_saved = not @is_unavailable
     and await handover.finish_saving()
     and await Storage.set_file("{folder}{sample.number}", file)
-  if not is_saved {
-    toasts.show("{not_done}, because this browser couldn't save that.", kind: :error, duration: 15s)
-  }
-
-  is_saved
+  if not is_saved { fail Setback.unsaved(not_done) }
 }
 
 // Makes a change with every other tab's in view, and saves it before the next tab has its turn.
