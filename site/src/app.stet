@@ -40,27 +40,27 @@ view Page() {
   <toasts.ToastList/>
 }
 
-table Place | label: Str {
-  run       | "Run"
-  study     | "Study"
-  sessions  | "Sessions"
+table Section | label: Str {
+  run         | "Run"
+  study       | "Study"
+  sessions    | "Sessions"
 }
 
 // What the experimenter sees when no session is under way.
 view Desk() {
-  live place = if router.query("session") is none and router.query("sample") is none {
-    Place.from_name(router.query("view") else "") else Place.run
+  live section = if router.query("session") is none and router.query("sample") is none {
+    Section.from_name(router.query("view") else "") else Section.run
   } else {
-    Place.sessions
+    Section.sessions
   }
 
   <div class="shell">
     <header>
       <a class="brand" href="?view=run"><Icon name={icons.eye}/>"Second Look"</a>
       <nav>
-        <Link to={:run} from={@place}><Icon name={icons.baby}/></Link>
-        <Link to={:study} from={@place}><Icon name={icons.sliders_horizontal}/></Link>
-        <Link to={:sessions} from={@place}><Icon name={icons.chart_column}/></Link>
+        <Link to={:run} from={@section}><Icon name={icons.baby}/></Link>
+        <Link to={:study} from={@section}><Icon name={icons.sliders_horizontal}/></Link>
+        <Link to={:sessions} from={@section}><Icon name={icons.chart_column}/></Link>
       </nav>
     </header>
     <main class="flow">
@@ -76,7 +76,7 @@ view Desk() {
           if samples.unreadable_count == 1 { "and stays sealed." } else { "and stay sealed." }
         </p>
       }
-      match @place {
+      match @section {
         :run => <Home/>
         :study => <StudyPage/>
         :sessions => if router.query("session") is some(id) {
@@ -91,7 +91,7 @@ view Desk() {
   </div>
 }
 
-view Link(to: Place, from: Place, children: view()) {
+view Link(to: Section, from: Section, children: view()) {
   <a href="?view={to.name}" aria-current={if to == from { "page" }}>
     children() {to.label}
   </a>

@@ -13,11 +13,11 @@ test "every screen fits a phone, and opens at its top" {
   run_trial(tab, 2s)
   expect not tab.overflows_horizontally(css("html"))
   end_session(tab)
-  for place in ["Study", "Run", "Sessions", "Study"] {
+  for section in ["Study", "Run", "Sessions", "Study"] {
     expect not tab.overflows_horizontally(css("html"))
     expect tab.bounding_box(css("h1")).y > 0.0
     tab.scroll_by(css("h1"), 0.0, 500.0)
-    tab.click(role(:link, place))
+    tab.click(role(:link, section))
   }
 }
 

@@ -32,7 +32,7 @@ pub fn Entry.supersedes(self, other: Entry) -> Bool {
 }
 
 // The entry that stands for each visit, by its id.
-pub fn standing(entries: [Entry], deleted: Set<Text>) -> Map<Text, Entry> {
+pub fn current_entries(entries: [Entry], deleted: Set<Text>) -> Map<Text, Entry> {
   // A deleted session never comes back, and a tab that has lost one never has the last word.
   claim every id, entry in result {
     entry.visit.id == id

@@ -44,17 +44,9 @@ pub fn windows(trials: [Trial], criteria: Criteria) -> Windows {
     result.baseline.size == criteria.window and result.recent.size == criteria.window
   }
 
-  // With the usual criteria, the first and the last counted trials are compared as soon as they can
-  // be.
-  spec all = counted(trials)
-  claim if criteria.baseline is :first
-      and criteria.stride is :sliding
-      and all.size >= 2 * criteria.window {
-    result.baseline == all[..criteria.window] and result.recent == all[all.size - criteria.window..]
-  }
-
   // Under any criteria, the baseline is the run that the study names. The last counted trials are
   // compared with it exactly when a whole window, or a whole number of blocks, has followed it.
+  spec all = counted(trials)
   spec width = criteria.window
   claim if all.size < width {
     result.baseline.is_empty()

@@ -35,7 +35,7 @@ pub fn target_seconds(session: Session) -> F64? {
 }
 
 // Says where the session stands against the study's criterion.
-pub fn standing(session: Session) -> Text {
+pub fn describe_standing(session: Session) -> Text {
   (trials, criteria) = (session.trials, session.criteria)
   Windows { baseline, recent } = windows(trials, criteria)
   (some(baseline_mean), some(target)) = (mean_seconds(baseline), target_seconds(session)) else {

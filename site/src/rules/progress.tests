@@ -8,6 +8,6 @@ test "a target is called too low just if the least looking that counts wouldn't 
   third: NearTwoSeconds,
 ) {
   session = session_with(Criteria {}, [first, second, third, 1000, 1000, 1000])
-  expect standing(session).contains("below the least looking")
+  expect describe_standing(session).contains("below the least looking")
     == not has_habituated(session.trials, session.criteria)
 }

@@ -1,5 +1,6 @@
 // A visit is a session together with what the observer mustn't know, which is its condition: the
-// order of the test pictures, and whether the two are swapped. That's private to this file.
+// order of the test pictures, and whether the two are swapped. package.stet says who may ask
+// for it, or for anything that would tell it.
 import json { Json }
 import ./practice { Baby, Pose, Practice, Script }
 import ./session { Session }

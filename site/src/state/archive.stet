@@ -7,13 +7,13 @@ import ../rules/study { Picture }
 import ./samples
 import ./visit_store
 
-pub data Sealed { key id: Text, participant: Text, started: Moment, sample: Int? }
+pub data UnfinishedVisit { key id: Text, participant: Text, started: Moment, sample: Int? }
 
 pub live reports = visit_store.visits.filter_map(visit => report_on(visit, samples: samples.all))
 
 pub live unfinished = visit_store.visits
   .filter(visit => visit.session.outcome() is none)
-  .map(visit => Sealed {
+  .map(visit => UnfinishedVisit {
     id: visit.id,
     participant: visit.participant,
     started: visit.started,

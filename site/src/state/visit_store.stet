@@ -2,7 +2,7 @@
 import browser
 import json
 import storage
-import ../rules/entries { Entry, standing }
+import ../rules/entries { Entry, current_entries }
 import ../rules/visit { Visit }
 
 const folder = "visits"
@@ -32,7 +32,7 @@ pub live is_done_saving = @records.is_saved or @records.has_failed
 
 pub fn entries() -> List<Entry> { @records.all.values() }
 
-pub fn current_among(found: [Entry]) -> Map<Text, Entry> { standing(found, @deleted) }
+pub fn current_among(found: [Entry]) -> Map<Text, Entry> { current_entries(found, @deleted) }
 
 pub fn find(id: Str) -> Visit? { @current.get(id)?.visit }
 
@@ -73,7 +73,7 @@ pub fn save_to_disk(entry: Entry) -> Bool {
   true
 }
 
-// If any save is outstanding, saves each of a tab's entries again. Says whether it could.
+// If any save is outcurrent_entries, saves each of a tab's entries again. Says whether it could.
 pub fn finish_saving(saved_by: Text) -> Bool {
   if @records.is_saved { return true }
   for key in @records.all.keys() {

@@ -3,7 +3,7 @@ import browser
 import icons { Icon }
 import widgets/shortcuts
 import ../rules/keyboard { key_meant }
-import ../rules/progress { stage, standing }
+import ../rules/progress { describe_standing, stage }
 import ../rules/session { Session }
 import ../state/keys
 import ../state/runner
@@ -70,7 +70,7 @@ pub view ObserverConsole(session: Session) {
     </div>
     <Guide session={session}/>
     <section class="progress card" aria-label="Progress">
-      <p class="standing">{standing(session)}</p>
+      <p class="standing">{describe_standing(session)}</p>
       <Chart session={session}/>
     </section>
   </main>

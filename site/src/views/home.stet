@@ -11,7 +11,7 @@ import ../state/samples
 import ../state/setup
 import ./baby_face { BabyFace }
 import ./chart { Chart }
-import ./sample_page { MayBeMissing }
+import ./may_be_missing { MayBeMissing }
 
 live problem = setup.study.problem()
 

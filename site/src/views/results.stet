@@ -1,9 +1,7 @@
 // The results of one visit.
-import browser
 import icons { Icon }
 import locale
-import ../rules/spreadsheet { to_csv }
-import ../rules/progress { standing }
+import ../rules/progress { describe_standing }
 import ../rules/report { Report }
 import ../rules/roster { member_of }
 import ../rules/study { Role }
@@ -11,6 +9,7 @@ import ../rules/wording { criteria_summary, percentage, sealed, seconds }
 import ../state/archive
 import ../state/samples
 import ./chart { Chart }
+import ./downloads { download_trials }
 import ./picture { PictureView }
 import ./trial_table { TrialTable }
 
@@ -22,10 +21,6 @@ pub view Results(id: Text) {
   } else if not archive.is_loading {
     <p class="empty">"This browser has no such session."</p>
   }
-}
-
-pub fn download(reports: [Report], name: Str) {
-  Files.download(File([to_csv(reports)], "{name}.csv"))
 }
 
 view FullReport(report: Report) {
@@ -43,7 +38,7 @@ view FullReport(report: Report) {
         </p>
       }
     </hgroup>
-    <button class="primary" on.click={download([report], "{visit.participant} trials")}>
+    <button class="primary" on.click={download_trials([report], visit.participant)}>
       <Icon name={icons.download}/>
       "Download CSV"
     </button>
@@ -53,7 +48,7 @@ view FullReport(report: Report) {
     <Figures report={report}/>
     if not report.rows.is_empty() {
       <Chart session={visit.session} roles={report.roles()}/>
-      <p class="standing">{standing(visit.session)}</p>
+      <p class="standing">{describe_standing(visit.session)}</p>
     }
   </div>
   <hgroup><h2>"Trials"</h2><p>{criteria_summary(visit.session.criteria)}</p></hgroup>

@@ -1,5 +1,4 @@
 // One sample's babies, and where it's closed.
-import browser
 import fields
 import icons { Icon }
 import locale
@@ -7,11 +6,11 @@ import extra/data_table { DataTable, column }
 import widgets/dialog
 import ../rules/roster { Member, Roster }
 import ../rules/sample { Sample, read_reason }
-import ../rules/spreadsheet { babies_to_csv }
 import ../rules/wording { sealed, share_label }
 import ../state/archive
 import ../state/samples
-import ./results { download }
+import ./downloads { download_babies, download_trials }
+import ./may_be_missing { MayBeMissing }
 import ./sample_result { SampleResults }
 
 pub view SamplePage(number: Text) {
@@ -33,14 +32,11 @@ view FullSample(roster: Roster) {
       <p class="about">"{sample.study.name} · {roster.summary()}"</p>
     </hgroup>
     <div class="row">
-      <button on.click={download(roster.members.map(it => it.report), "{name} trials")}>
+      <button on.click={download_trials(roster.members.map(it => it.report), name)}>
         <Icon name={icons.download}/>
         "Download trials"
       </button>
-      <button
-        class="primary"
-        on.click={Files.download(File([babies_to_csv(roster)], "{name} babies.csv"))}
-      >
+      <button class="primary" on.click={download_babies(roster, name)}>
         <Icon name={icons.download}/>
         "Download babies"
       </button>
@@ -50,16 +46,6 @@ view FullSample(roster: Roster) {
   if sample.is_closed { <SampleResults roster={roster}/> } else { <Closing roster={roster}/> }
   <h2>"Babies"</h2>
   <Babies roster={roster}/>
-}
-
-// Nothing tells whose sessions they were, so any sample may lack them.
-pub view MayBeMissing(sample: Sample) {
-  if archive.unreadable_count > 0 {
-    sessions = archive.unreadable_count.with_noun("saved session", "saved sessions")
-    <p class="alert danger">
-      "{sessions} can't be read, and may be missing from Sample {sample.number}."
-    </p>
-  }
 }
 
 view Closing(roster: Roster) {

@@ -9,7 +9,7 @@ import ../rules/wording { percentage, sealed }
 import ../state/archive
 import ../state/runner
 import ../state/samples
-import ./results { download }
+import ./downloads { download_trials }
 
 data Listing {
   id: Text,
@@ -59,7 +59,7 @@ pub view Sessions() {
     <hgroup>
       <h1>"Sessions"</h1><p>"These are only in this browser, so download what you need to keep."</p>
     </hgroup>
-    <button class="primary" disabled={@real.is_empty()} on.click={download(@real, "All trials")}>
+    <button class="primary" disabled={@real.is_empty()} on.click={download_trials(@real, "All")}>
       <Icon name={icons.download}/>
       "Download all but practice"
     </button>

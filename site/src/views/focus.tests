@@ -1,3 +1,4 @@
+// The observer's keys, when something tries to take the focus during a trial.
 import test_tabs { BrowserTab, wait }
 import ../observing { look, start_practice, text_of, verdict }
 
